@@ -1,0 +1,101 @@
+// What the clerk records: the items, the councillors, and their comings and goings.
+import json { Json }
+import time
+import ./clock { Minute, Span }
+
+pub type ItemId = distinct Int
+pub type CouncillorId = distinct Int
+pub ItemId is Json
+pub CouncillorId is Json
+
+// The balancing squares these, so they need a limit. This one is some two hundred pages.
+pub const max_words = 99_999
+pub type Words = Int where 1 <= it <= max_words
+
+pub const max_first_number = 99_999
+pub type FirstNumber = Int where 1 <= it <= max_first_number
+
+pub data Heading {
+  council: Text = "",
+  title: Text = "",
+  date: time.Date? = none,
+  // Councils number their minutes through the year, so a meeting's first is seldom number 1.
+  first_number: FirstNumber = 1,
+}
+
+pub data Item { title: Text, span: Span, words: Words, summary: Text = "" }
+
+pub data Councillor {
+  name: Text,
+  is_absent: Bool = false,
+  arrived: Minute? = none,
+  left: Minute? = none,
+  stepped_out: List<Span> = [],
+  // These are both declared interests. They differ in whether the councillor left the room.
+  withdrew_from: List<ItemId> = [],
+  stayed_for: List<ItemId> = [],
+}
+
+pub fn Councillor.has_interest_in(self, item: ItemId) -> Bool {
+  @withdrew_from.has(item) or @stayed_for.has(item)
+}
+
+pub type Meeting {
+  pub heading: Heading = Heading {},
+  pub readonly items: Map<ItemId, Item>,
+  pub readonly councillors: Map<CouncillorId, Councillor>,
+  next_id: Int,
+}
+  // An id is never used twice, so nothing new inherits an old pin or interest.
+  claim every id, _ in @items { Int(id) < @next_id }
+  claim every id, _ in @councillors { Int(id) < @next_id }
+
+pub Meeting is Json
+
+pub fn Meeting.new() -> Meeting { Meeting { items: Map(), councillors: Map(), next_id: 1 } }
+
+pub fn Meeting.add_item(edit self, take item: Item) -> ignorable ItemId {
+  id = ItemId(@next_id)
+  @next_id += 1
+  @items[id] = item
+  id
+}
+
+pub fn Meeting.add_councillor(edit self, take councillor: Councillor) -> ignorable CouncillorId {
+  id = CouncillorId(@next_id)
+  @next_id += 1
+  @councillors[id] = councillor
+  id
+}
+
+// If another tab has removed the item meanwhile, it's added afresh, so that the typing isn't lost.
+pub fn Meeting.amend_item(edit self, id: ItemId, take item: Item) {
+  if @items.has(id) { @items[id] = item } else { @add_item(item) }
+}
+
+pub fn Meeting.amend_councillor(edit self, id: CouncillorId, take councillor: Councillor) {
+  if @councillors.has(id) { @councillors[id] = councillor } else { @add_councillor(councillor) }
+}
+
+pub fn Meeting.remove_item(edit self, id: ItemId) {
+  @items.retain((other, _) => other != id)
+  for _, edit councillor in @councillors {
+    councillor.withdrew_from.retain(other => other != id)
+    councillor.stayed_for.retain(other => other != id)
+  }
+}
+
+pub fn Meeting.remove_councillor(edit self, id: CouncillorId) {
+  @councillors.retain((other, _) => other != id)
+}
+
+// An item as it stands in the minute book.
+pub data Entry { key id: ItemId, number: Int, item: Item }
+
+// The items in the order that they were taken, with their minute numbers.
+pub fn Meeting.entries(self) -> List<Entry> {
+  in_order = @items.keys().sorted_by(id => (@items[id].span.from, @items[id].span.to))
+  List.filled_by(in_order.size, at => {
+    Entry { id: in_order[at], number: @heading.first_number + at, item: @items[in_order[at]] }
+  })
+}
