@@ -1,0 +1,79 @@
+// Deals any number of tasks out as evenly as it can. The same tasks always get the same deal.
+import random
+import ./exact { Task }
+
+const pool_rounds = 1_500
+const pool_size = 8
+
+// Whether `deal` is sure to find the most even deal that there is.
+pub fn is_exact(tasks: [Task]) -> Bool { with_a_choice(tasks).size <= exact.max_tasks }
+
+// Returns the reader of each task. Every task has to have at least one who may take it.
+pub fn deal(tasks: [Task], reader_count: Size) -> List<Int> {
+  var hands = quick_deal(tasks, reader_count)
+  var everyone = positions(reader_count), movable = with_a_choice(tasks)
+  if is_exact(tasks) {
+    hands.redeal(movable, everyone)
+    return hands.readers
+  }
+
+  // There are too many to deal at once, so a few readers at a time pool some tasks and redeal them.
+  var generator = random.new(1)
+  for _ in 0..pool_rounds {
+    generator.shuffle(edit everyone)
+    generator.shuffle(edit movable)
+    hands.redeal_a_pool(movable, everyone)
+  }
+
+  hands.readers
+}
+
+fn positions(count: Size) -> List<Int> { List.filled_by(count, at => at) }
+
+fn with_a_choice(tasks: [Task]) -> List<Int> {
+  positions(tasks.size).filter(at => tasks[at].readers.size > 1)
+}
+
+// `readers` has the holder of each task, and `loads` has the words that each reader holds.
+type Hands { tasks: [Task], readers: List<Int>, loads: List<Int> }
+
+// Gives each task, longest first, to whoever has least so far.
+fn quick_deal(tasks: [Task], reader_count: Size) -> Hands {
+  var readers = List.filled(tasks.size, 0), loads = List.filled(reader_count, 0)
+  for at in positions(tasks.size).sorted_by(it => -tasks[it].words) {
+    reader = tasks[at].readers.min_by(it => loads[it]) else panic("a task has no readers")
+    readers[at] = reader
+    loads[reader] += tasks[at].words
+  }
+
+  Hands { tasks, readers, loads }
+}
+
+// Readers join in the order given until the pool is full, and none puts in more than half of it.
+fn Hands.redeal_a_pool(edit self, movable: [Int], in_order: [Int]) {
+  var pool = List<Int>(), group = List<Int>()
+  for reader in in_order {
+    var held = movable.filter(at => @readers[at] == reader)
+    held.truncate(min(pool_size / 2, pool_size - pool.size))
+    pool.append(held)
+    group.push(reader)
+    if pool.size == pool_size { break }
+  }
+
+  @redeal(pool, group)
+}
+
+// Takes back the tasks in `pool`, and deals them as evenly as can be among `group`, which has to
+// include their holders.
+fn Hands.redeal(edit self, pool: [Int], group: [Int]) {
+  for at in pool { @loads[@readers[at]] -= @tasks[at].words }
+  pooled = pool.map(at => {
+    Task { words: @tasks[at].words, readers: @tasks[at].readers.filter_map(it => group.find(it)) }
+  })
+
+  dealt = exact.most_even(pooled, group.map(reader => @loads[reader]))
+  for place, at in pool {
+    @readers[at] = group[dealt[place]]
+    @loads[@readers[at]] += @tasks[at].words
+  }
+}
