@@ -34,16 +34,19 @@ fn with_a_choice(tasks: [Task]) -> List<Int> {
   positions(tasks.size).filter(at => tasks[at].readers.size > 1)
 }
 
-// `readers` has the holder of each task, and `loads` has the words that each reader holds.
+// `readers` has the reader of each task, and `loads` has the words that each reader holds.
 type Hands { tasks: [Task], readers: List<Int>, loads: List<Int> }
 
-// Gives each task, longest first, to whoever has least so far.
+// Leaves each task with its holder if they may keep it, so that a redeal is never less even than
+// what it replaces. The rest go, longest first, to whoever has least so far.
 fn quick_deal(tasks: [Task], reader_count: Size) -> Hands {
   var readers = List.filled(tasks.size, 0), loads = List.filled(reader_count, 0)
   for at in positions(tasks.size).sorted_by(it => -tasks[it].words) {
-    reader = tasks[at].readers.min_by(it => loads[it]) else panic("a task has no readers")
+    task = tasks[at]
+    reader =
+      task.readers.min_by(it => (task.holder != it, loads[it])) else panic("a task has no readers")
     readers[at] = reader
-    loads[reader] += tasks[at].words
+    loads[reader] += task.words
   }
 
   Hands { tasks, readers, loads }
@@ -64,16 +67,22 @@ fn Hands.redeal_a_pool(edit self, movable: [Int], in_order: [Int]) {
 }
 
 // Takes back the tasks in `pool`, and deals them as evenly as can be among `group`, which has to
-// include their holders.
+// include everyone who gave one up.
 fn Hands.redeal(edit self, pool: [Int], group: [Int]) {
   for at in pool { @loads[@readers[at]] -= @tasks[at].words }
-  pooled = pool.map(at => {
-    Task { words: @tasks[at].words, readers: @tasks[at].readers.filter_map(it => group.find(it)) }
-  })
-
+  pooled = pool.map(at => within(group, @tasks[at]))
   dealt = exact.most_even(pooled, group.map(reader => @loads[reader]))
   for place, at in pool {
     @readers[at] = group[dealt[place]]
     @loads[@readers[at]] += @tasks[at].words
+  }
+}
+
+// The same task, with each reader numbered by their place in `group`.
+fn within(group: [Int], task: Task) -> Task {
+  Task {
+    words: task.words,
+    readers: task.readers.filter_map(reader => group.find(reader)),
+    holder: group.find_where(reader => task.holder == reader),
   }
 }

@@ -80,3 +80,23 @@ test "fourteen tasks with a choice are dealt exactly, however many have none" {
   expect loads_of(tasks, 6, deal(tasks, 6)) == [900, 900, 900, 900, 900, 900]
   expect not is_exact(tasks + [Task { words: 1, readers: [0, 1] }])
 }
+
+test "no more tasks change hands than evenness needs" {
+  tasks = [2, 2, 1].map(holder => Task { words: 100, readers: [0, 1, 2], holder })
+  dealt = deal(tasks, 3)
+  expect dealt == [0, 2, 1] or dealt == [2, 0, 1]
+}
+
+test "dealing a second time moves nothing" (seed: u64, count: FewTasks, readers: FewReaders) {
+  var tasks = random_tasks(seed, count, readers, 5)
+  first = deal(tasks, readers)
+  for at, reader in first { tasks[at].holder = reader }
+  expect deal(tasks, readers) == first
+}
+
+test "a large deal is evened out even if a few readers held it all" {
+  var tasks = random_tasks(3, 60, 15, 900)
+  for edit task in tasks { task.holder = task.readers[0] }
+  loads = loads_of(tasks, 15, deal(tasks, 15)).sorted()
+  expect (loads[14] - loads[0]) * 100 <= loads[0]
+}
