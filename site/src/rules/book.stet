@@ -1,0 +1,114 @@
+// The minute book: a meeting, and who checks each of its items.
+import json { Json }
+import ./balance
+import ./eligibility { Obstacle, eligible, is_true_reason, may_check, obstacle }
+import ./meeting { CouncillorId, ItemId, Meeting }
+import ./sharing { Checkers, is_proper, keeps_pins }
+
+// Other files can't write these fields, and a book that's read from JSON is tested against these
+// claims. So the page can't hold a book that breaks them.
+pub type Book {
+  pub readonly meeting: Meeting,
+  pub readonly checkers: Checkers,
+  // Whether a pin has been set or taken out since the reading was last shared out.
+  pub readonly awaits_sharing: Bool = false,
+}
+  claim every id, _ in @meeting.items { @checkers.has(id) }
+  claim every id, checker in @checkers {
+    @meeting.items.has(id) and is_proper(@meeting, id, checker)
+  }
+
+pub Book is Json
+
+pub fn Book.new(take meeting: Meeting) -> Book {
+  checkers = sharing.share_out(meeting, Map())
+  Book { meeting, checkers }
+}
+
+// Returns the reason if the pin is refused. No other item moves until the book is shared out again.
+pub fn Book.pin(edit self, id: ItemId, who: CouncillorId) -> Obstacle? {
+  claim (result is none) == may_check(old @meeting, who, id)
+  claim if result is none { @checkers.get(id) == :pinned(who) } else { identical(self, old self) }
+  claim if result is some(reason) { is_true_reason(@meeting, who, id, reason) }
+  claim every other: ItemId {
+    other == id or @checkers.get(other) == (old @checkers).get(other)
+  }
+
+  claim identical(@meeting, old @meeting)
+
+  if obstacle(@meeting, who, id) is some(reason) { return reason }
+  @checkers[id] = :pinned(who)
+  @awaits_sharing = true
+  none
+}
+
+// The item stays with its checker, but is free to move at the next sharing.
+pub fn Book.unpin(edit self, id: ItemId) {
+  claim @checkers.get(id) is not some(:pinned(_))
+  claim every other: ItemId {
+    other == id or @checkers.get(other) == (old @checkers).get(other)
+  }
+
+  some(:pinned(who)) = @checkers.get(id) else return
+  @checkers[id] = :shared(who)
+  @awaits_sharing = true
+}
+
+pub fn Book.reshare(edit self) {
+  claim every id, checker in old @checkers {
+    if checker is :pinned(_) { @checkers.get(id) == checker }
+  }
+
+  claim keeps_pins(@meeting, old @checkers, @checkers)
+  claim identical(@meeting, old @meeting)
+
+  @checkers = sharing.share_out(@meeting, @checkers)
+  @awaits_sharing = false
+}
+
+// Takes a corrected record of the meeting. If that alters who may check what, or how much there is
+// to read, the book is shared out again. A pin that's no longer allowed comes out.
+pub fn Book.revise(edit self, take meeting: Meeting) {
+  claim identical(@meeting, old meeting)
+  claim keeps_pins(@meeting, old @checkers, @checkers)
+
+  if not shares_alike(@meeting, meeting) {
+    @checkers = sharing.share_out(meeting, @checkers)
+    @awaits_sharing = false
+  }
+
+  @meeting = meeting
+}
+
+fn shares_alike(before: Meeting, after: Meeting) -> Bool {
+  after.items.all((id, _) => before.items.has(id)) and before.items.all((id, item) => {
+    after.items.get(id)?.words == item.words and eligible(before, id) == eligible(after, id)
+  })
+}
+
+// Whether sharing out is sure to find the most even way that attendance and the pins permit.
+pub fn Book.is_shared_exactly(self) -> Bool {
+  balance.is_exact(sharing.tasks_for(@meeting, @checkers).values())
+}
+
+// This is the harm that must never happen. It's stated straight from the clerk's record, with none
+// of the helpers that the rule is written in.
+pub proof fn no_checker_missed_anything(book: Book, id: ItemId, who: CouncillorId) {
+  require book.checkers.get(id) == :shared(who) or book.checkers.get(id) == :pinned(who)
+  claim book.meeting.items.get(id) is some(item)
+    and book.meeting.councillors.get(who) is some(checker)
+    and not checker.is_absent
+    and not checker.withdrew_from.has(id)
+    and not checker.stayed_for.has(id)
+    and (if checker.arrived is some(minute) { minute <= item.span.from })
+    and (if checker.left is some(minute) { minute >= item.span.to })
+    and checker.stepped_out.all(away => away.to <= item.span.from or away.from >= item.span.to)
+
+  // If they had stepped out during the item, they'd have missed the first minute of the overlap.
+  (span, councillor) = (book.meeting.items[id].span, book.meeting.councillors[who])
+  prove every away in councillor.stepped_out { not away.overlaps(span) } by {
+    prove if away.overlaps(span) {
+      not eligibility.was_in_room(book.meeting, councillor, max(away.from, span.from))
+    }
+  }
+}
