@@ -99,3 +99,15 @@ pub fn Meeting.entries(self) -> List<Entry> {
     Entry { id: in_order[at], number: @heading.first_number + at, item: @items[in_order[at]] }
   })
 }
+
+// A councillor as they stand in the register. `place` counts from 0.
+pub data Seat { key id: CouncillorId, place: Int, councillor: Councillor }
+
+pub fn Meeting.seats(self) -> List<Seat> {
+  ids = @councillors.keys()
+  List.filled_by(ids.size, place => Seat {
+    id: ids[place],
+    place,
+    councillor: @councillors[ids[place]],
+  })
+}

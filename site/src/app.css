@@ -1,0 +1,42 @@
+.desk { max-width: 86rem; margin: 0 auto; padding: 1.25rem 1.5rem 6rem }
+
+header {
+  display: flex;
+  flex-wrap: wrap;
+  gap: 0.75rem 2rem;
+  align-items: end;
+  justify-content: space-between;
+  margin: 0 0.5rem 1.1rem;
+}
+
+h1 { margin: 0; color: var(--gilt); font-size: 1.9rem; font-weight: 400; letter-spacing: 0.01em }
+hgroup p { margin: 0; color: #c5d2c4; font-style: italic }
+
+.book {
+  display: grid;
+  grid-template-columns: minmax(0, 1fr);
+  padding: 0.8rem 1.25rem;
+  border-radius: 10px;
+  outline: 1px solid #e6cd9244;
+  outline-offset: -5px;
+  background: var(--leather);
+  box-shadow: 0 1.5rem 3rem #0008, inset 0 0 1rem #0007;
+}
+
+.leaf { min-width: 0; min-height: 70vh; background: var(--paper) }
+
+/* The shadows are the gutter, and then the edges of the pages underneath. */
+.left {
+  box-shadow: inset -2rem 0 2rem -2rem #5a421f80, -2px 0 #d9caa4, -4px 0 var(--paper), -6px 0 #c9b88e;
+}
+
+.right {
+  container: minutes / inline-size;
+  box-shadow: inset 2rem 0 2rem -2rem #5a421f80, 2px 0 #d9caa4, 4px 0 var(--paper), 6px 0 #c9b88e;
+}
+
+@media (max-width: 66rem) {
+  .desk { padding: 1rem 0.25rem 5rem }
+  .book { grid-template-columns: minmax(0, 1fr); gap: 0.4rem; padding: 0.4rem; outline: none }
+  .leaf { min-height: 0; box-shadow: none }
+}

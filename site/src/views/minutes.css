@@ -1,0 +1,28 @@
+p, h2, h3 { margin: 0 }
+
+.title { padding: 2rem 1.5rem 1rem; text-align: center; overflow-wrap: anywhere }
+.title h2 { margin: 0.2rem 0; font-size: clamp(1.5rem, 4.4cqw, 2.2rem); font-weight: 400 }
+.occasion { font-style: italic }
+
+.line { display: grid; grid-template-columns: 11rem minmax(0, 1fr) auto; padding-right: 1.5rem }
+.margin { padding: 0.8rem 0.7rem 0.8rem 1rem; border-right: 3px double #c4645f; text-align: right }
+.body { padding: 0.8rem 1rem 0.9rem 1.1rem; overflow-wrap: anywhere }
+
+.heads { border-bottom: 3px double #c4645f }
+.heads > p { align-content: end; padding-block: 0.4rem }
+
+/* The ruled line is a shadow, since a border would cut the ribbons. */
+.minute { box-shadow: inset 0 -1px var(--rule) }
+.minute h3 { font-size: 1.15rem; font-weight: 700; letter-spacing: 0 }
+.minute-number { margin-right: 0.3rem; color: var(--red-ink); font-weight: 400 }
+.particulars { color: var(--faded); font-size: 0.9rem }
+.summary { margin-top: 0.25rem; line-height: 1.4; white-space: pre-line }
+
+/* On a narrow page, the checker's name goes above the item. */
+@container minutes (max-width: 38rem) {
+  .line { grid-template-columns: minmax(0, 1fr) auto; padding: 0 0.4rem 0 0.6rem }
+  .margin, .body { grid-column: 1; padding-inline: 0.7rem 0.4rem; border-left: 3px double #c4645f }
+  .margin { padding-bottom: 0; border-right: 0; text-align: left }
+  .minute .body { padding-top: 0.3rem }
+  .line:not(.minute) .margin { display: none }
+}
