@@ -1,4 +1,4 @@
-.desk { max-width: 86rem; margin: 0 auto; padding: 1.25rem 1.5rem 6rem }
+.desk { max-width: 86rem; margin: 0 auto; padding: 1.25rem 1.5rem 6rem; background: none; color: inherit }
 
 header {
   display: flex;
@@ -23,20 +23,24 @@ hgroup p { margin: 0; color: #c5d2c4; font-style: italic }
   box-shadow: 0 1.5rem 3rem #0008, inset 0 0 1rem #0007;
 }
 
-.leaf { min-width: 0; min-height: 70vh; background: var(--paper) }
+.leaf { min-width: 0; min-height: 70vh; background: var(--gutter) var(--paper) }
 
-/* The shadows are the gutter, and then the edges of the pages underneath. */
+/* The shadows are the edges of the pages underneath. */
 .left {
-  box-shadow: inset -2rem 0 2rem -2rem #5a421f80, -2px 0 #d9caa4, -4px 0 var(--paper), -6px 0 #c9b88e;
+  --gutter: linear-gradient(to left, #5a421f66, #5a421f14 0.8rem, transparent 2.2rem);
+  box-shadow: -2px 0 #d9caa4, -4px 0 var(--paper), -6px 0 #c9b88e;
 }
 
 .right {
+  --gutter: linear-gradient(to right, #5a421f59, #5a421f14 0.8rem, transparent 2.2rem);
   container: minutes / inline-size;
-  box-shadow: inset 2rem 0 2rem -2rem #5a421f80, 2px 0 #d9caa4, 4px 0 var(--paper), 6px 0 #c9b88e;
+  display: flex;
+  flex-direction: column;
+  box-shadow: 2px 0 #d9caa4, 4px 0 var(--paper), 6px 0 #c9b88e;
 }
 
 @media (max-width: 66rem) {
   .desk { padding: 1rem 0.25rem 5rem }
   .book { grid-template-columns: minmax(0, 1fr); gap: 0.4rem; padding: 0.4rem; outline: none }
-  .leaf { min-height: 0; box-shadow: none }
+  .leaf { --gutter: none; min-height: 0; box-shadow: none }
 }

@@ -14,3 +14,15 @@ pub fn occasion(heading: Heading) -> Text {
   parts: List<Text> = [heading.title, heading.date.map(date => long_date(date)) else ""]
   parts.filter(part => not part.is_empty()).join(", ")
 }
+
+pub fn listed(parts: [Text]) -> Text {
+  if parts.size < 2 { return parts.join("") }
+  "{parts[..parts.size - 1].join(", ")} and {parts[parts.size - 1]}"
+}
+
+// A ribbon has room for little more than a surname, so that's used unless someone else shares it.
+pub fn short_name(name: Str, everyone: [Text]) -> Text {
+  if everyone.count(other => surname(other) == surname(name)) > 1 { name } else { surname(name) }
+}
+
+fn surname(name: Str) -> Str { name.cut_last(' ').1 else name }

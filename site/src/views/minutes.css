@@ -8,15 +8,26 @@ p, h2, h3 { margin: 0 }
 .margin { padding: 0.8rem 0.7rem 0.8rem 1rem; border-right: 3px double #c4645f; text-align: right }
 .body { padding: 0.8rem 1rem 0.9rem 1.1rem; overflow-wrap: anywhere }
 
-.heads { border-bottom: 3px double #c4645f }
+.heads {
+  position: sticky;
+  top: 0;
+  z-index: 2;
+  background: var(--gutter) var(--paper);
+  box-shadow: inset 0 -2px #c4645f;
+}
+
 .heads > p { align-content: end; padding-block: 0.4rem }
 
 /* The ruled line is a shadow, since a border would cut the ribbons. */
-.minute { box-shadow: inset 0 -1px var(--rule) }
+.minute, .pause { box-shadow: inset 0 -1px var(--rule) }
 .minute h3 { font-size: 1.15rem; font-weight: 700; letter-spacing: 0 }
 .minute-number { margin-right: 0.3rem; color: var(--red-ink); font-weight: 400 }
 .particulars { color: var(--faded); font-size: 0.9rem }
 .summary { margin-top: 0.25rem; line-height: 1.4; white-space: pre-line }
+.notes { margin-top: 0.25rem; color: var(--faded); font-size: 0.95rem; font-style: italic; line-height: 1.35 }
+.pause > div { padding-block: 0.35rem }
+.close { flex: 1; min-height: 8rem }
+.close p { margin-bottom: 0.8rem; font-style: italic }
 
 /* On a narrow page, the checker's name goes above the item. */
 @container minutes (max-width: 38rem) {

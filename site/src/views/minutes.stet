@@ -1,16 +1,30 @@
 // The right-hand page, which has the minutes.
 import ../desk
+import ../rules/clock
 import ../rules/meeting { Entry }
+import ../rules/timeline { Row }
 import ../rules/wording
 import ./margin { Margin }
+import ./ribbons
 
 pub view Minutes() {
+  live rows = timeline.rows(desk.meeting)
+
   <Title/>
+  <ribbons.Key/>
   <div class="line heads">
     <p class="margin caption">"To check"</p>
     <p class="body caption">"Minute"</p>
+    <ribbons.Heads/>
   </div>
-  for entry in desk.entries { <Minute entry={entry}/> }
+  for row in @rows {
+    if row.entry is some(entry) {
+      <Minute entry={entry} notes={row.notes}/>
+    } else {
+      <Pause row={row}/>
+    }
+  }
+  <Close/>
 }
 
 view Title() {
@@ -25,13 +39,42 @@ view Title() {
   </header>
 }
 
-view Minute(entry: Entry) {
+view Minute(entry: Entry, notes: [Text]) {
   <article class="line minute" id="minute-{entry.number}">
     <div class="margin"><Margin entry={entry}/></div>
     <div class="body">
       <h3><span class="minute-number">"{entry.number}"</span>" {entry.item.title}"</h3>
       <p class="particulars">"{entry.item.span.text()} · {wording.words(entry.item.words)}"</p>
       if not entry.item.summary.is_empty() { <p class="summary">{entry.item.summary}</p> }
+      <Notes notes={notes}/>
     </div>
+    <ribbons.BesideItem entry={entry}/>
   </article>
+}
+
+view Pause(row: Row) {
+  <div class="line pause">
+    <div class="margin"></div>
+    <div class="body">
+      <p class="particulars">"Between items, {row.span.text()}"</p>
+      <Notes notes={row.notes}/>
+    </div>
+    <ribbons.BesidePause span={row.span}/>
+  </div>
+}
+
+view Notes(notes: [Text]) {
+  if not notes.is_empty() { <p class="notes">{notes.join(" ")}</p> }
+}
+
+view Close() {
+  live closed_at = desk.entries.map(entry => entry.item.span.to).max()
+
+  <div class="line close">
+    <div class="margin"></div>
+    <div class="body">
+      if @closed_at is some(minute) { <p>"The meeting closed at {clock.show(minute)}."</p> }
+    </div>
+    if @closed_at is some(minute) { <ribbons.Tails last_minute={minute - 1}/> }
+  </div>
 }
