@@ -1,3 +1,4 @@
+import widgets/tooltips
 import ./views/minutes { Minutes }
 
 view Page() {
@@ -11,5 +12,6 @@ view Page() {
     <main class="book">
       <section class="leaf right" aria-label="Minutes"><Minutes/></section>
     </main>
+    <tooltips.Tooltips/>
   </div>
 }

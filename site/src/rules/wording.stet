@@ -1,5 +1,7 @@
 // The sentences that the page makes from the record.
 import time
+import ./clock { show }
+import ./eligibility { Obstacle }
 import ./meeting { Heading }
 
 const weekdays = ["Monday", "Tuesday", "Wednesday", "Thursday", "Friday", "Saturday", "Sunday"]
@@ -26,3 +28,17 @@ pub fn short_name(name: Str, everyone: [Text]) -> Text {
 }
 
 fn surname(name: Str) -> Str { name.cut_last(' ').1 else name }
+
+// Says what a councillor did, to follow their name.
+pub fn reason(obstacle: Obstacle) -> Text {
+  match obstacle {
+    :not_recorded => "is no longer in the book, or the item isn’t"
+    :declared_interest => "declared an interest in it"
+    :absent => "was absent from the meeting"
+    :arrived_late(minute) => "didn’t arrive until {show(minute)}"
+    :left_early(minute) => "left at {show(minute)}"
+    :stepped_out(away) => "was out of the room from {show(away.from)} to {show(away.to)}"
+    :withdrew_from_another(away) =>
+      "was out for another item from {show(away.from)} to {show(away.to)}"
+  }
+}

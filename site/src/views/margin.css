@@ -1,3 +1,33 @@
+.chooser { display: inline-block; width: auto; max-width: 100%; padding: 0.1rem 0.2rem; text-align: inherit; cursor: pointer }
+.chooser:hover .signature { text-decoration: underline 1px; text-underline-offset: 0.2em }
+
+.pin { display: inline-flex; gap: 0.25rem; align-items: center; color: var(--text) }
+
+p { margin: 0.4rem 0.6rem }
+
+.choice { display: grid; padding-left: 0.6rem; border-left: 5px solid var(--ink); line-height: 1.2 }
+.choice small { color: var(--faded) }
+.barred { border-left-color: var(--rule) }
+.barred b { color: var(--faded); font-weight: 400; text-decoration: line-through }
+.barred small { color: var(--red-ink) }
+
+.refusal {
+  position: absolute;
+  right: 0.4rem;
+  bottom: 0.4rem;
+  z-index: 1;
+  display: flex;
+  gap: 0.3rem;
+  align-items: center;
+  padding: 0 0.3rem;
+  border: 1px solid;
+  background: #fff4ee;
+  box-shadow: 0 3px 10px #0004;
+  color: var(--red-ink);
+  line-height: 1.25;
+  rotate: -0.8deg;
+}
+
 .signature {
   display: block;
   padding-right: 0.15em;

@@ -1,15 +1,67 @@
-// The checker's name, in the margin beside an item.
+// The checker's name, in the margin beside an item. It opens a menu for pinning the item.
+import icons { Icon }
+import widgets/menus
 import ../desk
-import ../rules/meeting { Entry }
+import ../rules/eligibility { obstacle }
+import ../rules/meeting { Entry, Seat }
+import ../rules/wording
 import ./ink { ink }
 
 pub view Margin(entry: Entry) {
   live checker = desk.book.checkers.get(entry.id) else :nobody
   live holder = desk.seats.first_where(seat => @checker.who() == seat.id)
 
-  if @holder is some(seat) {
-    <span class="checker signature ink-{ink(seat)}" key={seat.id}>{seat.councillor.name}</span>
-  } else {
-    <span class="checker stamp">"Nobody eligible"</span>
-  }
+  <menus.Menu class="plain chooser" popup_label="Pin minute {entry.number} to">
+    view label() {
+      <span class="sr-only">"Checker of minute {entry.number}: "</span>
+      if @holder is some(seat) {
+        <span class="checker signature ink-{ink(seat)}" key={seat.id}>{seat.councillor.name}</span>
+      } else {
+        <span class="checker stamp">"Nobody eligible"</span>
+      }
+      if @checker is :pinned(_) {
+        <span class="pin caption"><Icon name={icons.pin}/>"Pinned"</span>
+      }
+    }
+    <p class="caption" aria-hidden="true">"Pin minute {entry.number} to"</p>
+    for seat in desk.seats {
+      <Choice entry={entry} seat={seat} is_pinned={@checker == :pinned(seat.id)}/>
+    }
+    if desk.seats.is_empty() { <p>"There are no councillors yet."</p> }
+    if @checker is :pinned(_) {
+      <menus.MenuItem on.click={desk.unpin(entry.id)}>
+        <Icon name={icons.pin_off}/>"Take the pin out"
+      </menus.MenuItem>
+    }
+  </menus.Menu>
+}
+
+// Someone who's barred can still be picked, so that the refusal is given in full.
+view Choice(entry: Entry, seat: Seat, is_pinned: Bool) {
+  live barred_by = obstacle(desk.meeting, seat.id, entry.id)
+
+  <menus.RadioItem checked={is_pinned} on.click={desk.pin(entry.id, seat)}>
+    <span class="choice ink-{ink(seat)}" class.barred={@barred_by is not none}>
+      <b>{seat.councillor.name}</b>
+      <small>
+        if @barred_by is some(found) { {wording.reason(found)} } else { "heard it all" }
+      </small>
+    </span>
+  </menus.RadioItem>
+}
+
+// It lies over the item, so that the ribbons don't shift under the pointer.
+pub view RefusalSlip(refusal: desk.Refusal) {
+  <div class="refusal">
+    <p role="alert">
+      <strong>"Not pinned."</strong>" {refusal.name} {wording.reason(refusal.obstacle)}."
+    </p>
+    <button
+      class="ghost icon small"
+      aria-label="Dismiss the refusal"
+      on.click={desk.dismiss_refusal()}
+    >
+      <Icon name={icons.x}/>
+    </button>
+  </div>
 }

@@ -6,7 +6,7 @@ p, h2, h3 { margin: 0 }
 
 .line { display: grid; grid-template-columns: 11rem minmax(0, 1fr) auto; padding-right: 1.5rem }
 .margin { padding: 0.8rem 0.7rem 0.8rem 1rem; border-right: 3px double #c4645f; text-align: right }
-.body { padding: 0.8rem 1rem 0.9rem 1.1rem; overflow-wrap: anywhere }
+.body { position: relative; padding: 0.8rem 1rem 0.9rem 1.1rem; overflow-wrap: anywhere }
 
 .heads {
   position: sticky;

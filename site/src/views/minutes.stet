@@ -4,7 +4,7 @@ import ../rules/clock
 import ../rules/meeting { Entry }
 import ../rules/timeline { Row }
 import ../rules/wording
-import ./margin { Margin }
+import ./margin { Margin, RefusalSlip }
 import ./ribbons
 
 pub view Minutes() {
@@ -47,6 +47,9 @@ view Minute(entry: Entry, notes: [Text]) {
       <p class="particulars">"{entry.item.span.text()} · {wording.words(entry.item.words)}"</p>
       if not entry.item.summary.is_empty() { <p class="summary">{entry.item.summary}</p> }
       <Notes notes={notes}/>
+      if desk.refusal is some(refusal) and refusal.item == entry.id {
+        <RefusalSlip refusal={refusal}/>
+      }
     </div>
     <ribbons.BesideItem entry={entry}/>
   </article>

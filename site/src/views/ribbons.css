@@ -34,6 +34,9 @@
 .tail { height: 3rem; clip-path: polygon(0 0, 100% 0, 100% 100%, 50% calc(100% - 0.6rem), 0 100%) }
 .lane:nth-child(even) .tail { height: 4rem }
 
+.target { position: absolute; inset: 0; min-height: 0; border-radius: 0; cursor: pointer }
+.target:hover { background: color-mix(in srgb, var(--ink) 16%, transparent) }
+
 .mark { position: absolute; inset: 0 -1rem; z-index: 1; margin: auto; pointer-events: none }
 
 .seal {
@@ -50,6 +53,8 @@
   print-color-adjust: exact;
 }
 
+.pinned { border-color: var(--gilt); background: var(--ink); color: white; rotate: 25deg }
+.pinned :global(svg) { fill: currentColor }
 .seal :global(svg) { stroke-width: 3 }
 
 .interest {

@@ -2,7 +2,7 @@
 import icons { Icon }
 import ../desk
 import ../rules/clock { Span }
-import ../rules/eligibility { was_in_room }
+import ../rules/eligibility { obstacle, was_in_room }
 import ../rules/meeting { Entry, Seat }
 import ../rules/ribbon
 import ../rules/wording
@@ -20,10 +20,7 @@ pub view Heads() {
 
 pub view BesideItem(entry: Entry) {
   <Lanes>
-    view lane(seat) {
-      <Stretch seat={seat} span={entry.item.span}/>
-      <Mark seat={seat} entry={entry}/>
-    }
+    view lane(seat) { <Crossing seat={seat} entry={entry}/> }
   </Lanes>
 }
 
@@ -48,6 +45,7 @@ pub view Key() {
     <li><span class="gap swatch"></span>"Out"</li>
     <li><span class="interest"></span>"Interest"</li>
     <li><span class="seal"><Icon name={icons.check}/></span>"Checks it"</li>
+    <li><span class="seal pinned"><Icon name={icons.pin}/></span>"Press a ribbon to pin"</li>
   </ul>
 }
 
@@ -69,8 +67,27 @@ view Stretch(seat: Seat, span: Span) {
   }
 }
 
-view Mark(seat: Seat, entry: Entry) {
-  if desk.book.checkers.get(entry.id)?.who() == seat.id {
+// Where a ribbon passes an item. A click is a short cut for the menu in the margin.
+view Crossing(seat: Seat, entry: Entry) {
+  live checker = desk.book.checkers.get(entry.id) else :nobody
+  live is_pinned = @checker == :pinned(seat.id)
+  live tip = match obstacle(desk.meeting, seat.id, entry.id) {
+    some(found) => "{seat.councillor.name} {wording.reason(found)}"
+    none if @is_pinned => "Unpin {entry.number} from {seat.councillor.name}"
+    none => "Pin {entry.number} to {seat.councillor.name}"
+  }
+
+  <Stretch seat={seat} span={entry.item.span}/>
+  <button
+    class="plain target"
+    tabindex="-1"
+    aria-label={@tip}
+    data-tip={@tip}
+    on.click={if @is_pinned { desk.unpin(entry.id) } else { desk.pin(entry.id, seat) }}
+  ></button>
+  if @is_pinned {
+    <span class="mark seal pinned"><Icon name={icons.pin}/></span>
+  } else if @checker == :shared(seat.id) {
     <span class="mark seal"><Icon name={icons.check}/></span>
   } else if seat.councillor.has_interest_in(entry.id) {
     <span class="mark interest"></span>

@@ -1,0 +1,48 @@
+import test_tabs { css, open_tab }
+import ./steps { checker, is_pinned, pin }
+
+with test_tabs
+
+test "a pin moves just that item, outlasts a reload, and can be taken out" {
+  tab = open_tab("/")
+  var expected = tab.texts(css(".checker"))
+  expected[4] = "Ife Eze"
+  pin(tab, 105, "Ife Eze")
+  tab.reload()
+  expect tab.texts(css(".checker")) == expected and is_pinned(tab, 105)
+  tab.click(css("#minute-105 .chooser"))
+  tab.click("Take the pin out")
+  expect tab.texts(css(".checker")) == expected and not is_pinned(tab, 105)
+}
+
+test "a pin that would break the rules is refused, with the reason" {
+  tab = open_tab("/")
+  before = tab.texts(css(".checker"))
+  for (number, name, reason) in [
+    (103, "Dev Batra", "didn’t arrive until 19:18"),
+    (104, "Tom Dunphy", "declared an interest in it"),
+    (105, "Wilf Garrick", "was out of the room from 20:04 to 20:11"),
+    (107, "Joan Corrigan", "left at 20:52"),
+    (109, "Ife Eze", "declared an interest in it"),
+  ] {
+    pin(tab, number, name)
+    expect tab.texts(css("#minute-{number} .refusal p")) == ["Not pinned. {name} {reason}."]
+    expect tab.count(css(".refusal")) == 1
+    expect tab.texts(css(".checker")) == before and not is_pinned(tab, number)
+  }
+
+  tab.click("Dismiss the refusal")
+  expect tab.count(css(".refusal")) == 0
+}
+
+test "pressing a ribbon pins and unpins, and a refusal leaves the old pin in" {
+  tab = open_tab("/")
+  (batra, garrick) =
+    (css("#minute-105 .lane:nth-child(2) .target"), css("#minute-105 .lane:nth-child(6) .target"))
+  tab.click(batra)
+  tab.click(garrick)
+  expect tab.count(css(".refusal")) == 1
+  expect checker(tab, 105) == "Dev Batra" and is_pinned(tab, 105)
+  tab.click(batra)
+  expect not is_pinned(tab, 105) and tab.count(css(".refusal")) == 0
+}
