@@ -14,7 +14,7 @@ hgroup p { margin: 0; color: #c5d2c4; font-style: italic }
 
 .book {
   display: grid;
-  grid-template-columns: minmax(0, 1fr);
+  grid-template-columns: minmax(23rem, 35%) minmax(0, 1fr);
   padding: 0.8rem 1.25rem;
   border-radius: 10px;
   outline: 1px solid #e6cd9244;

@@ -1,5 +1,7 @@
+import widgets/toasts
 import widgets/tooltips
 import ./views/minutes { Minutes }
+import ./views/register { Register }
 
 view Page() {
   <div class="desk light">
@@ -10,8 +12,10 @@ view Page() {
       </hgroup>
     </header>
     <main class="book">
+      <section class="leaf left" aria-label="Councillors"><Register/></section>
       <section class="leaf right" aria-label="Minutes"><Minutes/></section>
     </main>
+    <toasts.ToastList/>
     <tooltips.Tooltips/>
   </div>
 }

@@ -1,9 +1,12 @@
 // The book that lies open, which is saved in the browser. Other files change it only through here.
 import storage
+import widgets/toasts
 import ./rules/book { Book }
 import ./rules/eligibility { Obstacle }
 import ./rules/meeting { ItemId, Seat }
 import ./rules/sample { sample_meeting }
+import ./rules/tally
+import ./rules/wording
 
 live saved = storage.slot("minute-book", Book(sample_meeting()))
 
@@ -35,3 +38,9 @@ pub fn pin(item: ItemId, seat: Seat) {
 }
 
 pub fn unpin(item: ItemId) { change(it => it.unpin(item)) }
+
+pub fn reshare() {
+  before = copy @book
+  change(it => it.reshare())
+  toasts.show(wording.moved(tally.count_moved(before, @book)))
+}

@@ -2,7 +2,7 @@
 import time
 import ./clock { show }
 import ./eligibility { Obstacle }
-import ./meeting { Heading }
+import ./meeting { Councillor, Entry, Heading }
 
 const weekdays = ["Monday", "Tuesday", "Wednesday", "Thursday", "Friday", "Saturday", "Sunday"]
 
@@ -41,4 +41,30 @@ pub fn reason(obstacle: Obstacle) -> Text {
     :withdrew_from_another(away) =>
       "was out for another item from {show(away.from)} to {show(away.to)}"
   }
+}
+
+pub fn moved(count: Int) -> Text {
+  if count == 0 {
+    "Nothing needed to move."
+  } else {
+    "{count.with_noun("item", "items")} changed hands."
+  }
+}
+
+pub fn minute_numbers(numbers: [Text]) -> Text {
+  "{if numbers.size == 1 { "minute" } else { "minutes" }} {listed(numbers)}"
+}
+
+pub fn attendance(councillor: Councillor, entries: [Entry]) -> Text {
+  if councillor.is_absent { return "Absent" }
+  var parts = List<Text>()
+  if councillor.arrived is some(minute) { parts.push("Arrived {show(minute)}") }
+  for away in councillor.stepped_out { parts.push("Out {away.text()}") }
+  if councillor.left is some(minute) { parts.push("Left {show(minute)}") }
+  interests = entries.filter(entry => councillor.has_interest_in(entry.id))
+  if interests.size > 0 {
+    parts.push("Interest in {listed(interests.map(it => "{it.number}"))}")
+  }
+
+  if parts.is_empty() { "Present throughout" } else { parts.join(" · ") }
 }

@@ -3,10 +3,18 @@
 
 .pin { display: inline-flex; gap: 0.25rem; align-items: center; color: var(--text) }
 
-p { margin: 0.4rem 0.6rem }
+p { margin: 0.4rem 0.6rem; text-align: left }
 
-.choice { display: grid; padding-left: 0.6rem; border-left: 5px solid var(--ink); line-height: 1.2 }
-.choice small { color: var(--faded) }
+.choice {
+  display: grid;
+  min-width: 11rem;
+  margin-block: 0.3rem;
+  padding-left: 0.6rem;
+  border-left: 5px solid var(--ink);
+  line-height: 1.2;
+}
+
+.choice small { color: var(--faded); font-size: 0.85rem }
 .barred { border-left-color: var(--rule) }
 .barred b { color: var(--faded); font-weight: 400; text-decoration: line-through }
 .barred small { color: var(--red-ink) }
