@@ -1,15 +1,36 @@
+import widgets/shortcuts
 import widgets/toasts
 import widgets/tooltips
+import ./desk
 import ./views/minutes { Minutes }
 import ./views/register { Register }
+import ./views/toolbar { Toolbar }
+
+type Shortcut = undo | redo
+
+const commands = [
+  shortcuts.Command { id: Shortcut.undo, label: "Undo", keys: "mod+z" },
+  shortcuts.Command { id: Shortcut.redo, label: "Redo", keys: "mod+shift+z" },
+]
 
 view Page() {
-  <div class="desk light">
+  var listener = shortcuts.Listener()
+
+  fn press(key: KeyEvent) {
+    match @listener.press(key, commands) {
+      some(:undo) => desk.step_back()
+      some(:redo) => desk.step_forward()
+      none => {}
+    }
+  }
+
+  <div class="desk light" on.keydown={press(event)}>
     <header>
       <hgroup>
         <h1>"Who Was in the Room"</h1>
         <p>"Each draft minute goes to one councillor who heard all of it."</p>
       </hgroup>
+      <Toolbar/>
     </header>
     <main class="book">
       <section class="leaf left" aria-label="Councillors"><Register/></section>

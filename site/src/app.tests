@@ -1,4 +1,5 @@
 import test_tabs { css, open_tab }
+import ./views/steps { checker, is_pinned, pin }
 
 with test_tabs
 
@@ -10,4 +11,30 @@ test "the sample opens with a checker in the margin of each item" {
   expect tab.count(css(".minute")) == 11 and tab.count(css(".checker")) == 11
   expect tab.texts(css("#minute-109 .checker")) == ["Nobody eligible"]
   expect tab.count(css(".stamp")) == 1
+}
+
+test "Undo takes back one change at a time, and a refusal isn't a change" {
+  tab = open_tab("/")
+  at_first = tab.texts(css(".checker"))
+  pin(tab, 105, "Ife Eze")
+  pinned = tab.texts(css(".checker"))
+  tab.click("Share out the rest")
+  pin(tab, 101, "Dev Batra")
+  tab.click("Undo")
+  expect tab.texts(css(".checker")) == pinned and tab.count(css(".refusal")) == 0
+  tab.press("ctrl+z")
+  expect tab.texts(css(".checker")) == at_first and tab.is_disabled("Undo")
+  tab.click("Redo")
+  expect tab.texts(css(".checker")) == pinned and is_pinned(tab, 105)
+}
+
+test "two tabs keep each other's pins, and neither can undo the other's work" {
+  (one, other) = (open_tab("/"), open_tab("/"))
+  pin(one, 105, "Ife Eze")
+  pin(other, 104, "Wilf Garrick")
+  for tab in [one, other] {
+    expect checker(tab, 105) == "Ife Eze" and checker(tab, 104) == "Wilf Garrick"
+  }
+
+  expect one.is_disabled("Undo") and not other.is_disabled("Undo")
 }

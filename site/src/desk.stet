@@ -1,5 +1,6 @@
 // The book that lies open, which is saved in the browser. Other files change it only through here.
 import storage
+import extra/undo
 import widgets/toasts
 import ./rules/book { Book }
 import ./rules/eligibility { Obstacle }
@@ -8,12 +9,21 @@ import ./rules/sample { sample_meeting }
 import ./rules/tally
 import ./rules/wording
 
-live saved = storage.slot("minute-book", Book(sample_meeting()))
+live saved = storage.slot(
+  "minute-book",
+  Book(sample_meeting()),
+  area: :unsent,
+  on.outside_change: forget_history(),
+)
+
+var history = undo.History<Book>.new(max_steps: 200)
 
 pub live book = @saved.value
 pub live meeting = @book.meeting
 pub live entries = @meeting.entries()
 pub live seats = @meeting.seats()
+pub live can_undo = @history.can_undo()
+pub live can_redo = @history.can_redo()
 
 pub data Refusal { item: ItemId, name: Text, obstacle: Obstacle }
 
@@ -22,13 +32,36 @@ pub var refusal: Refusal? = none
 
 pub fn dismiss_refusal() { @refusal = none }
 
-// Every change to the book is made on a copy, and then saved by this.
-fn change(make_change: fn(edit Book)) {
-  @saved.read_again()
-  var changed = copy @book
+// This runs when another tab changes the book, since Undo would then erase that tab's work.
+fn forget_history() {
+  @history.clear()
   @refusal = none
-  make_change(edit changed)
+}
+
+fn save(changed: Book) {
+  @refusal = none
   @saved.set(changed)
+}
+
+// Makes a change as one step of Undo, and returns the book as it was.
+fn change(make_change: fn(edit Book)) -> ignorable Book {
+  @saved.read_again()
+  before = copy @book
+  var changed = copy before
+  make_change(edit changed)
+  if changed != before { @history.record(before) }
+  save(changed)
+  before
+}
+
+pub fn step_back() {
+  var shown = copy @book
+  if @history.undo(edit shown) { save(shown) }
+}
+
+pub fn step_forward() {
+  var shown = copy @book
+  if @history.redo(edit shown) { save(shown) }
 }
 
 pub fn pin(item: ItemId, seat: Seat) {
@@ -40,7 +73,6 @@ pub fn pin(item: ItemId, seat: Seat) {
 pub fn unpin(item: ItemId) { change(it => it.unpin(item)) }
 
 pub fn reshare() {
-  before = copy @book
-  change(it => it.reshare())
+  before = change(it => it.reshare())
   toasts.show(wording.moved(tally.count_moved(before, @book)))
 }
