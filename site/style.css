@@ -51,3 +51,12 @@ body {
   letter-spacing: 0.14em;
   text-transform: uppercase;
 }
+
+/* Something in the record that may be a slip of the pen. */
+.query { color: var(--red-ink); font-size: 0.9rem }
+
+/* A row of short fields in a form. */
+.side-by-side { display: flex; gap: 0.75rem; align-items: end }
+.side-by-side > label { flex: 1; min-width: 0 }
+
+textarea { max-height: 40dvh }

@@ -2,6 +2,7 @@ import widgets/shortcuts
 import widgets/toasts
 import widgets/tooltips
 import ./desk
+import ./forms/forms { OpenForm }
 import ./views/minutes { Minutes }
 import ./views/register { Register }
 import ./views/toolbar { Toolbar }
@@ -36,6 +37,7 @@ view Page() {
       <section class="leaf left" aria-label="Councillors"><Register/></section>
       <section class="leaf right" aria-label="Minutes"><Minutes/></section>
     </main>
+    <OpenForm/>
     <toasts.ToastList/>
     <tooltips.Tooltips/>
   </div>

@@ -4,7 +4,7 @@ import extra/undo
 import widgets/toasts
 import ./rules/book { Book }
 import ./rules/eligibility { Obstacle }
-import ./rules/meeting { ItemId, Seat }
+import ./rules/meeting { ItemId, Meeting, Seat }
 import ./rules/sample { sample_meeting }
 import ./rules/tally
 import ./rules/wording
@@ -75,4 +75,20 @@ pub fn unpin(item: ItemId) { change(it => it.unpin(item)) }
 pub fn reshare() {
   before = change(it => it.reshare())
   toasts.show(wording.moved(tally.count_moved(before, @book)))
+}
+
+// Corrects the record, and says what that did to the sharing.
+pub fn revise(correct: fn(edit Meeting)) {
+  before = change(it => {
+    var corrected = copy it.meeting
+    correct(edit corrected)
+    it.revise(corrected)
+  })
+
+  for sentence in tally.lost_pins(before, @book) {
+    toasts.show(sentence, kind: :warning, duration: 0s)
+  }
+
+  moved = tally.count_moved(before, @book)
+  if moved > 0 { toasts.show(wording.moved(moved)) }
 }

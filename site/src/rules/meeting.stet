@@ -89,6 +89,13 @@ pub fn Meeting.remove_councillor(edit self, id: CouncillorId) {
   @councillors.retain((other, _) => other != id)
 }
 
+// From the start of the first item to the end of the last.
+pub fn Meeting.hours(self) -> Span? {
+  from = try @items.map((_, item) => item.span.from).min()
+  to = try @items.map((_, item) => item.span.to).max()
+  Span { from, to }
+}
+
 // An item as it stands in the minute book.
 pub data Entry { key id: ItemId, number: Int, item: Item }
 

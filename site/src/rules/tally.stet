@@ -1,6 +1,8 @@
 // What each councillor has to read, and how one sharing differs from another.
 import ./book { Book }
+import ./eligibility { obstacle }
 import ./meeting { CouncillorId, Entry }
+import ./wording
 
 pub data Share { entries: List<Entry>, words: Int }
 
@@ -20,4 +22,21 @@ pub fn count_moved(before: Book, after: Book) -> Int {
   after.checkers.count((id, checker) => {
     before.checkers.get(id)?.who() is some(was) and checker.who() is some(now) and was != now
   })
+}
+
+// A sentence for each pin that a correction has taken out of an item that's still in the book.
+pub fn lost_pins(before: Book, after: Book) -> List<Text> {
+  var sentences = List<Text>()
+  for entry in after.meeting.entries() {
+    some(:pinned(who)) = before.checkers.get(entry.id) else continue
+    found = obstacle(after.meeting, who, entry.id) else continue
+    why = match after.meeting.councillors.get(who) {
+      some(councillor) => "{councillor.name} {wording.reason(found)}"
+      none => "its checker has been removed"
+    }
+
+    sentences.push("The pin on minute {entry.number} has come out, because {why}.")
+  }
+
+  sentences
 }

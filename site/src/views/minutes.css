@@ -20,7 +20,8 @@ p, h2, h3 { margin: 0 }
 
 /* The ruled line is a shadow, since a border would cut the ribbons. */
 .minute, .pause { box-shadow: inset 0 -1px var(--rule) }
-.minute h3 { font-size: 1.15rem; font-weight: 700; letter-spacing: 0 }
+.minute h3 { padding-right: 1.6rem; font-size: 1.15rem; font-weight: 700; letter-spacing: 0 }
+.amend { position: absolute; top: 0.6rem; right: 0.5rem; color: var(--faded) }
 .minute-number { margin-right: 0.3rem; color: var(--red-ink); font-weight: 400 }
 .particulars { color: var(--faded); font-size: 0.9rem }
 .summary { margin-top: 0.25rem; line-height: 1.4; white-space: pre-line }
@@ -34,6 +35,7 @@ p, h2, h3 { margin: 0 }
   .line { grid-template-columns: minmax(0, 1fr) auto; padding: 0 0.4rem 0 0.6rem }
   .margin, .body { grid-column: 1; padding-inline: 0.7rem 0.4rem; border-left: 3px double #c4645f }
   .margin { padding-bottom: 0; border-right: 0; text-align: left }
+  .minute .amend { top: 0; right: 0 }
   .minute .body { padding-top: 0.3rem }
   .line:not(.minute) .margin { display: none }
 }

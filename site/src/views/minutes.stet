@@ -1,5 +1,7 @@
 // The right-hand page, which has the minutes.
+import icons { Icon }
 import ../desk
+import ../forms/forms
 import ../rules/clock
 import ../rules/meeting { Entry }
 import ../rules/timeline { Row }
@@ -40,13 +42,27 @@ view Title() {
 }
 
 view Minute(entry: Entry, notes: [Text]) {
+  live overlapping = desk.entries
+    .filter(other => other.id != entry.id and other.item.span.overlaps(entry.item.span))
+    .map(other => "{other.number}")
+
   <article class="line minute" id="minute-{entry.number}">
     <div class="margin"><Margin entry={entry}/></div>
     <div class="body">
       <h3><span class="minute-number">"{entry.number}"</span>" {entry.item.title}"</h3>
+      <button
+        class="ghost icon small amend"
+        aria-label="Edit minute {entry.number}"
+        on.click={forms.open(:item(entry))}
+      >
+        <Icon name={icons.pencil}/>
+      </button>
       <p class="particulars">"{entry.item.span.text()} · {wording.words(entry.item.words)}"</p>
       if not entry.item.summary.is_empty() { <p class="summary">{entry.item.summary}</p> }
       <Notes notes={notes}/>
+      if not @overlapping.is_empty() {
+        <p class="query">"Its times overlap {wording.minute_numbers(@overlapping)}."</p>
+      }
       if desk.refusal is some(refusal) and refusal.item == entry.id {
         <RefusalSlip refusal={refusal}/>
       }
@@ -71,12 +87,17 @@ view Notes(notes: [Text]) {
 }
 
 view Close() {
-  live closed_at = desk.entries.map(entry => entry.item.span.to).max()
+  live closed_at = desk.meeting.hours()?.to
 
   <div class="line close">
     <div class="margin"></div>
     <div class="body">
-      if @closed_at is some(minute) { <p>"The meeting closed at {clock.show(minute)}."</p> }
+      if @closed_at is some(minute) {
+        <p>"The meeting closed at {clock.show(minute)}."</p>
+      } else {
+        <p>"Nothing is minuted yet. Add each item with its times and its word count."</p>
+      }
+      <button on.click={forms.open(:item(none))}><Icon name={icons.plus}/>"Add an item"</button>
     </div>
     if @closed_at is some(minute) { <ribbons.Tails last_minute={minute - 1}/> }
   </div>

@@ -1,0 +1,18 @@
+// The dialog that each form is in.
+import widgets/dialog
+
+// A stray click outside doesn't close it, since that would lose what has been typed.
+pub view Frame(title: Str, problem: Text?, on.save, on.close, children: view(), buttons: view()) {
+  <dialog.AlertDialog class="frame" aria-label={title} on.close={on.close()}>
+    <form autocomplete="off" on.submit={on.save()}>
+      <h2>{title}</h2>
+      children()
+      if problem is some(text) { <p class="problem" role="alert">{text}</p> }
+      <footer>
+        <div class="other">buttons()</div>
+        <button type="button" on.click={on.close()}>"Cancel"</button>
+        <button class="primary">"Save"</button>
+      </footer>
+    </form>
+  </dialog.AlertDialog>
+}

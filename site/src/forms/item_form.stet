@@ -1,0 +1,72 @@
+import ../desk
+import ../rules/clock
+import ../rules/meeting { Entry }
+import ../rules/wording
+import ./drafts { ItemDraft }
+import ./frame { Frame }
+
+// With no entry, this adds an item.
+pub view ItemForm(entry: Entry?, on.close) {
+  var draft = if entry is some(found) { drafts.draft_of_item(found.item) } else { next_draft() }
+  var problem: Text? = none
+  live title = if entry is some(found) { "Minute {found.number}" } else { "A new item" }
+  live counted = @draft.summary.words().list().size
+
+  fn save() -> Bool {
+    item = @draft.to_item() catch found {
+      @problem = found.text
+      return false
+    }
+
+    desk.revise(it => if entry is some(found) {
+      it.amend_item(found.id, item)
+    } else {
+      _ = it.add_item(item)
+    })
+
+    true
+  }
+
+  fn save_and_go_on() {
+    if not save() { return }
+    (@draft, @problem) = (next_draft(), none)
+    Window.focus("item-title")
+  }
+
+  fn remove(found: Entry) {
+    desk.revise(it => it.remove_item(found.id))
+    on.close()
+  }
+
+  <Frame title={@title} problem={@problem} on.save={if save() { on.close() }} on.close={on.close()}>
+    <label>"Title" <input id="item-title" autofocus value={edit @draft.title}/></label>
+    <div class="side-by-side">
+      <label>"Began" <input placeholder="hh:mm" value={edit @draft.from}/></label>
+      <label>"Ended" <input placeholder="hh:mm" value={edit @draft.to}/></label>
+      <label>"Words" <input inputmode="numeric" value={edit @draft.words}/></label>
+    </div>
+    <label>
+      "Summary or full wording (optional)"
+      <textarea value={edit @draft.summary}></textarea>
+    </label>
+    if @counted > 0 {
+      <div>
+        <button type="button" class="link" on.click={@draft.words = "{@counted}"}>
+          "Use its length, {wording.words(@counted)}"
+        </button>
+      </div>
+    }
+    view buttons() {
+      if entry is some(found) {
+        <button type="button" class="ghost danger" on.click={remove(found)}>"Remove"</button>
+      } else {
+        <button type="button" on.click={save_and_go_on()}>"Save and add another"</button>
+      }
+    }
+  </Frame>
+}
+
+// A new item most likely began as the last one ended.
+fn next_draft() -> ItemDraft {
+  ItemDraft { from: desk.meeting.hours().map(span => clock.show(span.to)) else "" }
+}
