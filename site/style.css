@@ -59,4 +59,6 @@ body {
 .side-by-side { display: flex; gap: 0.75rem; align-items: end }
 .side-by-side > label { flex: 1; min-width: 0 }
 
+.labelled { display: grid; gap: 0.35rem }
+
 textarea { max-height: 40dvh }

@@ -1,7 +1,8 @@
 // What's typed into the forms, and how it's read into the record.
+import text_search
 import unicode
 import ../rules/clock { Minute, Span, show }
-import ../rules/meeting { Item, Words, max_words }
+import ../rules/meeting { Councillor, Entry, Item, ItemId, Words, max_words }
 
 pub data Problem { text: Text }
 
@@ -54,4 +55,85 @@ fn read_span(typed_from: Str, typed_to: Str, what: Str) -> Span {
 
 fn read_time(typed: Str, when: Str) -> Minute {
   clock.parse(typed) else fail Problem { text: "Give the time {when}, such as 19:30 or 7.30pm." }
+}
+
+pub data SpanDraft { from: Text = "", to: Text = "" }
+
+pub data CouncillorDraft {
+  name: Text,
+  is_absent: Bool,
+  arrived: Text,
+  left: Text,
+  stepped_out: List<SpanDraft>,
+  withdrew_from: List<Text>,
+  stayed_for: List<Text>,
+}
+
+pub fn draft_of_councillor(councillor: Councillor, entries: [Entry]) -> CouncillorDraft {
+  CouncillorDraft {
+    name: councillor.name,
+    is_absent: councillor.is_absent,
+    arrived: councillor.arrived.map(minute => show(minute)) else "",
+    left: councillor.left.map(minute => show(minute)) else "",
+    stepped_out: councillor.stepped_out.map(it => SpanDraft {
+      from: show(it.from),
+      to: show(it.to),
+    }),
+    withdrew_from: entries.filter(it => councillor.withdrew_from.has(it.id)).map(label_of),
+    stayed_for: entries.filter(it => councillor.stayed_for.has(it.id)).map(label_of),
+  }
+}
+
+pub fn CouncillorDraft.to_councillor(self, other_names: [Text], entries: [Entry]) -> Councillor {
+  name = read_name(@name, other_names)
+  withdrew_from = @withdrew_from.map(typed => read_item(typed, entries))
+  stayed_for = @stayed_for.map(typed => read_item(typed, entries))
+  if stayed_for.any(id => withdrew_from.has(id)) {
+    fail Problem { text: "They can’t have both withdrawn from an item and stayed for it." }
+  }
+
+  // An absentee's interests are kept, in case the absence turns out to be the mistake.
+  councillor = Councillor { name, withdrew_from, stayed_for }
+  if @is_absent { return Councillor { ..councillor, is_absent: true } }
+
+  (arrived, left) =
+    (read_time_if_given(@arrived, "they arrived"), read_time_if_given(@left, "they left"))
+  if arrived is some(from) and left is some(to) and from >= to {
+    fail Problem {
+      text: "They have to leave after they arrive. If they came back, add a time out of the room.",
+    }
+  }
+
+  filled_in = @stepped_out.filter(it => not it.from.is_blank() or not it.to.is_blank())
+  stepped_out = filled_in.map(it => read_span(it.from, it.to, "the absence"))
+  Councillor { ..councillor, arrived, left, stepped_out }
+}
+
+pub fn label_of(entry: Entry) -> Text { "{entry.number} {entry.item.title}" }
+
+// An item is named by its label, its number, or a part of its title that no other has.
+fn read_item(typed: Str, entries: [Entry]) -> ItemId {
+  if entries.first_where(it => label_of(it) == typed) is some(entry) { return entry.id }
+  matching = match typed.trim().to_int() {
+    some(number) => entries.filter(it => it.number == number)
+    none => entries.filter(it => text_search.contains(it.item.title, typed))
+  }
+
+  [entry] = matching else fail Problem { text: "Which item is “{typed}”? Choose it from the list." }
+  entry.id
+}
+
+// The margin has only a name, so two councillors can't share one.
+pub fn read_name(typed: Str, other_names: [Text]) -> Text {
+  name = tidy(typed)
+  if name.is_empty() { fail Problem { text: "Give the councillor a name." } }
+  if other_names.any(other => unicode.name_key(other) == unicode.name_key(name)) {
+    fail Problem { text: "There’s already a councillor called {name}." }
+  }
+
+  name
+}
+
+fn read_time_if_given(typed: Str, when: Str) -> Minute? {
+  if typed.is_blank() { none } else { read_time(typed, when) }
 }

@@ -1,4 +1,5 @@
-// The dialog that each form is in.
+// What the forms share.
+import widgets/combobox
 import widgets/dialog
 
 // A stray click outside doesn't close it, since that would lose what has been typed.
@@ -15,4 +16,8 @@ pub view Frame(title: Str, problem: Text?, on.save, on.close, children: view(), 
       </footer>
     </form>
   </dialog.AlertDialog>
+}
+
+pub fn as_options(labels: [Text]) -> List<combobox.Option> {
+  labels.map(label => combobox.Option { value: label, label })
 }

@@ -60,3 +60,9 @@ fn interests(meeting: Meeting, id: ItemId) -> List<Text> {
 
   notes
 }
+
+// A councillor's times that fall before the first item or after the last, and so may be mistyped.
+pub fn stray_times(meeting: Meeting, councillor: Councillor) -> List<Text> {
+  hours = meeting.hours() else return []
+  movements(councillor).filter(it => it.0 < hours.from or it.0 > hours.to).map(it => show(it.0))
+}

@@ -20,16 +20,20 @@ small { color: var(--faded); font-size: 0.85rem }
 
 .person {
   display: grid;
-  width: 100%;
+  position: relative;
   padding: 0 0.7rem;
   border-left: 6px solid var(--ink);
-  border-radius: 0;
   line-height: 1.25;
   overflow-wrap: anywhere;
   text-align: left;
 }
 
-.name { font-size: 1.05rem }
+.name { position: static; display: block; font-size: 1.05rem; font-weight: 700; text-align: left; white-space: normal; cursor: pointer }
+.name:hover { color: var(--ink) }
+.name :global(svg) { margin-left: 0.45rem; color: var(--faded); font-size: 0.7rem }
+
+/* The whole entry can be pressed, and not just the name. */
+.name::after { content: ""; position: absolute; inset: 0 }
 
 .load { display: grid; grid-template-columns: 1fr auto; gap: 0.15rem 0.5rem; align-items: baseline }
 .numbers { text-align: left }

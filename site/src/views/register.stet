@@ -3,20 +3,22 @@ import fields
 import icons { Icon }
 import extra/data_table
 import ../desk
+import ../forms/forms
+import ../rules/meeting { Seat }
 import ../rules/tally { share_of }
+import ../rules/timeline
 import ../rules/wording
 import ./ink { ink }
 
-data Line { id: Int, ink: Int, name: Text, attendance: Text, minutes: Text, words: Int }
+// A row of the table. `place` is the councillor's position among the seats.
+data Line { place: Int, name: Text, minutes: Text, words: Int }
 pub Line is fields.Fields
 
 live lines = desk.seats.map(seat => {
   share = share_of(desk.book, seat.id)
   Line {
-    id: Int(seat.id),
-    ink: ink(seat),
+    place: seat.place,
     name: seat.councillor.name,
-    attendance: wording.attendance(seat.councillor, desk.entries),
     minutes: share.numbers().join(", "),
     words: share.words,
   }
@@ -34,12 +36,13 @@ pub view Register() {
 }
 
 view Reading() {
+  var query = data_table.Query { page_size: 100 }
   live columns = [
     data_table.column("name", "Councillor", cell_class: "wrap"),
     data_table.column("words", "Words to read", cell_class: "wrap"),
   ]
-  live table = data_table.table(@lines, line => "{line.id}", @columns, is_paged: false)
-  live most = max(1, @lines.map(line => line.words).max() else 0)
+  live table =
+    data_table.table(@lines, line => "{line.place}", @columns, @query, on.query: @query = value)
 
   <data_table.Table
     table={@table}
@@ -48,20 +51,41 @@ view Reading() {
     class="reading"
   >
     view cell(line, field) {
-      if field == "name" {
-        <div class="person ink-{line.ink}">
-          <b class="name">{line.name}</b>
-          <small class="attendance">{line.attendance}</small>
-        </div>
-      } else {
-        <div class="load ink-{line.ink}">
-          <small class="numbers">{line.minutes}</small>
-          <span class="words">{line.words.with_commas()}</span>
-          <meter aria-label="Reading for {line.name}" max={@most} value={line.words}></meter>
-        </div>
+      if desk.seats.get(line.place) is some(seat) {
+        if field == "name" { <Person seat={seat}/> } else { <Load seat={seat} line={line}/> }
       }
     }
   </data_table.Table>
+  if @table.page_count > 1 { <data_table.Footer table={@table}/> }
+}
+
+view Person(seat: Seat) {
+  live strays = timeline.stray_times(desk.meeting, seat.councillor)
+
+  <div class="person ink-{ink(seat)}">
+    <button
+      class="plain name"
+      aria-label="Edit {seat.councillor.name}"
+      on.click={forms.open(:councillor(seat))}
+    >
+      {seat.councillor.name}
+      <Icon name={icons.pencil}/>
+    </button>
+    <small class="attendance">{wording.attendance(seat.councillor, desk.entries)}</small>
+    if not @strays.is_empty() {
+      <p class="query">"Outside the meeting’s hours: {wording.listed(@strays)}"</p>
+    }
+  </div>
+}
+
+view Load(seat: Seat, line: Line) {
+  live most = max(1, @lines.map(other => other.words).max() else 0)
+
+  <div class="load ink-{ink(seat)}">
+    <small class="numbers">{line.minutes}</small>
+    <span class="words">{line.words.with_commas()}</span>
+    <meter aria-label="Reading for {line.name}" max={@most} value={line.words}></meter>
+  </div>
 }
 
 view Balance() {

@@ -1,0 +1,93 @@
+import test_tabs { css, open_tab, role }
+import ../views/steps { checker, is_pinned, pin }
+
+with test_tabs
+
+test "an interest that's declared late takes the item away, even if it's pinned" {
+  tab = open_tab("/")
+  pin(tab, 105, "Joan Corrigan")
+  tab.click("Edit Joan Corrigan")
+  tab.type(each("Declared an interest, and withdrew", "Declared an interest, but stayed"), "budg")
+  tab.click(role(:option, "105 Budget and precept"))
+  tab.click("Name")
+  tab.click("Save")
+  expect checker(tab, 105) != "Joan Corrigan" and not is_pinned(tab, 105)
+  expect tab.is_visible(
+    "The pin on minute 105 has come out, because Joan Corrigan declared an interest in it."
+  )
+}
+
+test "an interest that's typed but never picked isn't silently dropped" {
+  tab = open_tab("/")
+  tab.click("Edit Joan Corrigan")
+  tab.type("Declared an interest, and withdrew", each("105", "precept"))
+  tab.click("Save")
+  expect checker(tab, 105) != "Joan Corrigan"
+  expect tab.texts(css(".ink-2 .attendance")) == ["Left 20:52 · Interest in 105"]
+}
+
+test "an interest that names no item, or several, is refused" {
+  tab = open_tab("/")
+  typed = each("5", "meeting")
+  tab.click("Edit Joan Corrigan")
+  tab.type("Declared an interest, and withdrew", typed)
+  tab.click("Name")
+  tab.click("Save")
+  expect tab.is_visible("Which item is “{typed}”? Choose it from the list.")
+}
+
+test "an item with nobody eligible gets a checker once someone is found to have heard it" {
+  tab = open_tab("/")
+  tab.click("Edit Joan Corrigan")
+  tab.type("Left early at", "")
+  tab.click("Save")
+  expect checker(tab, 109) == "Joan Corrigan" and tab.count(css(".unchecked")) == 0
+  expect tab.texts(css(".ink-2 .attendance")) == ["Present throughout"]
+}
+
+test "a half-filled time out is refused, a blank one is ignored, and one can be removed" {
+  tab = open_tab("/")
+  tab.click("Edit Wilf Garrick")
+  tab.click("Add a time out of the room")
+  tab.click("Add a time out of the room")
+  tab.type(css("#stepped-out-1"), "21:00")
+  tab.click("Save")
+  expect tab.is_visible("Give the time the absence ended, such as 19:30 or 7.30pm.")
+  tab.type(css("#came-back-1"), "21:02")
+  tab.click("Remove time out 1")
+  tab.click("Save")
+  expect tab.texts(css(".ink-5 .attendance")) == ["Out 21:00–21:02 · Interest in 109"]
+}
+
+test "a name that's taken, or leaving before arriving, is refused" {
+  tab = open_tab("/")
+  tab.click("Edit Dev Batra")
+  tab.type("Left early at", "19:00")
+  tab.click("Save")
+  expect tab.has_text(css(".problem"), "They have to leave after they arrive.")
+  tab.type("Name", " ife  EZE")
+  tab.click("Save")
+  expect tab.is_visible("There’s already a councillor called ife EZE.")
+}
+
+test "a time outside the meeting's hours is queried" {
+  tab = open_tab("/")
+  tab.click("Edit Dev Batra")
+  tab.type("Arrived late at", "07:18")
+  tab.click("Save")
+  expect tab.texts(css(".person .query")) == ["Outside the meeting’s hours: 07:18"]
+}
+
+test "someone who's absent or removed has nothing to read" {
+  tab = open_tab("/")
+  pin(tab, 104, "Dev Batra")
+  tab.click("Edit Ife Eze")
+  tab.click("Absent from the whole meeting")
+  tab.click("Save")
+  expect tab.texts(css(".ink-4 .words")) == ["0"] and is_pinned(tab, 104)
+  tab.click("Edit Dev Batra")
+  tab.click("Remove")
+  expect tab.is_visible("The pin on minute 104 has come out, because its checker has been removed.")
+  expect not tab.texts(css(".checker")).any(name => name == "Dev Batra" or name == "Ife Eze")
+  expect tab.count(css(".signature")) == 10
+}
