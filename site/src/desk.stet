@@ -1,6 +1,7 @@
 // The book that lies open, which is saved in the browser. Other files change it only through here.
 import storage
 import extra/undo
+import widgets/dialog
 import widgets/toasts
 import ./rules/book { Book }
 import ./rules/eligibility { Obstacle }
@@ -22,6 +23,7 @@ pub live book = @saved.value
 pub live meeting = @book.meeting
 pub live entries = @meeting.entries()
 pub live seats = @meeting.seats()
+pub live is_sample = @meeting == sample_meeting()
 pub live can_undo = @history.can_undo()
 pub live can_redo = @history.can_redo()
 
@@ -91,4 +93,23 @@ pub fn revise(correct: fn(edit Meeting)) {
 
   moved = tally.count_moved(before, @book)
   if moved > 0 { toasts.show(wording.moved(moved)) }
+}
+
+// Undo doesn't outlast a reload, so this asks before it puts away any work of the clerk's own.
+pub action open_instead(other: Book) {
+  skip if running
+
+  is_her_work = not @is_sample and @entries.size + @seats.size > 0
+  detail = "This browser keeps one meeting at a time."
+  if is_her_work
+      and not await dialog.confirm(
+        "Replace this meeting?",
+        detail: detail,
+        accept: "Replace",
+        is_destructive: true,
+      ) {
+    return
+  }
+
+  change(it => it = other)
 }

@@ -123,8 +123,15 @@ fn read_item(typed: Str, entries: [Entry]) -> ItemId {
   entry.id
 }
 
+pub fn read_new_names(typed: [Text], known: List<Text>) -> List<Text> {
+  if typed.is_empty() { fail Problem { text: "Give at least one name." } }
+  var names = List<Text>()
+  for name in typed { names.push(read_name(name, known + names)) }
+  names
+}
+
 // The margin has only a name, so two councillors can't share one.
-pub fn read_name(typed: Str, other_names: [Text]) -> Text {
+fn read_name(typed: Str, other_names: [Text]) -> Text {
   name = tidy(typed)
   if name.is_empty() { fail Problem { text: "Give the councillor a name." } }
   if other_names.any(other => unicode.name_key(other) == unicode.name_key(name)) {

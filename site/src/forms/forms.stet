@@ -2,8 +2,10 @@
 import ../rules/meeting { Entry, Seat }
 import ./councillor_form { CouncillorForm }
 import ./item_form { ItemForm }
+import ./heading_form { HeadingForm }
+import ./names_form { NamesForm }
 
-pub type Choice = item(Entry?) | councillor(Seat)
+pub type Choice = item(Entry?) | councillor(Seat) | names | heading
 
 var chosen: Choice? = none
 
@@ -13,6 +15,8 @@ pub view OpenForm() {
   match @chosen {
     some(:item(entry)) => <ItemForm key={entry?.id} entry={entry} on.close={@chosen = none}/>
     some(:councillor(seat)) => <CouncillorForm key={seat.id} seat={seat} on.close={@chosen = none}/>
+    some(:names) => <NamesForm on.close={@chosen = none}/>
+    some(:heading) => <HeadingForm on.close={@chosen = none}/>
     none => {}
   }
 }

@@ -12,8 +12,7 @@ pub CouncillorId is Json
 pub const max_words = 99_999
 pub type Words = Int where 1 <= it <= max_words
 
-pub const max_first_number = 99_999
-pub type FirstNumber = Int where 1 <= it <= max_first_number
+pub type FirstNumber = Int where 1 <= it <= 99_999, "Give a number from 1 to 99,999."
 
 pub data Heading {
   council: Text = "",
@@ -53,6 +52,15 @@ pub type Meeting {
 pub Meeting is Json
 
 pub fn Meeting.new() -> Meeting { Meeting { items: Map(), councillors: Map(), next_id: 1 } }
+
+// An empty meeting of the same council, whose minutes are numbered on from this one's.
+pub fn Meeting.following(self) -> Meeting {
+  var next = Meeting()
+  first_number = FirstNumber.of(@heading.first_number + @items.size) else 1
+  next.heading = Heading { ..@heading, date: none, first_number }
+  for _, councillor in @councillors { next.add_councillor(Councillor { name: councillor.name }) }
+  next
+}
 
 pub fn Meeting.add_item(edit self, take item: Item) -> ignorable ItemId {
   id = ItemId(@next_id)

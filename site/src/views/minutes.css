@@ -1,7 +1,8 @@
 p, h2, h3 { margin: 0 }
 
-.title { padding: 2rem 1.5rem 1rem; text-align: center; overflow-wrap: anywhere }
+.title { position: relative; align-self: center; padding: 2rem 2.8rem 1rem; text-align: center; overflow-wrap: anywhere }
 .title h2 { margin: 0.2rem 0; font-size: clamp(1.5rem, 4.4cqw, 2.2rem); font-weight: 400 }
+.title .amend { top: 3.7rem }
 .occasion { font-style: italic }
 
 .line { display: grid; grid-template-columns: 11rem minmax(0, 1fr) auto; padding-right: 1.5rem }

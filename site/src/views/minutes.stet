@@ -38,6 +38,14 @@ view Title() {
       if @heading.council.is_empty() { "Minute book" } else { {@heading.council} }
     </h2>
     <p class="occasion">{wording.occasion(@heading)}</p>
+    <button
+      class="ghost icon small amend"
+      aria-label="Edit the heading"
+      data-tip="Edit the heading"
+      on.click={forms.open(:heading)}
+    >
+      <Icon name={icons.pencil}/>
+    </button>
   </header>
 }
 

@@ -43,7 +43,10 @@ meter::-webkit-meter-bar { height: 0.5rem; border: 0; border-radius: 0; backgrou
 meter::-webkit-meter-optimum-value { border-radius: 0; background: var(--ink) }
 meter::-moz-meter-bar { border-radius: 0; background: var(--ink) }
 
-.balance { display: grid; gap: 0.6rem; justify-items: center; text-align: center }
+.add { justify-self: center }
+.aside { color: var(--faded); font-size: 0.95rem; text-align: center }
+
+.balance { padding-top: 1rem; border-top: 3px double var(--rule); display: grid; gap: 0.6rem; justify-items: center; text-align: center }
 .verdict { font-style: italic }
 .unchecked { color: var(--red-ink) }
 

@@ -1,6 +1,10 @@
 // The buttons that lie on the desk, above the book.
 import icons { Icon }
+import widgets/menus
 import ../desk
+import ../rules/book { Book }
+import ../rules/meeting { Meeting }
+import ../rules/sample { sample_meeting }
 
 pub view Toolbar() {
   <div class="toolbar">
@@ -22,5 +26,21 @@ pub view Toolbar() {
     >
       <Icon name={icons.redo_2}/>
     </button>
+    <MeetingsMenu/>
   </div>
+}
+
+view MeetingsMenu() {
+  <menus.Menu class="ghost tool">
+    view label() { <Icon name={icons.book_open}/>"Meetings" }
+    <menus.MenuItem on.click={desk.open_instead(Book(desk.meeting.following()))}>
+      "Start the next meeting"
+    </menus.MenuItem>
+    <menus.MenuItem on.click={desk.open_instead(Book(Meeting()))}>
+      "Start a blank book"
+    </menus.MenuItem>
+    <menus.MenuItem on.click={desk.open_instead(Book(sample_meeting()))}>
+      "Show the sample meeting"
+    </menus.MenuItem>
+  </menus.Menu>
 }

@@ -1,0 +1,72 @@
+import test_tabs { BrowserTab, css, open_tab }
+import ./steps { checker, is_pinned, pin }
+
+with test_tabs
+
+fn choose(tab: BrowserTab, command: Str) {
+  tab.click("Meetings")
+  tab.click(command)
+}
+
+fn add_item(tab: BrowserTab, title: Str, from: Str, to: Str, words: Int) {
+  tab.click("Add an item")
+  tab.type("Title", title)
+  tab.type("Began", from)
+  tab.type("Ended", to)
+  tab.type("Words", "{words}")
+  tab.click("Save")
+}
+
+test "a clerk enters a meeting of her own, from a blank book" {
+  tab = open_tab("/")
+  choose(tab, "Start a blank book")
+  expect tab.count(css(".minute")) == 0 and tab.has_text(css(".register"), "Nobody is here yet.")
+  tab.click("Edit the heading")
+  tab.type("Council", "Little Snoring")
+  tab.type("Date", "2027-03-01")
+  tab.type("First minute number", "7")
+  tab.click("Save")
+  expect tab.is_visible("Little Snoring") and tab.is_visible("Monday 1 March 2027")
+
+  add_item(tab, "Bins", "23:00", "23:30", 100)
+  add_item(tab, "Bells", "23:30", "00:10", 200)
+  add_item(tab, "Budget", "00:10", "00:40", 300)
+  expect tab.count(css(".stamp")) == 3
+  tab.click("Add councillors")
+  tab.paste("Names", "Ada Pike\nBo Quill\n")
+  tab.click("Save")
+  expect tab.texts(css(".words")) == ["300", "300"]
+  expect checker(tab, 7) == checker(tab, 8) and checker(tab, 8) != checker(tab, 9)
+}
+
+test "new councillors need names that aren't taken" {
+  tab = open_tab("/")
+  tab.click("Add councillors")
+  tab.click("Save")
+  expect tab.is_visible("Give at least one name.")
+  tab.paste("Names", "Ada Pike, ada pike,")
+  tab.click("Save")
+  expect tab.is_visible("There’s already a councillor called ada pike.")
+}
+
+test "the next meeting keeps the councillors and the numbering, but no attendance or pins" {
+  tab = open_tab("/")
+  pin(tab, 101, "Ife Eze")
+  choose(tab, "Start the next meeting")
+  add_item(tab, "Apologies", "19:00", "19:05", 50)
+  expect tab.texts(css(".minute h3")) == ["112 Apologies"] and not is_pinned(tab, 112)
+  expect tab.count(css(".attendance", text: "Present throughout")) == 6
+}
+
+test "her own work is replaced only if she agrees, and Undo brings it back" {
+  tab = open_tab("/")
+  add_item(tab, "Staffing", "21:30", "21:40", 50)
+  choose(tab, "Start a blank book")
+  tab.click("Cancel")
+  expect tab.count(css(".minute")) == 12
+  choose(tab, "Show the sample meeting")
+  tab.click("Replace")
+  expect tab.count(css(".minute")) == 11
+  tab.click("Undo")
+  expect tab.count(css(".minute")) == 12
+}
