@@ -62,3 +62,10 @@ body {
 .labelled { display: grid; gap: 0.35rem }
 
 textarea { max-height: 40dvh }
+
+/* On paper there's just the book. The plain buttons stay, since they hold people's names. */
+@media print {
+  :root { --paper: white; --background: white }
+  body { background: none }
+  main button:not(.plain, th *), .sample, .refusal, .key li:last-child { display: none !important }
+}

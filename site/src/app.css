@@ -44,3 +44,11 @@ hgroup p { margin: 0; color: #c5d2c4; font-style: italic }
   .book { grid-template-columns: minmax(0, 1fr); gap: 0.4rem; padding: 0.4rem; outline: none }
   .leaf { --gutter: none; min-height: 0; box-shadow: none }
 }
+
+@media print {
+  header { display: none }
+  .desk { padding: 0 }
+  .book { display: block; padding: 0; outline: none; background: none; box-shadow: none }
+  .leaf { --gutter: none; display: block; min-height: 0; box-shadow: none }
+  .left { break-after: page }
+}

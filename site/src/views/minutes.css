@@ -40,3 +40,8 @@ p, h2, h3 { margin: 0 }
   .minute .body { padding-top: 0.3rem }
   .line:not(.minute) .margin { display: none }
 }
+
+@media print {
+  .line { break-inside: avoid }
+  .heads { position: static }
+}

@@ -5,8 +5,11 @@ import ../desk
 import ../rules/book { Book }
 import ../rules/meeting { Meeting }
 import ../rules/sample { sample_meeting }
+import ./note { Note }
 
 pub view Toolbar() {
+  var shows_note = false
+
   <div class="toolbar">
     <button
       class="ghost icon tool"
@@ -27,7 +30,14 @@ pub view Toolbar() {
       <Icon name={icons.redo_2}/>
     </button>
     <MeetingsMenu/>
+    <button class="ghost tool wide-only" on.click={Window.print()}>
+      <Icon name={icons.printer}/>"Print"
+    </button>
+    <button class="ghost tool" on.click={@shows_note = true}>
+      <Icon name={icons.mail}/>"Covering note"
+    </button>
   </div>
+  if @shows_note { <Note on.close={@shows_note = false}/> }
 }
 
 view MeetingsMenu() {

@@ -1,0 +1,17 @@
+.note { width: 38rem; background: var(--paper) }
+
+h2 { margin: 0; font-size: 1.45rem; font-weight: 400 }
+
+pre {
+  max-height: 55dvh;
+  margin: 0.8rem 0;
+  padding: 1rem 1.2rem;
+  overflow: auto;
+  border: 1px solid var(--rule);
+  background: var(--paper-light);
+  font: inherit;
+  line-height: 1.35;
+  white-space: pre-wrap;
+}
+
+footer { display: flex; gap: 0.5rem; justify-content: end }
