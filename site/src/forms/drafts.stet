@@ -123,11 +123,11 @@ fn read_item(typed: Str, entries: [Entry]) -> ItemId {
   entry.id
 }
 
-pub fn read_new_names(typed: [Text], known: List<Text>) -> List<Text> {
+pub fn read_new_names(typed: [Text], known: [Text]) -> List<Text> {
   if typed.is_empty() { fail Problem { text: "Give at least one name." } }
-  var names = List<Text>()
-  for name in typed { names.push(read_name(name, known + names)) }
-  names
+  var names: List<Text> = copy known
+  for name in typed { names.push(read_name(name, names)) }
+  names[known.size..]
 }
 
 // The margin has only a name, so two councillors can't share one.

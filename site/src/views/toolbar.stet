@@ -1,6 +1,9 @@
 // The buttons that lie on the desk, above the book.
+import browser
 import icons { Icon }
+import json
 import widgets/menus
+import widgets/toasts
 import ../desk
 import ../rules/book { Book }
 import ../rules/meeting { Meeting }
@@ -41,6 +44,9 @@ pub view Toolbar() {
 }
 
 view MeetingsMenu() {
+  // A new key replaces the field, so that the same file can be chosen again.
+  var files_chosen = 0
+
   <menus.Menu class="ghost tool">
     view label() { <Icon name={icons.book_open}/>"Meetings" }
     <menus.MenuItem on.click={desk.open_instead(Book(desk.meeting.following()))}>
@@ -52,5 +58,39 @@ view MeetingsMenu() {
     <menus.MenuItem on.click={desk.open_instead(Book(sample_meeting()))}>
       "Show the sample meeting"
     </menus.MenuItem>
+    <menus.MenuItem on.click={download()}>"Save to a file"</menus.MenuItem>
+    <menus.MenuItem on.click={Window.click_match("#book-file", 0)}>"Open a file"</menus.MenuItem>
   </menus.Menu>
+  <input
+    type="file"
+    id="book-file"
+    aria-label="The file to open"
+    accept=".json"
+    hidden
+    key={@files_chosen}
+    on.change={
+      for file in event.files { open_file(file) }
+      @files_chosen += 1
+    }
+  />
+}
+
+fn download() {
+  name = if desk.meeting.heading.date is some(date) {
+    "minutes-{date}.json"
+  } else {
+    "minutes.json"
+  }
+
+  Files.download(File([json.encode(desk.book)], name))
+}
+
+action open_file(file: File) {
+  skip if running
+
+  if await Files.read_text(file) is some(text) and json.try_decode<Book>(text) is some(opened) {
+    desk.open_instead(opened)
+  } else {
+    toasts.show("That file isn’t a minute book, or it has been damaged.", kind: :error)
+  }
 }

@@ -70,3 +70,24 @@ test "her own work is replaced only if she agrees, and Undo brings it back" {
   tab.click("Undo")
   expect tab.count(css(".minute")) == 12
 }
+
+test "a book that's saved to a file opens in another browser, with its pins" {
+  tab = open_tab("/")
+  pin(tab, 105, "Ife Eze")
+  choose(tab, "Save to a file")
+  [saved] = tab.downloads() else panic("there should be one download")
+  expect saved.name == "minutes-2027-01-05.json"
+
+  other = open_tab("/", browser: "other")
+  other.add_file(saved.name, "application/json", saved.body)
+  other.type(css("#book-file"), saved.name)
+  expect checker(other, 105) == "Ife Eze" and is_pinned(other, 105)
+}
+
+test "any other file is refused, and the book stays" {
+  tab = open_tab("/")
+  tab.add_file("other.json", "application/json", "[]".bytes)
+  tab.type(css("#book-file"), "other.json")
+  expect tab.is_visible("That file isn’t a minute book, or it has been damaged.")
+  expect tab.count(css(".minute")) == 11
+}
