@@ -17,6 +17,9 @@
   --background: var(--paper-light);
   --card: var(--paper-light);
   --popover: var(--paper-light);
+  --secondary: var(--paper-dark);
+  --muted: var(--paper-dark);
+  --border: var(--rule);
   --accent: var(--paper-dark);
   --muted-foreground: var(--faded);
   --font-sans: "Iowan Old Style", "Palatino Linotype", Palatino, Georgia, "Liberation Serif", serif;
@@ -25,7 +28,11 @@
   --radius: 4px;
 }
 
+/* What's scrolled to stays clear of the ribbons' names above, and of the floating button below. */
+html { scroll-padding-block: 7rem 4.5rem }
+
 body {
+  min-height: 100dvh;
   color: var(--text);
   background: radial-gradient(90rem 40rem at 50% 0, #2b4c3f, transparent) no-repeat var(--baize);
 }
@@ -67,5 +74,5 @@ textarea { max-height: 40dvh }
 @media print {
   :root { --paper: white; --background: white }
   body { background: none }
-  main button:not(.plain, th *), .sample, .refusal, .key li:last-child { display: none !important }
+  main button:not(.plain, th *), .refusal, .key li:last-child { display: none !important }
 }

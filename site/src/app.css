@@ -1,4 +1,10 @@
-.desk { max-width: 86rem; margin: 0 auto; padding: 1.25rem 1.5rem 6rem; background: none; color: inherit }
+.desk {
+  max-width: 86rem;
+  margin: 0 auto;
+  padding: 1.25rem 1.5rem 6rem;
+  background: none;
+  color: inherit;
+}
 
 header {
   display: flex;
@@ -43,6 +49,7 @@ hgroup p { margin: 0; color: #c5d2c4; font-style: italic }
   .desk { padding: 1rem 0.25rem 5rem }
   .book { grid-template-columns: minmax(0, 1fr); gap: 0.4rem; padding: 0.4rem; outline: none }
   .leaf { --gutter: none; min-height: 0; box-shadow: none }
+  .right { order: -1 }
 }
 
 @media print {

@@ -1,4 +1,9 @@
-import test_tabs { css, open_tab }
+import json
+import test_tabs { BrowserTab, css, open_tab }
+import ./rules/book { Book }
+import ./rules/clock { Span }
+import ./rules/meeting { Councillor, Item }
+import ./rules/sample { sample_meeting }
 import ./views/steps { checker, is_pinned, pin }
 
 with test_tabs
@@ -37,4 +42,38 @@ test "two tabs keep each other's pins, and neither can undo the other's work" {
   }
 
   expect one.is_disabled("Undo") and not other.is_disabled("Undo")
+}
+
+// The sample, grown to 16 councillors and 30 items.
+fn open_large_meeting() -> BrowserTab {
+  var meeting = sample_meeting()
+  for surname in "Hale Iqbal Jory Kemp Lyle Moss Nuttall Okoro Pym Featherstonehaugh".words() {
+    meeting.add_councillor(Councillor { name: "Alex {surname}" })
+  }
+
+  for n in 0..19 {
+    span = Span { from: clock.at(21, 30) + n, to: clock.at(21, 31) + n }
+    meeting.add_item(Item { title: "Other business", span, words: 100 + 23 * n })
+  }
+
+  tab = open_tab("/")
+  tab.add_file("large.json", "application/json", json.encode(Book(meeting)).bytes)
+  tab.type(css("#book-file"), "large.json")
+  tab
+}
+
+test "a large meeting isn't called as even as possible, and still fits a phone" {
+  set_time_limit(120s)
+  tab = open_large_meeting()
+  expect tab.is_visible("This is the most even sharing found. There are too many to try them all.")
+  expect tab.count(css(".signature")) == 30
+  tab.resize(360, 800)
+  expect not tab.overflows_horizontally(css("html"))
+}
+
+test "pressing and typing at random breaks nothing" {
+  set_time_limit(120s)
+  tab = open_tab("/")
+  tab.run_random_steps(120)
+  expect tab.count(css(".checker")) == tab.count(css(".minute"))
 }

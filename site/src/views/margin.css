@@ -1,4 +1,12 @@
-.chooser { display: inline-block; width: auto; max-width: 100%; padding: 0.1rem 0.2rem; text-align: inherit; cursor: pointer }
+.chooser {
+  display: inline-block;
+  width: auto;
+  max-width: 100%;
+  padding: 0.1rem 0.2rem;
+  text-align: inherit;
+  cursor: pointer;
+}
+
 .chooser:hover .signature { text-decoration: underline 1px; text-underline-offset: 0.2em }
 
 .pin { display: inline-flex; gap: 0.25rem; align-items: center; color: var(--text) }

@@ -52,7 +52,9 @@ view Choice(entry: Entry, seat: Seat, is_pinned: Bool) {
 
 // It lies over the item, so that the ribbons don't shift under the pointer.
 pub view RefusalSlip(refusal: desk.Refusal) {
-  <div class="refusal">
+  task bring_into_sight { Window.scroll_into_view("refusal") }
+
+  <div class="refusal" id="refusal">
     <p role="alert">
       <strong>"Not pinned."</strong>" {refusal.name} {wording.reason(refusal.obstacle)}."
     </p>

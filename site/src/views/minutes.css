@@ -1,6 +1,13 @@
 p, h2, h3 { margin: 0 }
 
-.title { position: relative; align-self: center; padding: 2rem 2.8rem 1rem; text-align: center; overflow-wrap: anywhere }
+.title {
+  position: relative;
+  align-self: center;
+  padding: 2rem 2.8rem 1rem;
+  text-align: center;
+  overflow-wrap: anywhere;
+}
+
 .title h2 { margin: 0.2rem 0; font-size: clamp(1.5rem, 4.4cqw, 2.2rem); font-weight: 400 }
 .title .amend { top: 3.7rem }
 .occasion { font-style: italic }
@@ -23,10 +30,19 @@ p, h2, h3 { margin: 0 }
 .minute, .pause { box-shadow: inset 0 -1px var(--rule) }
 .minute h3 { padding-right: 1.6rem; font-size: 1.15rem; font-weight: 700; letter-spacing: 0 }
 .amend { position: absolute; top: 0.6rem; right: 0.5rem; color: var(--faded) }
+.amend :global(svg) { width: 0.85rem; height: 0.85rem }
 .minute-number { margin-right: 0.3rem; color: var(--red-ink); font-weight: 400 }
 .particulars { color: var(--faded); font-size: 0.9rem }
 .summary { margin-top: 0.25rem; line-height: 1.4; white-space: pre-line }
-.notes { margin-top: 0.25rem; color: var(--faded); font-size: 0.95rem; font-style: italic; line-height: 1.35 }
+
+.notes {
+  margin-top: 0.25rem;
+  color: var(--faded);
+  font-size: 0.95rem;
+  font-style: italic;
+  line-height: 1.35;
+}
+
 .pause > div { padding-block: 0.35rem }
 .close { flex: 1; min-height: 8rem }
 .close p { margin-bottom: 0.8rem; font-style: italic }
@@ -39,6 +55,7 @@ p, h2, h3 { margin: 0 }
   .minute .amend { top: 0; right: 0 }
   .minute .body { padding-top: 0.3rem }
   .line:not(.minute) .margin { display: none }
+  .line:not(.minute) .body { grid-row: 1 / span 2 }
 }
 
 @media print {

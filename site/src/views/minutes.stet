@@ -13,7 +13,7 @@ pub view Minutes() {
   live rows = timeline.rows(desk.meeting)
 
   <Title/>
-  <ribbons.Key/>
+  if not desk.seats.is_empty() and not @rows.is_empty() { <ribbons.Key/> }
   <div class="line heads">
     <p class="margin caption">"To check"</p>
     <p class="body caption">"Minute"</p>
@@ -33,7 +33,9 @@ view Title() {
   live heading = desk.meeting.heading
 
   <header class="title">
-    <p class="caption">"Draft minutes, for checking"</p>
+    <p class="caption">
+      if desk.is_sample { "An invented meeting to try" } else { "Draft minutes, for checking" }
+    </p>
     <h2>
       if @heading.council.is_empty() { "Minute book" } else { {@heading.council} }
     </h2>

@@ -4,8 +4,7 @@ import icons { Icon }
 import extra/data_table
 import ../desk
 import ../forms/forms
-import ../rules/book { Book }
-import ../rules/meeting { Meeting, Seat }
+import ../rules/meeting { Seat }
 import ../rules/tally { share_of }
 import ../rules/timeline
 import ../rules/wording
@@ -31,6 +30,7 @@ pub view Register() {
       <p class="caption">"Attendance and reading"</p>
       <h2>"The councillors"</h2>
     </header>
+    if not desk.seats.is_empty() and not desk.entries.is_empty() { <Balance/> }
     if desk.seats.is_empty() {
       <p class="aside">
         "Nobody is here yet. Add the councillors, and then press a name to record a late arrival or an interest."
@@ -41,14 +41,6 @@ pub view Register() {
     <button class="small add" on.click={forms.open(:names)}>
       <Icon name={icons.plus}/>"Add councillors"
     </button>
-    if not desk.seats.is_empty() and not desk.entries.is_empty() { <Balance/> }
-    if desk.is_sample {
-      <p class="aside sample">
-        "This meeting is invented, so try anything. Or "
-        <button class="link" on.click={desk.open_instead(Book(Meeting()))}>"start your own"</button>
-        "."
-      </p>
-    }
   </div>
 }
 

@@ -1,6 +1,13 @@
 /* However many councillors there are, the ribbons take under half of the page. */
 .lanes { --lane: min(2.1rem, 42cqw / var(--count)); display: flex; grid-column: -2 }
-.lane { position: relative; display: flex; flex-direction: column; align-items: center; width: var(--lane) }
+
+.lane {
+  position: relative;
+  display: flex;
+  flex-direction: column;
+  align-items: center;
+  width: var(--lane);
+}
 
 .silk, .head {
   background:

@@ -39,6 +39,11 @@ pub view Toolbar() {
     <button class="ghost tool" on.click={@shows_note = true}>
       <Icon name={icons.mail}/>"Covering note"
     </button>
+    if desk.is_sample {
+      <button class="invitation wide-only" on.click={desk.open_instead(Book(Meeting()))}>
+        "Start your own"
+      </button>
+    }
   </div>
   if @shows_note { <Note on.close={@shows_note = false}/> }
 }
