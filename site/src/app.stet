@@ -34,6 +34,11 @@ view Page() {
       </hgroup>
       <Toolbar/>
     </header>
+    if desk.is_unreadable {
+      <p class="alert warning" role="alert">
+        "The meeting that was saved here can’t be read, so this is the sample."
+      </p>
+    }
     <main class="book">
       <section class="leaf left" aria-label="Councillors"><Register/></section>
       <section class="leaf right" aria-label="Minutes"><Minutes/></section>

@@ -77,3 +77,10 @@ test "pressing and typing at random breaks nothing" {
   tab.run_random_steps(120)
   expect tab.count(css(".checker")) == tab.count(css(".minute"))
 }
+
+test "if what was saved can't be read, the page says so" {
+  tab = open_tab("/")
+  tab.store(:unsent, "minute-book", "damaged")
+  tab.reload()
+  expect tab.is_visible("The meeting that was saved here can’t be read, so this is the sample.")
+}

@@ -24,6 +24,7 @@ pub live meeting = @book.meeting
 pub live entries = @meeting.entries()
 pub live seats = @meeting.seats()
 pub live is_sample = @meeting == sample_meeting()
+pub live is_unreadable = @saved.is_unreadable
 pub live can_undo = @history.can_undo()
 pub live can_redo = @history.can_redo()
 

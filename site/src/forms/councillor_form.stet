@@ -11,6 +11,12 @@ pub view CouncillorForm(seat: Seat, on.close) {
   var problem: Text? = none
 
   fn save() {
+    // Saving over a newer record could erase an interest or an absence.
+    if desk.meeting.councillors.get(seat.id) is some(latest) and latest != seat.councillor {
+      @problem = "Another tab has changed this councillor. Cancel, and open them again."
+      return
+    }
+
     others =
       desk.seats.filter(other => other.id != seat.id).map(other => copy other.councillor.name)
     councillor = @draft.to_councillor(others, desk.entries) catch found {

@@ -91,3 +91,14 @@ test "someone who's absent or removed has nothing to read" {
   expect not tab.texts(css(".checker")).any(name => name == "Dev Batra" or name == "Ife Eze")
   expect tab.count(css(".signature")) == 10
 }
+
+test "a form that was left open doesn't erase what another tab has recorded" {
+  (one, other) = (open_tab("/"), open_tab("/"))
+  one.click("Edit Ife Eze")
+  other.click("Edit Ife Eze")
+  other.type("Left early at", "21:20")
+  other.click("Save")
+  one.click("Save")
+  expect one.has_text(css(".problem"), "Another tab has changed this councillor.")
+  expect other.texts(css(".ink-4 .attendance")) == ["Left 21:20 · Interest in 106 and 109"]
+}
