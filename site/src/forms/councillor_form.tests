@@ -102,3 +102,17 @@ test "a form that was left open doesn't erase what another tab has recorded" {
   expect one.has_text(css(".problem"), "Another tab has changed this councillor.")
   expect other.texts(css(".ink-4 .attendance")) == ["Left 21:20 · Interest in 106 and 109"]
 }
+
+test "withdrawing breaks the ribbon and staying doesn't, and nobody can do both" {
+  tab = open_tab("/")
+  tab.click("Edit Joan Corrigan")
+  tab.paste("Declared an interest, and withdrew", "101,")
+  tab.paste("Declared an interest, but stayed", "102,")
+  tab.click("Save")
+  expect tab.count(css("#minute-101 .lane:nth-child(3) .silk")) == 0
+  expect tab.count(css("#minute-102 .lane:nth-child(3) .silk")) == 1
+  tab.click("Edit Joan Corrigan")
+  tab.paste("Declared an interest, but stayed", "101,")
+  tab.click("Save")
+  expect tab.is_visible("They can’t have both withdrawn from an item and stayed for it.")
+}

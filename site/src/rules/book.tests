@@ -71,3 +71,9 @@ test "a saved book reads back, unless it has been altered to break the rules" {
   wrong = each(`{"shared":2}`, `{"pinned":2}`, `{"shared":9}`, `"nobody"`)
   expect json.try_decode<Book>(saved.replace(`{"shared":1}`, wrong)) is none
 }
+
+test "correcting a word count evens the reading out again" {
+  var book = small_book()
+  revise(edit book, it => it.amend_item(rents, item("Rents", "19:20", "19:30", words: 500)))
+  expect book.checkers.values() == [:shared(ada), :shared(ada), :shared(bo)]
+}

@@ -23,3 +23,20 @@ test "a movement from outside the meeting's hours is still noted" {
   expect rows(meeting).map(row => row.notes.join(""))
     == ["Ada arrived at 18:00.", "Ada left at 23:00."]
 }
+
+test "an arrival as an item begins is noted under that item" {
+  var meeting = Meeting()
+  meeting.add_councillor(Councillor { name: "Ada", arrived: minute("19:10") })
+  meeting.add_item(item("First", "19:00", "19:10"))
+  meeting.add_item(item("Last", "19:10", "19:20"))
+  expect rows(meeting).map(row => row.notes.size) == [0, 1]
+}
+
+test "only times beyond the meeting's hours are queried" {
+  var meeting = Meeting()
+  meeting.add_item(item("Only", "19:00", "20:00"))
+  prompt = Councillor { name: "Ada", arrived: minute("19:00"), left: minute("20:00") }
+  astray = Councillor { name: "Bo", arrived: minute("18:59"), left: minute("20:01") }
+  expect stray_times(meeting, prompt).is_empty()
+  expect stray_times(meeting, astray) == ["18:59", "20:01"]
+}
