@@ -109,3 +109,8 @@ meter::-moz-meter-bar { border-radius: 0; background: var(--ink) }
   .register { padding: 1.4rem 1rem }
   .awaiting .reshare { position: fixed; bottom: 1rem; z-index: 3; box-shadow: 0 4px 14px #0008 }
 }
+
+@media print {
+  .name :global(svg) { display: none }
+  meter { print-color-adjust: exact }
+}
