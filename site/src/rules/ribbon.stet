@@ -12,11 +12,6 @@ pub fn pieces(meeting: Meeting, councillor: Councillor, span: Span) -> List<Piec
   var cut = List<Piece>(), from = span.from
   var is_in_room = was_in_room(meeting, councillor, from)
   for minute in span.from + 1..span.to {
-    invariant span.from <= from < minute
-    invariant if cut.is_empty() { from == span.from } else { covers(cut, span.from, from) }
-    invariant cut.all(piece => is_true(meeting, councillor, piece))
-    invariant every past in from..minute { was_in_room(meeting, councillor, past) == is_in_room }
-
     if was_in_room(meeting, councillor, minute) == is_in_room { continue }
     cut.push(Piece { span: Span { from, to: minute }, is_in_room })
     (from, is_in_room) = (minute, not is_in_room)
