@@ -38,7 +38,8 @@ pub view CouncillorForm(seat: Seat, on.close) {
     <label>
       <input type="checkbox" checked={edit @draft.is_absent}/>"Absent from the whole meeting"
     </label>
-    if not @draft.is_absent {
+    // These are saved for an absentee too, so a problem may be in one of them.
+    if not @draft.is_absent or @problem is not none {
       <div class="side-by-side">
         <label>"Arrived late at" <input placeholder="hh:mm" value={edit @draft.arrived}/></label>
         <label>"Left early at" <input placeholder="hh:mm" value={edit @draft.left}/></label>

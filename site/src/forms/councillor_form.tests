@@ -116,3 +116,31 @@ test "withdrawing breaks the ribbon and staying doesn't, and nobody can do both"
   tab.click("Save")
   expect tab.is_visible("They can’t have both withdrawn from an item and stayed for it.")
 }
+
+test "marking someone absent by mistake loses none of their times or interests" {
+  tab = open_tab("/")
+  name = each("Dev Batra", "Joan Corrigan", "Tom Dunphy", "Wilf Garrick")
+  (attendance, notes) = (tab.texts(css(".attendance")), tab.texts(css(".notes")))
+  for is_absent in [true, false] {
+    tab.click("Edit {name}")
+    tab.click("Absent from the whole meeting")
+    tab.click("Save")
+    tab.reload()
+    expect tab.has_text(css(".notes"), name) == not is_absent
+  }
+
+  expect tab.texts(css(".attendance")) == attendance and tab.texts(css(".notes")) == notes
+}
+
+test "an absentee's mistyped time is refused, and shown so that it can be put right" {
+  tab = open_tab("/")
+  tab.click("Edit Dev Batra")
+  tab.type("Arrived late at", "7.20")
+  tab.click("Absent from the whole meeting")
+  expect not tab.is_visible("Arrived late at")
+  tab.click("Save")
+  expect tab.is_visible("Give the time they arrived, such as 19:30 or 7.30pm.")
+  tab.type("Arrived late at", "7.20pm")
+  tab.click("Save")
+  expect tab.texts(css(".ink-1 .attendance")) == ["Absent"]
+}

@@ -92,10 +92,6 @@ pub fn CouncillorDraft.to_councillor(self, other_names: [Text], entries: [Entry]
     fail Problem { text: "They can’t have both withdrawn from an item and stayed for it." }
   }
 
-  // An absentee's interests are kept, in case the absence turns out to be the mistake.
-  councillor = Councillor { name, withdrew_from, stayed_for }
-  if @is_absent { return Councillor { ..councillor, is_absent: true } }
-
   (arrived, left) =
     (read_time_if_given(@arrived, "they arrived"), read_time_if_given(@left, "they left"))
   if arrived is some(from) and left is some(to) and from >= to {
@@ -106,7 +102,9 @@ pub fn CouncillorDraft.to_councillor(self, other_names: [Text], entries: [Entry]
 
   filled_in = @stepped_out.filter(it => not it.from.is_blank() or not it.to.is_blank())
   stepped_out = filled_in.map(it => read_span(it.from, it.to, "the absence"))
-  Councillor { ..councillor, arrived, left, stepped_out }
+
+  // An absentee's times and interests are kept, in case the absence turns out to be the mistake.
+  Councillor { name, is_absent: @is_absent, arrived, left, stepped_out, withdrew_from, stayed_for }
 }
 
 pub fn label_of(entry: Entry) -> Text { "{entry.number} {entry.item.title}" }

@@ -34,6 +34,7 @@ fn items_and_pauses(meeting: Meeting) -> List<Row> {
 }
 
 fn movements(councillor: Councillor) -> List<(Minute, Text)> {
+  if councillor.is_absent { return [] }
   name = councillor.name
   var found = List<(Minute, Text)>()
   if councillor.arrived is some(at) { found.push((at, "{name} arrived at {show(at)}.")) }

@@ -40,3 +40,11 @@ test "only times beyond the meeting's hours are queried" {
   expect stray_times(meeting, prompt).is_empty()
   expect stray_times(meeting, astray) == ["18:59", "20:01"]
 }
+
+test "the times that are kept for an absentee aren't noted or queried" {
+  var meeting = Meeting()
+  meeting.add_item(item("Only", "19:00", "20:00"))
+  absentee = Councillor { name: "Ada", is_absent: true, arrived: minute("18:00") }
+  meeting.add_councillor(absentee)
+  expect rows(meeting)[0].notes.is_empty() and stray_times(meeting, absentee).is_empty()
+}
