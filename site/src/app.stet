@@ -3,10 +3,18 @@ import widgets/shortcuts
 import widgets/toasts
 import widgets/tooltips
 import ./desk
+import ./forms/corrections
 import ./forms/forms { OpenForm }
+import ./rules/meeting { Meeting }
 import ./views/minutes { Minutes }
 import ./views/register { Register }
 import ./views/toolbar { Toolbar }
+
+// Nothing amends or removes a record without first asking whether another tab has changed it.
+claim never uses Meeting.amend_item except [corrections.save_item]
+claim never uses Meeting.remove_item except [corrections.remove_item]
+claim never uses Meeting.amend_councillor except [corrections.save_councillor]
+claim never uses Meeting.remove_councillor except [corrections.remove_councillor]
 
 type Shortcut = undo | redo
 

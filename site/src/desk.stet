@@ -47,7 +47,7 @@ fn save(changed: Book) {
 }
 
 // Makes a change as one step of Undo, and returns the book as it was.
-fn change(make_change: fn(edit Book)) -> ignorable Book {
+fn change<E>(make_change: fn(edit Book) fails E) -> ignorable Book {
   @saved.read_again()
   before = copy @book
   var changed = copy before
@@ -80,8 +80,8 @@ pub fn reshare() {
   toasts.show(wording.moved(tally.count_moved(before, @book)))
 }
 
-// Corrects the record, and says what that did to the sharing.
-pub fn revise(correct: fn(edit Meeting)) {
+// Corrects the record, and says what that did to the sharing. If `correct` fails, nothing is saved.
+pub fn revise<E>(correct: fn(edit Meeting) fails E) {
   before = change(it => {
     var corrected = copy it.meeting
     correct(edit corrected)

@@ -2,35 +2,24 @@ import icons { Icon }
 import text_search
 import widgets/combobox
 import ../desk
-import ../rules/meeting { Seat }
+import ../rules/meeting { Entry, Seat }
+import ./corrections
 import ./drafts { SpanDraft }
-import ./frame { Frame, as_options }
+import ./frame { Frame, as_options, attempt }
 
 pub view CouncillorForm(seat: Seat, on.close) {
-  var draft = drafts.draft_of_councillor(seat.councillor, desk.entries)
+  var entries = copy desk.entries
+  var draft = drafts.draft_of_councillor(seat.councillor, @entries)
   var problem: Text? = none
 
   fn save() {
-    // Saving over a newer record could erase an interest or an absence.
-    if desk.meeting.councillors.get(seat.id) is some(latest) and latest != seat.councillor {
-      @problem = "Another tab has changed this councillor. Cancel, and open them again."
-      return
-    }
-
-    others =
-      desk.seats.filter(other => other.id != seat.id).map(other => copy other.councillor.name)
-    councillor = @draft.to_councillor(others, desk.entries) catch found {
-      @problem = found.text
-      return
-    }
-
-    desk.revise(it => it.amend_councillor(seat.id, councillor))
-    on.close()
+    @problem = attempt(it => corrections.save_councillor(edit it, seat, @entries, @draft))
+    if @problem is none { on.close() }
   }
 
   fn remove() {
-    desk.revise(it => it.remove_councillor(seat.id))
-    on.close()
+    @problem = attempt(it => corrections.remove_councillor(edit it, seat))
+    if @problem is none { on.close() }
   }
 
   <Frame title={seat.councillor.name} problem={@problem} on.save={save()} on.close={on.close()}>
@@ -48,11 +37,13 @@ pub view CouncillorForm(seat: Seat, on.close) {
       <Interests
         id="withdrew"
         label="Declared an interest, and withdrew"
+        entries={@entries}
         items={edit @draft.withdrew_from}
       />
       <Interests
         id="stayed"
         label="Declared an interest, but stayed"
+        entries={@entries}
         items={edit @draft.stayed_for}
       />
     }
@@ -94,9 +85,9 @@ view TimesOut(edit spans: List<SpanDraft>) {
 
 // Text that's typed and never picked becomes a chip too, which saving has to match to an item or
 // refuse. Otherwise an interest could be dropped without the clerk noticing.
-view Interests(id: HtmlName, label: Str, edit items: List<Text>) {
+view Interests(id: HtmlName, label: Str, entries: [Entry], edit items: List<Text>) {
   var search = ""
-  live offered = desk.entries.map(drafts.label_of).filter(it => text_search.contains(it, @search))
+  live offered = entries.map(drafts.label_of).filter(it => text_search.contains(it, @search))
 
   <div class="labelled">
     <label for={id}>{label}</label>

@@ -1,6 +1,9 @@
 // What the forms share.
 import widgets/combobox
 import widgets/dialog
+import ../desk
+import ../rules/meeting { Meeting }
+import ./drafts { Problem }
 
 // A stray click outside doesn't close it, since that would lose what has been typed.
 pub view Frame(title: Str, problem: Text?, on.save, on.close, children: view(), buttons: view()) {
@@ -16,6 +19,12 @@ pub view Frame(title: Str, problem: Text?, on.save, on.close, children: view(), 
       </footer>
     </form>
   </dialog.AlertDialog>
+}
+
+// Makes a correction, or returns the problem that stopped it.
+pub fn attempt(correct: fn(edit Meeting) fails Problem) -> Text? {
+  desk.revise(correct) catch problem { return problem.text }
+  none
 }
 
 pub fn as_options(labels: [Text]) -> List<combobox.Option> {

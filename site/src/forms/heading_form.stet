@@ -1,11 +1,14 @@
 import ../desk
 import ../rules/meeting { FirstNumber, Heading }
+import ./corrections
 import ./drafts { tidy }
-import ./frame { Frame }
+import ./frame { Frame, attempt }
 
 pub view HeadingForm(on.close) {
-  var draft = copy desk.meeting.heading
-  var first_number: FirstNumber? = desk.meeting.heading.first_number
+  var opened = copy desk.meeting.heading
+  var draft = copy @opened
+  var first_number: FirstNumber? = @opened.first_number
+  var problem: Text? = none
 
   fn save() {
     heading = Heading {
@@ -15,11 +18,11 @@ pub view HeadingForm(on.close) {
       first_number: @first_number else 1,
     }
 
-    desk.revise(it => it.heading = heading)
-    on.close()
+    @problem = attempt(it => corrections.save_heading(edit it, @opened, heading))
+    if @problem is none { on.close() }
   }
 
-  <Frame title="The heading" problem={none} on.save={save()} on.close={on.close()}>
+  <Frame title="The heading" problem={@problem} on.save={save()} on.close={on.close()}>
     <label>"Council" <input value={edit @draft.council}/></label>
     <label>"Meeting" <input value={edit @draft.title}/></label>
     <div class="side-by-side">

@@ -2,8 +2,9 @@ import ../desk
 import ../rules/clock
 import ../rules/meeting { Entry }
 import ../rules/wording
+import ./corrections
 import ./drafts { ItemDraft }
-import ./frame { Frame }
+import ./frame { Frame, attempt }
 
 // With no entry, this adds an item.
 pub view ItemForm(entry: Entry?, on.close) {
@@ -13,29 +14,24 @@ pub view ItemForm(entry: Entry?, on.close) {
   live counted = @draft.summary.words().list().size
 
   fn save() -> Bool {
-    item = @draft.to_item() catch found {
-      @problem = found.text
-      return false
-    }
-
-    desk.revise(it => if entry is some(found) {
-      it.amend_item(found.id, item)
+    @problem = attempt(it => if entry is some(found) {
+      corrections.save_item(edit it, found, @draft)
     } else {
-      _ = it.add_item(item)
+      _ = it.add_item(@draft.to_item())
     })
 
-    true
+    @problem is none
   }
 
   fn save_and_go_on() {
     if not save() { return }
-    (@draft, @problem) = (next_draft(), none)
+    @draft = next_draft()
     Window.focus("item-title")
   }
 
   fn remove(found: Entry) {
-    desk.revise(it => it.remove_item(found.id))
-    on.close()
+    @problem = attempt(it => corrections.remove_item(edit it, found))
+    if @problem is none { on.close() }
   }
 
   <Frame title={@title} problem={@problem} on.save={if save() { on.close() }} on.close={on.close()}>

@@ -1,25 +1,14 @@
 import widgets/combobox
-import ../desk
-import ../rules/meeting { Councillor }
-import ./drafts
-import ./frame { Frame, as_options }
+import ./corrections
+import ./frame { Frame, as_options, attempt }
 
 pub view NamesForm(on.close) {
   var typed: List<Text> = []
   var problem: Text? = none
 
   fn save() {
-    known = desk.seats.map(seat => copy seat.councillor.name)
-    names = drafts.read_new_names(@typed, known) catch found {
-      @problem = found.text
-      return
-    }
-
-    desk.revise(it => {
-      for name in names { it.add_councillor(Councillor { name }) }
-    })
-
-    on.close()
+    @problem = attempt(it => corrections.add_councillors(edit it, @typed))
+    if @problem is none { on.close() }
   }
 
   <Frame title="New councillors" problem={@problem} on.save={save()} on.close={on.close()}>

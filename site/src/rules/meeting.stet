@@ -76,13 +76,16 @@ pub fn Meeting.add_councillor(edit self, take councillor: Councillor) -> ignorab
   id
 }
 
-// If another tab has removed the item meanwhile, it's added afresh, so that the typing isn't lost.
 pub fn Meeting.amend_item(edit self, id: ItemId, take item: Item) {
-  if @items.has(id) { @items[id] = item } else { @add_item(item) }
+  proved require @items.has(id)
+
+  @items[id] = item
 }
 
 pub fn Meeting.amend_councillor(edit self, id: CouncillorId, take councillor: Councillor) {
-  if @councillors.has(id) { @councillors[id] = councillor } else { @add_councillor(councillor) }
+  proved require @councillors.has(id)
+
+  @councillors[id] = councillor
 }
 
 pub fn Meeting.remove_item(edit self, id: ItemId) {

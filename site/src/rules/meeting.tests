@@ -23,11 +23,3 @@ test "removing an item removes the interests in it, and no others" {
   meeting.remove_item(grants)
   expect meeting.councillors[ada] == Councillor { name: "Ada", withdrew_from: [rents] }
 }
-
-test "an amendment to something that has gone is kept, under a new id" {
-  var meeting = Meeting()
-  grants = meeting.add_item(item("Grants", "19:00", "19:10"))
-  meeting.remove_item(grants)
-  meeting.amend_item(grants, item("Small grants", "19:00", "19:10"))
-  expect meeting.items.size == 1 and not meeting.items.has(grants)
-}

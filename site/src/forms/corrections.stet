@@ -1,0 +1,84 @@
+// What each form's Save and Remove do to the record. A form holds a copy from when it was opened,
+// so it's refused if another tab has changed that since. Otherwise it could erase an absence or an
+// interest, or put back an old time.
+import ../rules/meeting { Councillor, Entry, Heading, Meeting, Seat }
+import ./drafts { CouncillorDraft, ItemDraft, Problem }
+
+pub fn save_item(edit meeting: Meeting, opened: Entry, draft: ItemDraft) {
+  spec is_fresh = (old meeting).items.get(opened.id) == opened.item
+  claim succeeds == (is_fresh and draft.to_item() succeeds)
+  claim if succeeds { meeting.items.get(opened.id) == draft.to_item() }
+
+  check_item(meeting, opened)
+  meeting.amend_item(opened.id, draft.to_item())
+}
+
+pub fn remove_item(edit meeting: Meeting, opened: Entry) {
+  claim succeeds == ((old meeting).items.get(opened.id) == opened.item)
+
+  check_item(meeting, opened)
+  meeting.remove_item(opened.id)
+}
+
+fn check_item(meeting: Meeting, opened: Entry) {
+  latest = meeting.items.get(opened.id) else fail another_tab_has("removed this item.")
+  if latest != opened.item {
+    fail another_tab_has("changed this item. Cancel, and open it again.")
+  }
+}
+
+// `offered` has the items as the form showed them, since they may have been renumbered meanwhile.
+pub fn save_councillor(
+  edit meeting: Meeting,
+  opened: Seat,
+  offered: [Entry],
+  draft: CouncillorDraft,
+) {
+  claim if succeeds {
+    (old meeting).councillors.get(opened.id) == opened.councillor
+  }
+
+  check_councillor(meeting, opened)
+  others = meeting.seats().filter(it => it.id != opened.id).map(it => copy it.councillor.name)
+  councillor = draft.to_councillor(others, offered)
+  for entry in offered {
+    is_new =
+      councillor.has_interest_in(entry.id) and not opened.councillor.has_interest_in(entry.id)
+    if is_new and meeting.items.get(entry.id) != entry.item {
+      fail another_tab_has("changed an item that’s named here. Cancel, and open this again.")
+    }
+  }
+
+  meeting.amend_councillor(opened.id, councillor)
+}
+
+pub fn remove_councillor(edit meeting: Meeting, opened: Seat) {
+  claim succeeds == ((old meeting).councillors.get(opened.id) == opened.councillor)
+
+  check_councillor(meeting, opened)
+  meeting.remove_councillor(opened.id)
+}
+
+fn check_councillor(meeting: Meeting, opened: Seat) {
+  latest = meeting.councillors.get(opened.id) else fail another_tab_has("removed this councillor.")
+  if latest != opened.councillor {
+    fail another_tab_has("changed this councillor. Cancel, and open them again.")
+  }
+}
+
+pub fn add_councillors(edit meeting: Meeting, typed: [Text]) {
+  known = meeting.councillors.map((_, councillor) => copy councillor.name)
+  for name in drafts.read_new_names(typed, known) { meeting.add_councillor(Councillor { name }) }
+}
+
+pub fn save_heading(edit meeting: Meeting, opened: Heading, heading: Heading) {
+  claim succeeds == ((old meeting).heading == opened)
+
+  if meeting.heading != opened {
+    fail another_tab_has("changed the heading. Cancel, and open it again.")
+  }
+
+  meeting.heading = heading
+}
+
+fn another_tab_has(what: Str) -> Problem { Problem { text: "Another tab has {what}" } }

@@ -1,0 +1,128 @@
+// A form is left open while another tab changes the book.
+import test_tabs { BrowserTab, css, open_tab }
+import ../views/steps { checker, is_pinned, pin, retype }
+
+with test_tabs
+
+// Takes steps in a second tab. One that's frozen in the background doesn't hear of them.
+fn elsewhere(tab: BrowserTab, is_heard: Bool, steps: fn(BrowserTab)) {
+  other = open_tab("/", browser: "other")
+  other.store(:unsent, "minute-book", saved_text(tab))
+  steps(other)
+  tab.store(:unsent, "minute-book", saved_text(other), is_heard: is_heard)
+}
+
+fn saved_text(tab: BrowserTab) -> Text? { tab.stored(:unsent, "minute-book") }
+
+fn remove(tab: BrowserTab, what: Str) {
+  tab.click("Edit {what}")
+  tab.click("Remove")
+}
+
+fn expect_refusal(tab: BrowserTab, button: Str, problem: Str) {
+  before = saved_text(tab)
+  tab.click(button)
+  expect saved_text(tab) == before
+  expect tab.texts(css(".problem")) == [problem]
+}
+
+const item_changed = "Another tab has changed this item. Cancel, and open it again."
+const councillor_changed = "Another tab has changed this councillor. Cancel, and open them again."
+
+test "an item's form doesn't put back a start that another tab has moved" {
+  tab = open_tab("/")
+  tab.click("Edit minute 104")
+  elsewhere(tab, each(true, false), other => retype(other, "minute 104", "Began", "19:15"))
+  tab.type("Title", "Twelve houses")
+  expect_refusal(tab, "Save", item_changed)
+  expect_refusal(tab, "Remove", item_changed)
+  expect tab.value("Title") == "Twelve houses"
+
+  tab.click("Cancel")
+  retype(tab, "minute 104", "Title", "Twelve houses")
+  expect tab.texts(css("#minute-104 :is(h3, .particulars)"))
+    == ["104 Twelve houses", "19:15–19:52 · 710 words"]
+  pin(tab, 104, "Dev Batra")
+  expect tab.texts(css(".refusal p")) == ["Not pinned. Dev Batra didn’t arrive until 19:18."]
+}
+
+test "a councillor's form doesn't erase a departure that another tab has recorded" {
+  tab = open_tab("/")
+  tab.click("Edit Ife Eze")
+  elsewhere(tab, each(true, false), other => retype(other, "Ife Eze", "Left early at", "21:20"))
+  expect_refusal(tab, each("Save", "Remove"), councillor_changed)
+}
+
+test "the heading's form doesn't put back a number that another tab has changed" {
+  tab = open_tab("/")
+  tab.click("Edit the heading")
+  elsewhere(tab, each(true, false), it => retype(it, "the heading", "First minute number", "7"))
+  tab.type("Meeting", "Annual meeting")
+  expect_refusal(tab, "Save", "Another tab has changed the heading. Cancel, and open it again.")
+}
+
+// An item would come back without the interests in it, which went when it did.
+test "a form doesn't bring back what another tab has removed" {
+  tab = open_tab("/")
+  (what, noun) = each(("minute 104", "item"), ("Tom Dunphy", "councillor"))
+  tab.click("Edit {what}")
+  elsewhere(tab, each(true, false), other => remove(other, what))
+  expect_refusal(tab, "Save", "Another tab has removed this {noun}.")
+}
+
+test "an interest stays on its item while another tab renumbers the items" {
+  tab = open_tab("/")
+  tab.click("Edit Tom Dunphy")
+  tab.paste("Declared an interest, but stayed", "105,")
+  elsewhere(tab, each(true, false), other => remove(other, "minute 101"))
+  tab.click("Save")
+  expect tab.texts(css("#minute-104 h3")) == ["104 Budget and precept"]
+  expect tab.texts(css(".ink-3 .attendance")) == ["Interest in 103, 104 and 108"]
+}
+
+test "a new interest isn't put on an item that another tab has changed or removed" {
+  tab = open_tab("/")
+  tab.click("Edit Joan Corrigan")
+  tab.paste(each("Declared an interest, and withdrew", "Declared an interest, but stayed"), "105,")
+  is_removed = each(true, false)
+  elsewhere(tab, true, other => if is_removed {
+    remove(other, "minute 105")
+  } else {
+    retype(other, "minute 105", "Title", "Bunting")
+  })
+
+  expect_refusal(
+    tab,
+    "Save",
+    "Another tab has changed an item that’s named here. Cancel, and open this again.",
+  )
+}
+
+test "a name that another tab has just used is taken" {
+  tab = open_tab("/")
+  if each(true, false) {
+    tab.click("Add councillors")
+    tab.paste("Names", "Ada Pike,")
+  } else {
+    tab.click("Edit Dev Batra")
+    tab.type("Name", "Ada Pike")
+  }
+
+  elsewhere(tab, each(true, false), other => retype(other, "Ife Eze", "Name", "Ada Pike"))
+  expect_refusal(tab, "Save", "There’s already a councillor called Ada Pike.")
+}
+
+test "a form is saved if the other tab changed something else, and both changes stay" {
+  tab = open_tab("/")
+  (what, field) = each(("minute 104", "Title"), ("Tom Dunphy", "Name"), ("the heading", "Council"))
+  tab.click("Edit {what}")
+  elsewhere(tab, each(true, false), other => {
+    pin(other, 104, "Ife Eze")
+    retype(other, "minute 109", "Words", "199")
+  })
+
+  tab.type(field, "Retyped")
+  tab.click("Save")
+  expect tab.has_text(css("main"), "Retyped") and tab.has_text(css("#minute-109"), "199 words")
+  expect checker(tab, 104) == "Ife Eze" and is_pinned(tab, 104)
+}
