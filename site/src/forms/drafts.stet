@@ -4,6 +4,8 @@ import unicode
 import ../rules/clock { Minute, Span, show }
 import ../rules/meeting { Councillor, Entry, Item, ItemId, Words, max_words }
 
+part read_back
+
 pub data Problem { text: Text }
 
 pub data ItemDraft {
@@ -59,6 +61,8 @@ fn read_time(typed: Str, when: Str) -> Minute {
 
 pub data SpanDraft { from: Text = "", to: Text = "" }
 
+fn SpanDraft.is_blank(self) -> Bool { @from.is_blank() and @to.is_blank() }
+
 pub data CouncillorDraft {
   name: Text,
   is_absent: Bool,
@@ -79,12 +83,30 @@ pub fn draft_of_councillor(councillor: Councillor, entries: [Entry]) -> Councill
       from: show(it.from),
       to: show(it.to),
     }),
-    withdrew_from: entries.filter(it => councillor.withdrew_from.has(it.id)).map(label_of),
-    stayed_for: entries.filter(it => councillor.stayed_for.has(it.id)).map(label_of),
+    withdrew_from: labels_of(councillor.withdrew_from, entries),
+    stayed_for: labels_of(councillor.stayed_for, entries),
   }
 }
 
 pub fn CouncillorDraft.to_councillor(self, other_names: [Text], entries: [Entry]) -> Councillor {
+  // Whatever is typed is either recorded or refused.
+  claim if succeeds {
+    result.is_absent == @is_absent
+      and says_time(@arrived, result.arrived)
+      and says_time(@left, result.left)
+  }
+
+  claim if succeeds {
+    every typed in @stepped_out {
+      typed.is_blank() or result.stepped_out.any(it => says_span(typed, it))
+    }
+  }
+
+  claim if succeeds {
+    says_items(@withdrew_from, entries, result.withdrew_from)
+      and says_items(@stayed_for, entries, result.stayed_for)
+  }
+
   name = read_name(@name, other_names)
   withdrew_from = @withdrew_from.map(typed => read_item(typed, entries))
   stayed_for = @stayed_for.map(typed => read_item(typed, entries))
@@ -100,17 +122,49 @@ pub fn CouncillorDraft.to_councillor(self, other_names: [Text], entries: [Entry]
     }
   }
 
-  filled_in = @stepped_out.filter(it => not it.from.is_blank() or not it.to.is_blank())
+  filled_in = @stepped_out.filter(it => not it.is_blank())
   stepped_out = filled_in.map(it => read_span(it.from, it.to, "the absence"))
 
   // An absentee's times and interests are kept, in case the absence turns out to be the mistake.
   Councillor { name, is_absent: @is_absent, arrived, left, stepped_out, withdrew_from, stayed_for }
 }
 
+spec fn says_time(typed: Str, minute: Minute?) -> Bool {
+  if typed.is_blank() {
+    minute is none
+  } else {
+    minute is not none and clock.parse(typed) == minute
+  }
+}
+
+spec fn says_span(typed: SpanDraft, span: Span) -> Bool {
+  clock.parse(typed.from) == span.from and clock.parse(typed.to) == span.to
+}
+
+spec fn says_items(typed: [Text], entries: [Entry], ids: [ItemId]) -> Bool {
+  ids.size == typed.size and every at in 0..ids.size { says_item(typed[at], entries, ids[at]) }
+}
+
+// It's one of the entries, and one that has this label if any has.
+spec fn says_item(typed: Str, entries: [Entry], id: ItemId) -> Bool {
+  is_label = entries.any(it => label(it) == typed.bytes)
+  entries.any(it => it.id == id and (label(it) == typed.bytes or not is_label))
+}
+
+spec fn label(entry: Entry) -> [u8] {
+  signed_decimal(entry.number) + [' '] + entry.item.title.bytes
+}
+
 pub fn label_of(entry: Entry) -> Text { "{entry.number} {entry.item.title}" }
+
+fn labels_of(ids: [ItemId], entries: [Entry]) -> List<Text> {
+  entries.filter(it => ids.has(it.id)).map(label_of)
+}
 
 // An item is named by its label, its number, or a part of its title that no other has.
 fn read_item(typed: Str, entries: [Entry]) -> ItemId {
+  claim if succeeds { says_item(typed, entries, result) }
+
   if entries.first_where(it => label_of(it) == typed) is some(entry) { return entry.id }
   matching = match typed.trim().to_int() {
     some(number) => entries.filter(it => it.number == number)

@@ -1,8 +1,27 @@
-// A form is left open while another tab changes the book.
 import test_tabs { BrowserTab, css, open_tab }
-import ../views/steps { checker, is_pinned, pin, retype }
+import ../rules/book { Book }
+import ../rules/helpers { random_meeting }
+import ../rules/sample { sample_meeting }
+import ../views/steps { checker, is_pinned, open_book, pin, retype, saved_book }
 
 with test_tabs
+
+test "opening any form and saving it changes nothing" {
+  set_time_limit(120s)
+  book = Book(each(sample_meeting(), random_meeting(1, 9, 9), random_meeting(2, 9, 9)))
+  tab = open_book(book)
+  items = book.meeting.entries().map(entry => "minute {entry.number}")
+  names = book.meeting.seats().map(seat => copy seat.councillor.name)
+  for what in items + names + ["the heading"] {
+    tab.click("Edit {what}")
+    tab.click("Save")
+    expect not tab.is_visible("Save") and saved_book(tab) == book
+  }
+
+  expect tab.is_disabled("Undo")
+}
+
+// In the rest of these tests, a form is left open while another tab changes the book.
 
 // Takes steps in a second tab. One that's frozen in the background doesn't hear of them.
 fn elsewhere(tab: BrowserTab, is_heard: Bool, steps: fn(BrowserTab)) {

@@ -50,6 +50,11 @@ pub fn parse(typed: Str) -> Minute? {
   if 0 <= hour < 24 and 0 <= minute < 60 { at(hour, minute) } else { none }
 }
 
+// A form shows each time and reads it again, so this is what keeps it from drifting.
+pub proof fn reads_back(minute: Minute) {
+  claim parse(show(minute)) == minute and not show(minute).is_blank()
+}
+
 fn parse_twelve_hour(text: Str, hours_to_add: Int) -> Minute? {
   digits = text.replace(".", ":")
   (hours, minutes) = digits.cut(':')

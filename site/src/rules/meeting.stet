@@ -112,10 +112,26 @@ pub data Entry { key id: ItemId, number: Int, item: Item }
 
 // The items in the order that they were taken, with their minute numbers.
 pub fn Meeting.entries(self) -> List<Entry> {
+  claim are_distinct(result)
+  claim every id, _ in @items { result.any(entry => entry.id == id) }
+  claim every at, entry in result {
+    @items.get(entry.id) == entry.item and entry.number == @heading.first_number + at
+  }
+
+  claim every at in 1..result.size { result[at - 1].item.span.from <= result[at].item.span.from }
+
   in_order = @items.keys().sorted_by(id => (@items[id].span.from, @items[id].span.to))
   List.filled_by(in_order.size, at => {
     Entry { id: in_order[at], number: @heading.first_number + at, item: @items[in_order[at]] }
   })
+}
+
+pub spec fn are_distinct(entries: [Entry]) -> Bool {
+  every later in 0..entries.size {
+    every earlier in 0..later {
+      entries[earlier].id != entries[later].id and entries[earlier].number != entries[later].number
+    }
+  }
 }
 
 // A councillor as they stand in the register. `place` counts from 0.

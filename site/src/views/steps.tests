@@ -1,5 +1,7 @@
 // Steps and questions that the page tests share.
-import test_tabs { BrowserTab, css }
+import json
+import test_tabs { BrowserTab, css, open_tab }
+import ../rules/book { Book }
 
 pub fn checker(tab: BrowserTab, number: Int) -> Text {
   tab.texts(css("#minute-{number} .checker")).join("")
@@ -19,4 +21,16 @@ pub fn retype(tab: BrowserTab, what: Str, field: Str, text: Str) {
   tab.click("Edit {what}")
   tab.type(field, text)
   tab.click("Save")
+}
+
+pub fn open_book(book: Book) -> BrowserTab {
+  tab = open_tab("/")
+  tab.store(:unsent, "minute-book", json.encode(book))
+  tab.reload()
+  tab
+}
+
+pub fn saved_book(tab: BrowserTab) -> Book {
+  text = tab.stored(:unsent, "minute-book") else panic("nothing is saved")
+  json.try_decode<Book>(text) else panic("what's saved can't be read")
 }

@@ -1,0 +1,16 @@
+import ../rules/helpers { random_meeting }
+
+type Few = Int where 0 <= it <= 12
+
+// The proofs in read_back.stet leave out the wording, and would allow a councillor to be refused.
+test "a form that's left as it opened is accepted, and gives back the whole record" (
+  seed: u64,
+  items: Few,
+) {
+  record = random_meeting(seed, items, 6, most_words: max_words)
+  entries = record.entries()
+  for _, item in record.items { expect draft_of_item(item).to_item() == item }
+  for _, councillor in record.councillors {
+    expect draft_of_councillor(councillor, entries).to_councillor([], entries) == councillor
+  }
+}

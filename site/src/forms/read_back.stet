@@ -1,0 +1,95 @@
+part of drafts
+
+// Opening a form and saving it keeps the record. The rules' proofs begin at the record, so they
+// would miss a form that lost part of it.
+
+pub proof fn item_reads_back(item: Item) {
+  claim if draft_of_item(item).to_item() returns saved {
+    saved.span == item.span and saved.words == item.words
+  } else {
+    tidy(item.title).is_empty()
+  }
+
+  clock.reads_back(item.span.from)
+  clock.reads_back(item.span.to)
+  words_read_back(item.words)
+}
+
+// This holds whether or not the box for an absence is changed.
+pub proof fn councillor_reads_back(
+  councillor: Councillor,
+  is_absent: Bool,
+  other_names: [Text],
+  entries: [Entry],
+) {
+  require meeting.are_distinct(entries)
+
+  spec draft = CouncillorDraft { ..draft_of_councillor(councillor, entries), is_absent }
+  claim draft_of_councillor(councillor, entries).is_absent == councillor.is_absent
+  claim if draft.to_councillor(other_names, entries) returns saved {
+    saved.is_absent == is_absent
+      and saved.arrived == councillor.arrived
+      and saved.left == councillor.left
+      and saved.stepped_out == councillor.stepped_out
+  }
+
+  claim if draft.to_councillor(other_names, entries) returns saved {
+    name_the_same(saved.withdrew_from, councillor.withdrew_from, entries)
+      and name_the_same(saved.stayed_for, councillor.stayed_for, entries)
+  }
+
+  prove every minute: Minute {
+    clock.parse(show(minute)) == minute and not show(minute).is_blank()
+  } by {
+    clock.reads_back(minute)
+  }
+
+  if draft.to_councillor(other_names, entries) returns saved {
+    labels_read_back(councillor.withdrew_from, entries, draft.withdrew_from, saved.withdrew_from)
+    labels_read_back(councillor.stayed_for, entries, draft.stayed_for, saved.stayed_for)
+  }
+}
+
+spec fn name_the_same(ids: [ItemId], others: [ItemId], entries: [Entry]) -> Bool {
+  every entry in entries { ids.has(entry.id) == others.has(entry.id) }
+}
+
+proof fn words_read_back(words: Words) {
+  claim "{words}".trim().replace(",", "").to_int() == words
+
+  prove "{words}".trim() == "{words}"
+  prove not "{words}".has(',')
+  prove "{words}".replace(",", "") == "{words}"
+}
+
+proof fn labels_read_back(ids: [ItemId], entries: [Entry], shown: [Text], saved: [ItemId]) {
+  require meeting.are_distinct(entries) and says_items(shown, entries, saved)
+  require labels_of(ids, entries) == shown
+  claim name_the_same(saved, ids, entries)
+
+  spec named = entries.filter(it => ids.has(it.id))
+  prove every at in 0..saved.size { saved[at] == named[at].id } by {
+    label_reads_back(named[at], entries, shown[at], saved[at])
+  }
+
+  prove every entry in entries {
+    if ids.has(entry.id) { named.has(entry) }
+  }
+}
+
+// A label begins with its number, so it can't be taken for another item with the same title.
+proof fn label_reads_back(entry: Entry, entries: [Entry], shown: Str, id: ItemId) {
+  require meeting.are_distinct(entries) and entries.has(entry)
+  require shown.bytes == label(entry) and says_item(shown, entries, id)
+  claim id == entry.id
+
+  prove every other in entries {
+    if label(other) == label(entry) { other.number == entry.number }
+  } by {
+    labels_differ(other, entry)
+  }
+}
+
+proof fn labels_differ(one: Entry, other: Entry) {
+  claim if label(one) == label(other) { one.number == other.number }
+}
