@@ -1,13 +1,15 @@
 // What each form's Save and Remove do to the record. A form holds a copy from when it was opened,
 // so it's refused if another tab has changed that since. Otherwise it could erase an absence or an
 // interest, or put back an old time.
-import ../rules/meeting { Councillor, Entry, Heading, Meeting, Seat }
+import ../rules/meeting { Councillor, CouncillorId, Entry, Heading, ItemId, Meeting, Seat }
 import ./drafts { CouncillorDraft, ItemDraft, Problem }
 
 pub fn save_item(edit meeting: Meeting, opened: Entry, draft: ItemDraft) {
   spec is_fresh = (old meeting).items.get(opened.id) == opened.item
   claim succeeds == (is_fresh and draft.to_item() succeeds)
   claim if succeeds { meeting.items.get(opened.id) == draft.to_item() }
+  claim keeps_other_items(old meeting, meeting, opened.id)
+  claim identical(meeting.councillors, (old meeting).councillors)
 
   check_item(meeting, opened)
   meeting.amend_item(opened.id, draft.to_item())
@@ -15,6 +17,11 @@ pub fn save_item(edit meeting: Meeting, opened: Entry, draft: ItemDraft) {
 
 pub fn remove_item(edit meeting: Meeting, opened: Entry) {
   claim succeeds == ((old meeting).items.get(opened.id) == opened.item)
+  claim if succeeds { not meeting.items.has(opened.id) }
+  claim keeps_other_items(old meeting, meeting, opened.id)
+  claim every who, was in (old meeting).councillors {
+    meeting.councillors.get(who) is some(now) and differ_only_over(opened.id, was, now)
+  }
 
   check_item(meeting, opened)
   meeting.remove_item(opened.id)
@@ -38,6 +45,12 @@ pub fn save_councillor(
     (old meeting).councillors.get(opened.id) == opened.councillor
   }
 
+  claim if succeeds {
+    meeting.councillors.get(opened.id) is some(saved) and draft.says(saved, offered)
+  }
+
+  claim keeps_all_but_councillor(old meeting, meeting, opened.id)
+
   check_councillor(meeting, opened)
   others = meeting.seats().filter(it => it.id != opened.id).map(it => copy it.councillor.name)
   councillor = draft.to_councillor(others, offered)
@@ -54,6 +67,8 @@ pub fn save_councillor(
 
 pub fn remove_councillor(edit meeting: Meeting, opened: Seat) {
   claim succeeds == ((old meeting).councillors.get(opened.id) == opened.councillor)
+  claim if succeeds { not meeting.councillors.has(opened.id) }
+  claim keeps_all_but_councillor(old meeting, meeting, opened.id)
 
   check_councillor(meeting, opened)
   meeting.remove_councillor(opened.id)
@@ -73,6 +88,9 @@ pub fn add_councillors(edit meeting: Meeting, typed: [Text]) {
 
 pub fn save_heading(edit meeting: Meeting, opened: Heading, heading: Heading) {
   claim succeeds == ((old meeting).heading == opened)
+  claim if succeeds { meeting.heading == heading }
+  claim identical(meeting.items, (old meeting).items)
+  claim identical(meeting.councillors, (old meeting).councillors)
 
   if meeting.heading != opened {
     fail another_tab_has("changed the heading. Cancel, and open it again.")
@@ -82,3 +100,22 @@ pub fn save_heading(edit meeting: Meeting, opened: Heading, heading: Heading) {
 }
 
 fn another_tab_has(what: Str) -> Problem { Problem { text: "Another tab has {what}" } }
+
+spec fn keeps_other_items(before: Meeting, after: Meeting, id: ItemId) -> Bool {
+  every other: ItemId {
+    other == id or after.items.get(other) == before.items.get(other)
+  }
+}
+
+spec fn keeps_all_but_councillor(before: Meeting, after: Meeting, who: CouncillorId) -> Bool {
+  identical(after.items, before.items) and every other: CouncillorId {
+    other == who or after.councillors.get(other) == before.councillors.get(other)
+  }
+}
+
+// Only their interest in this one item may differ.
+spec fn differ_only_over(id: ItemId, was: Councillor, now: Councillor) -> Bool {
+  now == Councillor { ..was, withdrew_from: now.withdrew_from, stayed_for: now.stayed_for }
+    and now.withdrew_from.filter(it => it != id) == was.withdrew_from.filter(it => it != id)
+    and now.stayed_for.filter(it => it != id) == was.stayed_for.filter(it => it != id)
+}

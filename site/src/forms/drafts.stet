@@ -90,22 +90,7 @@ pub fn draft_of_councillor(councillor: Councillor, entries: [Entry]) -> Councill
 
 pub fn CouncillorDraft.to_councillor(self, other_names: [Text], entries: [Entry]) -> Councillor {
   // Whatever is typed is either recorded or refused.
-  claim if succeeds {
-    result.is_absent == @is_absent
-      and says_time(@arrived, result.arrived)
-      and says_time(@left, result.left)
-  }
-
-  claim if succeeds {
-    every typed in @stepped_out {
-      typed.is_blank() or result.stepped_out.any(it => says_span(typed, it))
-    }
-  }
-
-  claim if succeeds {
-    says_items(@withdrew_from, entries, result.withdrew_from)
-      and says_items(@stayed_for, entries, result.stayed_for)
-  }
+  claim if succeeds { @says(result, entries) }
 
   name = read_name(@name, other_names)
   withdrew_from = @withdrew_from.map(typed => read_item(typed, entries))
@@ -127,6 +112,17 @@ pub fn CouncillorDraft.to_councillor(self, other_names: [Text], entries: [Entry]
 
   // An absentee's times and interests are kept, in case the absence turns out to be the mistake.
   Councillor { name, is_absent: @is_absent, arrived, left, stepped_out, withdrew_from, stayed_for }
+}
+
+pub spec fn CouncillorDraft.says(self, saved: Councillor, entries: [Entry]) -> Bool {
+  saved.is_absent == @is_absent
+    and says_time(@arrived, saved.arrived)
+    and says_time(@left, saved.left)
+    and says_items(@withdrew_from, entries, saved.withdrew_from)
+    and says_items(@stayed_for, entries, saved.stayed_for)
+    and every typed in @stepped_out {
+      typed.is_blank() or saved.stepped_out.any(it => says_span(typed, it))
+    }
 }
 
 spec fn says_time(typed: Str, minute: Minute?) -> Bool {

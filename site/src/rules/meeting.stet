@@ -63,6 +63,10 @@ pub fn Meeting.following(self) -> Meeting {
 }
 
 pub fn Meeting.add_item(edit self, take item: Item) -> ignorable ItemId {
+  claim not (old @items).has(result) and @items.get(result) == old item
+  claim every other, kept in old @items { @items.get(other) == kept }
+  claim identical(@councillors, old @councillors)
+
   id = ItemId(@next_id)
   @next_id += 1
   @items[id] = item
@@ -70,6 +74,10 @@ pub fn Meeting.add_item(edit self, take item: Item) -> ignorable ItemId {
 }
 
 pub fn Meeting.add_councillor(edit self, take councillor: Councillor) -> ignorable CouncillorId {
+  claim not (old @councillors).has(result) and @councillors.get(result) == old councillor
+  claim every other, kept in old @councillors { @councillors.get(other) == kept }
+  claim identical(@items, old @items)
+
   id = CouncillorId(@next_id)
   @next_id += 1
   @councillors[id] = councillor
