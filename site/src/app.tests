@@ -4,7 +4,7 @@ import ./rules/book { Book }
 import ./rules/clock { Span }
 import ./rules/meeting { Councillor, Item }
 import ./rules/sample { sample_meeting }
-import ./views/steps { checker, is_pinned, pin }
+import ./views/steps { checker, elsewhere, is_pinned, pin, retype }
 
 with test_tabs
 
@@ -42,6 +42,25 @@ test "two tabs keep each other's pins, and neither can undo the other's work" {
   }
 
   expect one.is_disabled("Undo") and not other.is_disabled("Undo")
+}
+
+test "Undo and Redo don't erase a pin that this tab hasn't heard of" {
+  tab = open_tab("/")
+  pin(tab, 105, "Ife Eze")
+  pin(tab, 101, "Ife Eze")
+  tab.click("Undo")
+  elsewhere(tab, false, other => pin(other, 104, "Wilf Garrick"))
+  tab.click(each("Undo", "Redo"))
+  expect is_pinned(tab, 104) and is_pinned(tab, 105) and not is_pinned(tab, 101)
+}
+
+test "work that this tab hasn't heard of isn't replaced without asking" {
+  tab = open_tab("/")
+  elsewhere(tab, false, other => retype(other, "the heading", "Council", "Little Snoring"))
+  tab.click("Start your own")
+  expect tab.is_visible("Replace this meeting?")
+  tab.click("Cancel")
+  expect tab.is_visible("Little Snoring")
 }
 
 // The sample, grown to 16 councillors and 30 items.

@@ -35,7 +35,8 @@ pub var refusal: Refusal? = none
 
 pub fn dismiss_refusal() { @refusal = none }
 
-// This runs when another tab changes the book, since Undo would then erase that tab's work.
+// This runs when another tab changes the book, since Undo would then erase that tab's work. A tab
+// that was frozen misses such a change, so whatever saves the book first reads it again.
 fn forget_history() {
   @history.clear()
   @refusal = none
@@ -58,11 +59,13 @@ fn change<E>(make_change: fn(edit Book) fails E) -> ignorable Book {
 }
 
 pub fn step_back() {
+  @saved.read_again()
   var shown = copy @book
   if @history.undo(edit shown) { save(shown) }
 }
 
 pub fn step_forward() {
+  @saved.read_again()
   var shown = copy @book
   if @history.redo(edit shown) { save(shown) }
 }
@@ -100,6 +103,7 @@ pub fn revise<E>(correct: fn(edit Meeting) fails E) {
 pub action open_instead(other: Book) {
   skip if running
 
+  @saved.read_again()
   is_her_work = not @is_sample and @entries.size + @seats.size > 0
   detail = "This browser keeps one meeting at a time."
   if is_her_work

@@ -2,7 +2,9 @@ import test_tabs { BrowserTab, css, open_tab }
 import ../rules/book { Book }
 import ../rules/helpers { random_meeting }
 import ../rules/sample { sample_meeting }
-import ../views/steps { checker, is_pinned, open_book, pin, retype, saved_book }
+import ../views/steps {
+  checker, elsewhere, is_pinned, open_book, pin, retype, saved_book, saved_text,
+}
 
 with test_tabs
 
@@ -22,16 +24,6 @@ test "opening any form and saving it changes nothing" {
 }
 
 // In the rest of these tests, a form is left open while another tab changes the book.
-
-// Takes steps in a second tab. One that's frozen in the background doesn't hear of them.
-fn elsewhere(tab: BrowserTab, is_heard: Bool, steps: fn(BrowserTab)) {
-  other = open_tab("/", browser: "other")
-  other.store(:unsent, "minute-book", saved_text(tab))
-  steps(other)
-  tab.store(:unsent, "minute-book", saved_text(other), is_heard: is_heard)
-}
-
-fn saved_text(tab: BrowserTab) -> Text? { tab.stored(:unsent, "minute-book") }
 
 fn remove(tab: BrowserTab, what: Str) {
   tab.click("Edit {what}")

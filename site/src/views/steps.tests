@@ -31,6 +31,16 @@ pub fn open_book(book: Book) -> BrowserTab {
 }
 
 pub fn saved_book(tab: BrowserTab) -> Book {
-  text = tab.stored(:unsent, "minute-book") else panic("nothing is saved")
+  text = saved_text(tab) else panic("nothing is saved")
   json.try_decode<Book>(text) else panic("what's saved can't be read")
 }
+
+// Takes steps in a second tab. One that's frozen in the background doesn't hear of them.
+pub fn elsewhere(tab: BrowserTab, is_heard: Bool, steps: fn(BrowserTab)) {
+  other = open_tab("/", browser: "other")
+  other.store(:unsent, "minute-book", saved_text(tab))
+  steps(other)
+  tab.store(:unsent, "minute-book", saved_text(other), is_heard: is_heard)
+}
+
+pub fn saved_text(tab: BrowserTab) -> Text? { tab.stored(:unsent, "minute-book") }
