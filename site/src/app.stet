@@ -5,10 +5,61 @@ import widgets/tooltips
 import ./desk
 import ./forms/corrections
 import ./forms/forms { OpenForm }
-import ./rules/meeting { Meeting }
+import ./rules/book { Book }
+import ./rules/eligibility { may_check }
+import ./rules/meeting { CouncillorId, ItemId, Meeting }
+import ./views/margin
 import ./views/minutes { Minutes }
 import ./views/register { Register }
+import ./views/ribbons
 import ./views/toolbar { Toolbar }
+
+// Whichever button makes a change, a pin goes in only by being asked for and accepted. It comes out
+// only if its item is unpinned or pinned to someone else, or the record now rules it out.
+claim before desk.save_change(before, after) {
+  every id: ItemId {
+    every who: CouncillorId {
+      match (before.checkers.get(id) == :pinned(who), after.checkers.get(id) == :pinned(who)) {
+        (false, true) => Book.pin(_, id, who) returned none
+        (true, false) => Book.unpin(_, id) called
+          or Book.pin(_, id, _) returned none
+          or not may_check(after.meeting, who, id)
+        else => true
+      }
+    }
+  }
+}
+
+// Only a correction changes the record of the meeting.
+claim before desk.save_change(before, after) {
+  identical(after.meeting, before.meeting) or Book.revise called
+}
+
+// Only the margins and the ribbons pin or unpin.
+claim never uses Book.pin except [margin.Margin, ribbons.BesideItem]
+claim never uses Book.unpin except [margin.Margin, ribbons.BesideItem]
+
+// The only other ways to save are Undo, Redo and replacing the whole book, which are the toolbar's.
+claim never uses Storage.set except [desk.save]
+
+claim never uses desk.save except [
+  desk.save_change,
+  desk.step_back,
+  desk.step_forward,
+  desk.replace_book,
+]
+
+claim never uses desk.step_back except [Toolbar, obey]
+claim never uses desk.step_forward except [Toolbar, obey]
+claim never uses desk.replace_book except [Toolbar]
+
+// The clerk's own work is replaced only if she agrees.
+claim before desk.replace_book(_) {
+  desk.is_her_work returned false or dialog.confirm returned true
+}
+
+// Nothing is saved without first taking in what other tabs have saved.
+claim before desk.save(_) { desk.catch_up called }
 
 // Nothing amends or removes a record without first asking whether another tab has changed it.
 claim never uses Meeting.amend_item except [corrections.save_item]
@@ -23,18 +74,18 @@ const commands = [
   shortcuts.Command { id: Shortcut.redo, label: "Redo", keys: "mod+shift+z" },
 ]
 
+fn obey(shortcut: Shortcut?) {
+  match shortcut {
+    some(:undo) => desk.step_back()
+    some(:redo) => desk.step_forward()
+    none => {}
+  }
+}
+
 view Page() {
   var listener = shortcuts.Listener()
 
-  fn press(key: KeyEvent) {
-    match @listener.press(key, commands) {
-      some(:undo) => desk.step_back()
-      some(:redo) => desk.step_forward()
-      none => {}
-    }
-  }
-
-  <div class="desk light" on.keydown={press(event)}>
+  <div class="desk light" on.keydown={obey(@listener.press(event, commands))}>
     <header>
       <hgroup>
         <h1>"Who Was in the Room"</h1>

@@ -35,12 +35,14 @@ pub var refusal: Refusal? = none
 
 pub fn dismiss_refusal() { @refusal = none }
 
-// This runs when another tab changes the book, since Undo would then erase that tab's work. A tab
-// that was frozen misses such a change, so whatever saves the book first reads it again.
+// This runs when another tab changes the book, since Undo would then erase that tab's work.
 fn forget_history() {
   @history.clear()
   @refusal = none
 }
+
+// A tab that was frozen in the background may have missed such a change.
+fn catch_up() { @saved.read_again() }
 
 fn save(changed: Book) {
   @refusal = none
@@ -49,23 +51,28 @@ fn save(changed: Book) {
 
 // Makes a change as one step of Undo, and returns the book as it was.
 fn change<E>(make_change: fn(edit Book) fails E) -> ignorable Book {
-  @saved.read_again()
+  catch_up()
   before = copy @book
   var changed = copy before
   make_change(edit changed)
-  if changed != before { @history.record(before) }
-  save(changed)
+  save_change(before, changed)
   before
 }
 
+// The claims in app.stet say how these two books may differ.
+fn save_change(before: Book, changed: Book) {
+  if changed != before { @history.record(before) }
+  save(changed)
+}
+
 pub fn step_back() {
-  @saved.read_again()
+  catch_up()
   var shown = copy @book
   if @history.undo(edit shown) { save(shown) }
 }
 
 pub fn step_forward() {
-  @saved.read_again()
+  catch_up()
   var shown = copy @book
   if @history.redo(edit shown) { save(shown) }
 }
@@ -103,10 +110,8 @@ pub fn revise<E>(correct: fn(edit Meeting) fails E) {
 pub action open_instead(other: Book) {
   skip if running
 
-  @saved.read_again()
-  is_her_work = not @is_sample and @entries.size + @seats.size > 0
   detail = "This browser keeps one meeting at a time."
-  if is_her_work
+  if is_her_work()
       and not await dialog.confirm(
         "Replace this meeting?",
         detail: detail,
@@ -116,5 +121,16 @@ pub action open_instead(other: Book) {
     return
   }
 
-  change(it => it = other)
+  replace_book(other)
+}
+
+fn is_her_work() -> Bool {
+  catch_up()
+  not @is_sample and @entries.size + @seats.size > 0
+}
+
+fn replace_book(other: Book) {
+  catch_up()
+  if other != @book { @history.record(@book) }
+  save(other)
 }

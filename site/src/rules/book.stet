@@ -3,7 +3,7 @@ import json { Json }
 import ./balance
 import ./eligibility { Obstacle, eligible, is_true_reason, may_check, obstacle }
 import ./meeting { CouncillorId, ItemId, Meeting }
-import ./sharing { Checkers, is_proper, keeps_pins }
+import ./sharing { Checker, Checkers, is_proper, keeps_pins }
 
 // Other files can't write these fields, and a book that's read from JSON is tested against these
 // claims. So the page can't hold a book that breaks them.
@@ -45,9 +45,16 @@ pub fn Book.pin(edit self, id: ItemId, who: CouncillorId) -> Obstacle? {
 // The item stays with its checker, but is free to move at the next sharing.
 pub fn Book.unpin(edit self, id: ItemId) {
   claim @checkers.get(id) is not some(:pinned(_))
+  claim @checkers.get(id) == match (old @checkers).get(id) {
+    some(:pinned(who)) => some(Checker.shared(who))
+    else => (old @checkers).get(id)
+  }
+
   claim every other: ItemId {
     other == id or @checkers.get(other) == (old @checkers).get(other)
   }
+
+  claim identical(@meeting, old @meeting)
 
   some(:pinned(who)) = @checkers.get(id) else return
   @checkers[id] = :shared(who)

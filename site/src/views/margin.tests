@@ -1,5 +1,6 @@
+import random
 import test_tabs { css, open_tab }
-import ./steps { checker, is_pinned, pin }
+import ./steps { checker, is_pinned, pin, retype }
 
 with test_tabs
 
@@ -45,4 +46,49 @@ test "pressing a ribbon pins and unpins, and a refusal leaves the old pin in" {
   expect checker(tab, 105) == "Dev Batra" and is_pinned(tab, 105)
   tab.click(batra)
   expect not is_pinned(tab, 105) and tab.count(css(".refusal")) == 0
+}
+
+table Pinnable | number: Int | barred: Str {
+  questions    | 103         | "Dev Batra"
+  houses       | 104         | "Tom Dunphy"
+}
+
+table Member | lane: Int | full_name: Str {
+  batra      | 2         | "Dev Batra"
+  dunphy     | 4         | "Tom Dunphy"
+  eze        | 5         | "Ife Eze"
+}
+
+type Press = menu | ribbon | reshare | correct | reload
+
+test "after any presses, the pins are just those that the clerk has left in" {
+  set_time_limit(120s)
+  tab = open_tab("/")
+  var generator = random.new(each(1, 2, 3)), pins = Map<Pinnable, Member>()
+  for step in 0..50 {
+    (item, member) = (Pinnable.all[generator.below(2)], Member.all[generator.below(3)])
+    match Press.all[generator.below(5)] {
+      :menu => {
+        pin(tab, item.number, member.full_name)
+        if member.full_name != item.barred { pins[item] = member }
+      }
+      :ribbon => {
+        tab.click(css("#minute-{item.number} .lane:nth-child({member.lane}) .target"))
+        if pins.get(item) == member {
+          _ = pins.swap_remove(item)
+          expect checker(tab, item.number) == member.full_name
+        } else if member.full_name != item.barred {
+          pins[item] = member
+        }
+      }
+      :reshare => tab.click(css(".reshare"))
+      :correct => retype(tab, "minute 103", "Words", "{step + 1}")
+      :reload => tab.reload()
+    }
+
+    expect tab.count(css(".margin .pin")) == pins.size
+    for pinned, holder in pins {
+      expect is_pinned(tab, pinned.number) and checker(tab, pinned.number) == holder.full_name
+    }
+  }
 }
