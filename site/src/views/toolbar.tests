@@ -91,3 +91,31 @@ test "any other file is refused, and the book stays" {
   expect tab.is_visible("That file isn’t a minute book, or it has been damaged.")
   expect tab.count(css(".minute")) == 11
 }
+
+// test/browser.mjs presses Print itself, and checks that the ribbons' ink reaches the paper.
+test "the printed book has the checkers, the mark for nobody, and the breaks in the ribbons" {
+  tab = open_tab("/")
+  pin(tab, 105, "Ife Eze")
+  pin(tab, 103, "Dev Batra")
+  for screen_only in ["Print", "Add an item", "Not pinned."] { expect tab.is_visible(screen_only) }
+
+  tab.resize(each(718, 484), 1000)  // These are the widths of A4 and A5, inside their margins.
+  tab.set_printing(true)
+  for screen_only in ["Print", "Add an item", "Not pinned."] {
+    expect not tab.is_visible(screen_only)
+  }
+
+  expect tab.texts(css(".checker")) == [
+    "Tom Dunphy", "Margaret Ashby", "Margaret Ashby", "Dev Batra", "Ife Eze", "Wilf Garrick",
+    "Ife Eze", "Tom Dunphy", "Nobody eligible", "Ife Eze", "Wilf Garrick",
+  ]
+  expect tab.is_visible("Nobody is eligible to check minute 109.")
+  expect tab.texts(css(".head")) == ["Ashby", "Batra", "Corrigan", "Dunphy", "Eze", "Garrick"]
+  expect not tab.overflows_horizontally(css("html"))
+
+  // Wilf Garrick heard 12 minutes of the budget, was out for 7, and heard the last 14.
+  row = tab.bounding_box(css("#minute-105"))
+  ends = tab.bounding_boxes(css("#minute-105 .lane:nth-child(6) .silk"))
+    .flat_map(it => [it.y, it.y + it.height])
+  expect ends.map(y => ((y - row.y) / row.height * 33.0).round()) == [0.0, 12.0, 19.0, 33.0]
+}

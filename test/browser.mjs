@@ -1,0 +1,144 @@
+#!/usr/bin/env node
+// Presses Print and "Open a file" on the built site, in Chromium. Both open a dialog of the
+// browser's own, which a page test can't see.
+import assert from "node:assert/strict";
+import { spawn } from "node:child_process";
+import { EventEmitter, once } from "node:events";
+import { mkdtempSync, readFile, rmSync, writeFileSync } from "node:fs";
+import { createServer } from "node:http";
+import { tmpdir } from "node:os";
+import { extname, join } from "node:path";
+import { setTimeout as sleep } from "node:timers/promises";
+
+const signal = AbortSignal.timeout(120_000);
+const folder = mkdtempSync(join(tmpdir(), "minute-book-"));
+
+const types = { ".html": "text/html", ".css": "text/css", ".js": "text/javascript" };
+const server = createServer((request, response) => {
+  const { pathname } = new URL(request.url, address);
+  const file = join(process.env.SITE, pathname === "/" ? "index.html" : pathname);
+  readFile(file, (error, body) => {
+    response.writeHead(error ? 404 : 200, { "content-type": types[extname(file)] ?? "text/plain" });
+    response.end(body);
+  });
+}).listen(0, "127.0.0.1");
+await once(server, "listening");
+const address = `http://127.0.0.1:${server.address().port}/`;
+
+// As in Stet's own tests, Chromium has no sandbox of its own. It opens nothing but this site.
+const chromium = spawn(
+  process.env.CHROME_PATH ?? "chromium",
+  ["--headless", "--no-sandbox", "--remote-debugging-pipe", `--user-data-dir=${folder}`],
+  { stdio: ["ignore", "ignore", "ignore", "pipe", "pipe"], signal },
+);
+
+// Each DevTools message is JSON, and ends in a zero byte. A reply has an id, and an event a method.
+const messages = new EventEmitter();
+let unread = "", lastId = 0, sessionId;
+chromium.stdio[4].setEncoding("utf8").on("data", text => {
+  const parts = (unread + text).split("\0");
+  unread = parts.pop();
+  for (const message of parts.map(part => JSON.parse(part))) {
+    messages.emit(`${message.id ?? message.method}`, message);
+  }
+});
+
+async function send(method, params) {
+  const id = ++lastId;
+  chromium.stdio[3].write(JSON.stringify({ id, method, params, sessionId }) + "\0");
+  const [{ result, error }] = await once(messages, `${id}`, { signal });
+  assert.ifError(error ?? result.exceptionDetails);
+  return result;
+}
+
+// Runs a function in the page.
+async function inPage(run, ...values) {
+  const expression = `(${run})(...${JSON.stringify(values)})`;
+  return (await send("Runtime.evaluate", { expression, returnByValue: true })).result.value;
+}
+
+async function waitFor(what, find, ...values) {
+  for (let tries = 0; tries < 300; tries++) {
+    const found = await inPage(find, ...values);
+    if (found) return found;
+    await sleep(100);
+  }
+
+  assert.fail(`There was no sign of ${what}.`);
+}
+
+// This uses a real key, since a browser offers files only after a person's press.
+async function press(label) {
+  await waitFor(label, wanted => {
+    const controls = [...document.querySelectorAll("button, [role=menuitem]")];
+    const control = controls.find(it => it.textContent.trim() === wanted);
+    control?.focus();
+    return document.activeElement === control;
+  }, label);
+
+  const enter = { key: "Enter", code: "Enter", windowsVirtualKeyCode: 13 };
+  await send("Input.dispatchKeyEvent", { type: "keyDown", text: "\r", ...enter });
+  await send("Input.dispatchKeyEvent", { type: "keyUp", ...enter });
+}
+
+async function printStartsPrinting() {
+  await inPage(() => addEventListener("beforeprint", () => window.hasPrinted = true));
+  await press("Print");
+  await waitFor("printing", () => window.hasPrinted);
+}
+
+// A ribbon is a background, and a browser leaves those off the paper unless it's told otherwise.
+async function ribbonsKeepTheirInk() {
+  await send("Emulation.setEmulatedMedia", { media: "print" });
+  const inked = await inPage(() => {
+    const pieces = document.querySelectorAll("#minute-105 .lane:nth-child(6) :is(.silk, .gap)");
+    return [...pieces].map(piece => getComputedStyle(piece)).map(style =>
+      style.printColorAdjust === "exact" && style.backgroundColor === "rgb(176, 74, 23)");
+  });
+
+  assert.deepEqual(inked, [true, false, true]);
+  await send("Emulation.setEmulatedMedia", { media: "" });
+}
+
+// It's chosen twice, since a field says nothing if it's given the file that it already has.
+async function aFileCanBeChosenAndOpened() {
+  const file = join(folder, "minutes.json");
+  writeFileSync(file, JSON.stringify({
+    meeting: {
+      items: [[1, { title: "Bins", span: { from: 19 * 60, to: 20 * 60 }, words: 100 }]],
+      councillors: [[2, { name: "Ada Pike" }]],
+      next_id: 3,
+    },
+    checkers: [[1, { pinned: 2 }]],
+  }));
+
+  const isFirstChecker = name => document.querySelector(".checker").textContent === name;
+  await send("Page.setInterceptFileChooserDialog", { enabled: true });
+  for (const time of ["first", "second"]) {
+    const patience = AbortSignal.timeout(30_000);
+    const chooser = once(messages, "Page.fileChooserOpened", { signal: patience });
+    await press("Meetings");
+    await press("Open a file");
+    const [{ params }] = await chooser.catch(() => assert.fail("No files were offered."));
+    await send("DOM.setFileInputFiles", { files: [file], backendNodeId: params.backendNodeId });
+    await waitFor(`the file's meeting, the ${time} time`, isFirstChecker, "Ada Pike");
+    await inPage(() => document.querySelector("[aria-label=Undo]").click());
+    await waitFor("the sample", isFirstChecker, "Tom Dunphy");
+  }
+}
+
+try {
+  const { targetId } = await send("Target.createTarget", { url: "about:blank" });
+  ({ sessionId } = await send("Target.attachToTarget", { targetId, flatten: true }));
+  await send("Page.enable");
+  await send("Page.navigate", { url: address });
+  await waitFor("the book", () => document.querySelector(".checker") !== null);
+  await printStartsPrinting();
+  await ribbonsKeepTheirInk();
+  await aFileCanBeChosenAndOpened();
+} finally {
+  server.close();
+  chromium.kill();
+  await once(chromium, "close");
+  rmSync(folder, { recursive: true, maxRetries: 10 });
+}
