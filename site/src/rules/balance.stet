@@ -1,6 +1,8 @@
 // Deals any number of tasks out as evenly as it can. The same tasks always get the same deal.
 import random
-import ./exact { Task }
+import ./exact { Task, is_deal, square, words_dealt, words_if }
+
+part balance_proof
 
 const pool_rounds = 1_500
 const pool_size = 8
@@ -10,6 +12,8 @@ pub fn is_exact(tasks: [Task]) -> Bool { with_a_choice(tasks).size <= exact.max_
 
 // Returns the reader of each task. Every task has to have at least one who may take it.
 pub fn deal(tasks: [Task], reader_count: Size) -> List<Int> {
+  claim if choices(tasks).size <= 14 { is_most_even(tasks, reader_count, result) }
+
   var hands = quick_deal(tasks, reader_count)
   var everyone = positions(reader_count), movable = with_a_choice(tasks)
   if is_exact(tasks) {
@@ -28,25 +32,59 @@ pub fn deal(tasks: [Task], reader_count: Size) -> List<Int> {
   hands.readers
 }
 
-fn positions(count: Size) -> List<Int> { List.filled_by(count, at => at) }
+fn positions(count: Size) -> List<Int> {
+  claim result == range_list(0, count)
+
+  List.filled_by(count, at => at)
+}
 
 fn with_a_choice(tasks: [Task]) -> List<Int> {
+  claim result == choices(tasks)
+
   positions(tasks.size).filter(at => tasks[at].readers.size > 1)
 }
 
 // `readers` has the reader of each task, and `loads` has the words that each reader holds.
 type Hands { tasks: [Task], readers: List<Int>, loads: List<Int> }
 
+spec fn Hands.add_up(self) -> Bool {
+  @readers.size == @tasks.size
+    and (every at, task in @tasks { task.readers.has(@readers[at]) })
+    and every reader, load in @loads { load == words_dealt(@tasks, @readers, reader) }
+}
+
 // Leaves each task with its holder if they may keep it, so that a redeal is never less even than
 // what it replaces. The rest go, longest first, to whoever has least so far.
 fn quick_deal(tasks: [Task], reader_count: Size) -> Hands {
+  claim result.tasks == tasks and result.loads.size == reader_count and result.add_up()
+
   var readers = List.filled(tasks.size, 0), loads = List.filled(reader_count, 0)
-  for at in positions(tasks.size).sorted_by(it => -tasks[it].words) {
+  longest_first = positions(tasks.size).sorted_by(it => -tasks[it].words)
+  for count, at in longest_first {
+    invariant every done in longest_first[..count] { tasks[done].readers.has(readers[done]) }
+    invariant every each, load in loads {
+      load == pooled_words(tasks, longest_first[..count], readers, each)
+    }
+
+    prove not longest_first[..count].has(at)
+    spec before = readers
     task = tasks[at]
     reader =
       task.readers.min_by(it => (task.holder != it, loads[it])) else panic("a task has no readers")
     readers[at] = reader
     loads[reader] += task.words
+    prove every each in 0..reader_count {
+      pooled_words(tasks, longest_first[..count], readers, each)
+        == pooled_words(tasks, longest_first[..count], before, each)
+    }
+  }
+
+  prove every each in 0..reader_count { loads[each] == words_dealt(tasks, readers, each) } by {
+    permutation_sum(
+      longest_first,
+      range_list(0, tasks.size),
+      at => words_if(tasks, at, readers.get(at) == each),
+    )
   }
 
   Hands { tasks, readers, loads }
@@ -69,17 +107,57 @@ fn Hands.redeal_a_pool(edit self, movable: [Int], in_order: [Int]) {
 // Takes back the tasks in `pool`, and deals them as evenly as can be among `group`, which has to
 // include everyone who gave one up.
 fn Hands.redeal(edit self, pool: [Int], group: [Int]) {
-  for at in pool { @loads[@readers[at]] -= @tasks[at].words }
-  pooled = pool.map(at => within(group, @tasks[at]))
-  dealt = exact.most_even(pooled, group.map(reader => @loads[reader]))
+  spec is_all =
+    (old self).add_up() and pool == choices(old @tasks) and group == range_list(0, old @loads.size)
+  claim @tasks == old @tasks
+  claim if is_all { is_most_even(@tasks, group.size, @readers) }
+
   for place, at in pool {
+    invariant @loads.size == old @loads.size
+    invariant every reader, load in @loads {
+      load == (old @loads)[reader] - pooled_words(@tasks, pool[..place], @readers, reader)
+    }
+
+    @loads[@readers[at]] -= @tasks[at].words
+  }
+
+  pooled = pool.map(at => within(group, @tasks[at]))
+  kept = group.map(reader => @loads[reader])
+  prove if is_all {
+    every reader in 0..kept.size { kept[reader] == fixed_words(@tasks, reader) }
+  } by {
+    prove every reader in 0..kept.size { kept[reader] == fixed_words(@tasks, reader) } by {
+      splits_a_load(@tasks, @readers, reader)
+    }
+  }
+
+  prove if is_all { is_pooled(@tasks, pooled, kept) }
+  dealt = exact.most_even(pooled, kept)
+  for place, at in pool {
+    invariant @readers.size == old @readers.size
+    invariant if is_all {
+      every done in 0..place { @readers.get(pool[done]) == dealt[done] }
+    }
+
+    invariant every other, reader in @readers { pool.has(other) or reader == (old @readers)[other] }
+
     @readers[at] = group[dealt[place]]
     @loads[@readers[at]] += @tasks[at].words
+  }
+
+  prove every other: [Int] {
+    if is_all and is_deal(@tasks, group.size, other) {
+      is_as_even(@tasks, group.size, @readers, other)
+    }
+  } by {
+    best_part_is_best(@tasks, pooled, kept, @readers, dealt, other)
   }
 }
 
 // The same task, with each reader numbered by their place in `group`.
 fn within(group: [Int], task: Task) -> Task {
+  claim if group == range_list(0, group.size) { is_alike(result, task, group.size) }
+
   Task {
     words: task.words,
     readers: task.readers.filter_map(reader => group.find(reader)),

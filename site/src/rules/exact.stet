@@ -24,6 +24,7 @@ const impossible = -1
 // take each set of tasks between them.
 pub fn most_even(tasks: [Task], loads: [Int]) -> List<Int> {
   require tasks.size <= max_tasks
+  claim result.size == tasks.size
   claim every other: [Int] {
     if is_deal(tasks, loads.size, other) { is_as_even(tasks, loads, result, other) }
   }
