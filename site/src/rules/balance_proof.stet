@@ -18,7 +18,7 @@ pub spec fn is_as_even(tasks: [Task], reader_count: Int, readers: [Int], other: 
     and unevenness(tasks, reader_count, readers) <= unevenness(tasks, reader_count, other)
 }
 
-spec fn choices(tasks: [Task]) -> [Int] {
+pub spec fn choices(tasks: [Task]) -> [Int] {
   claim every at in result { 0 <= at < tasks.size }
   claim every later in 0..result.size {
     every earlier in 0..later { result[earlier] < result[later] }

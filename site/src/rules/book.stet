@@ -3,7 +3,7 @@ import json { Json }
 import ./balance
 import ./eligibility { Obstacle, eligible, is_true_reason, may_check, obstacle }
 import ./meeting { CouncillorId, ItemId, Meeting }
-import ./sharing { Checker, Checkers, is_proper, keeps_pins }
+import ./sharing { Checker, Checkers, count_choices, is_most_even, is_proper, keeps_pins }
 
 // Other files can't write these fields, and a book that's read from JSON is tested against these
 // claims. So the page can't hold a book that breaks them.
@@ -17,10 +17,20 @@ pub type Book {
   claim every id, checker in @checkers {
     @meeting.items.has(id) and is_proper(@meeting, id, checker)
   }
+  claim every method {
+    if (old self).is_as_even_as_it_says() { @is_as_even_as_it_says() }
+  }
 
 pub Book is Json
 
+// This isn't among the claims that a saved book is tested against, since that would take a search.
+spec fn Book.is_as_even_as_it_says(self) -> Bool {
+  @awaits_sharing or count_choices(@meeting, @checkers) > 14 or is_most_even(@meeting, @checkers)
+}
+
 pub fn Book.new(take meeting: Meeting) -> Book {
+  claim result.is_as_even_as_it_says() and not result.awaits_sharing
+
   checkers = sharing.share_out(meeting, Map())
   Book { meeting, checkers }
 }
@@ -68,6 +78,7 @@ pub fn Book.reshare(edit self) {
 
   claim keeps_pins(@meeting, old @checkers, @checkers)
   claim identical(@meeting, old @meeting)
+  claim @is_as_even_as_it_says() and not @awaits_sharing
 
   @checkers = sharing.share_out(@meeting, @checkers)
   @awaits_sharing = false
@@ -82,12 +93,16 @@ pub fn Book.revise(edit self, take meeting: Meeting) {
   if not shares_alike(@meeting, meeting) {
     @checkers = sharing.share_out(meeting, @checkers)
     @awaits_sharing = false
+  } else {
+    proof sharing.stays_as_even(@meeting, meeting, @checkers)
   }
 
   @meeting = meeting
 }
 
 fn shares_alike(before: Meeting, after: Meeting) -> Bool {
+  claim if result { sharing.are_alike(before, after) }
+
   after.items.all((id, _) => before.items.has(id)) and before.items.all((id, item) => {
     after.items.get(id)?.words == item.words and eligible(before, id) == eligible(after, id)
   })
@@ -95,7 +110,11 @@ fn shares_alike(before: Meeting, after: Meeting) -> Bool {
 
 // Whether sharing out is sure to find the most even way that attendance and the pins permit.
 pub fn Book.is_shared_exactly(self) -> Bool {
-  balance.is_exact(sharing.tasks_for(@meeting, @checkers).values())
+  claim result == (count_choices(@meeting, @checkers) <= 14)
+
+  tasks = sharing.tasks_for(@meeting, @checkers)
+  proof sharing.counts_agree(@meeting, @checkers, tasks.keys(), tasks.values())
+  balance.is_exact(tasks.values())
 }
 
 // This is the harm that must never happen. It's stated straight from the clerk's record, with none

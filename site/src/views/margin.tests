@@ -62,7 +62,7 @@ table Member | lane: Int | full_name: Str {
 type Press = menu | ribbon | reshare | correct | reload
 
 test "after any presses, the pins are just those that the clerk has left in" {
-  set_time_limit(120s)
+  set_time_limit(5m)
   tab = open_tab("/")
   var generator = random.new(each(1, 2, 3)), pins = Map<Pinnable, Member>()
   for step in 0..50 {

@@ -1,0 +1,341 @@
+part of sharing
+
+// Why the most even deal of a meeting's tasks is the most even sharing of its items.
+
+spec fn is_task_for(meeting: Meeting, pins: Checkers, id: ItemId, task: Task) -> Bool {
+  meeting.items.get(id)?.words == task.words
+    and (task.readers.size > 1) == has_choice(meeting, pins, id)
+    and every reader: Int {
+      task.readers.has(reader)
+        == (meeting.councillors.keys().get(reader) is some(who)
+          and may_take(meeting, pins, who, id))
+    }
+}
+
+spec fn can_be_checked(meeting: Meeting, id: ItemId) -> Bool {
+  any who: CouncillorId { may_check(meeting, who, id) }
+}
+
+spec fn are_tasks_for(meeting: Meeting, pins: Checkers, ids: [ItemId], tasks: [Task]) -> Bool {
+  ids == meeting.items.keys().filter(id => can_be_checked(meeting, id))
+    and tasks.size == ids.size
+    and every at, id in ids { is_task_for(meeting, pins, id, tasks[at]) }
+}
+
+// The deal and the checkers give each item to the same councillor.
+spec fn agree(meeting: Meeting, ids: [ItemId], readers: [Int], checkers: Checkers) -> Bool {
+  readers.size == ids.size and every at, id in ids {
+    meeting.councillors.keys().get(readers[at]) is some(who) and holder(checkers, id) == who
+  }
+}
+
+pub proof fn counts_agree(meeting: Meeting, pins: Checkers, ids: [ItemId], tasks: [Task]) {
+  require are_tasks_for(meeting, pins, ids, tasks)
+  claim balance.choices(tasks).size == count_choices(meeting, pins)
+
+  prove every count in 0..=ids.size {
+    range_list(0, count).count(at => tasks[at].readers.size > 1)
+      == ids[..count].count(id => has_choice(meeting, pins, id))
+  }
+
+  prove every id: ItemId {
+    if has_choice(meeting, pins, id) { can_be_checked(meeting, id) }
+  }
+
+  prove ids.count(id => has_choice(meeting, pins, id)) == count_choices(meeting, pins)
+}
+
+proof fn sums_agree(
+  meeting: Meeting,
+  pins: Checkers,
+  ids: [ItemId],
+  tasks: [Task],
+  readers: [Int],
+  checkers: Checkers,
+) {
+  require are_tasks_for(meeting, pins, ids, tasks) and agree(meeting, ids, readers, checkers)
+  require is_permitted(meeting, pins, checkers)
+
+  spec everyone = meeting.councillors.keys()
+  claim unevenness(meeting, checkers) == balance.unevenness(tasks, everyone.size, readers)
+
+  prove every reader in 0..everyone.size {
+    reading(meeting, checkers, everyone[reader]) == words_dealt(tasks, readers, reader)
+  } by {
+    readings_agree(meeting, pins, ids, tasks, readers, checkers, reader, everyone[reader])
+  }
+
+  sum_by_position(
+    everyone,
+    who => square(reading(meeting, checkers, who)),
+    reader => square(words_dealt(tasks, readers, reader)),
+  )
+}
+
+proof fn readings_agree(
+  meeting: Meeting,
+  pins: Checkers,
+  ids: [ItemId],
+  tasks: [Task],
+  readers: [Int],
+  checkers: Checkers,
+  reader: Int,
+  who: CouncillorId,
+) {
+  require are_tasks_for(meeting, pins, ids, tasks) and agree(meeting, ids, readers, checkers)
+  require is_permitted(meeting, pins, checkers) and meeting.councillors.keys().get(reader) == who
+  claim reading(meeting, checkers, who) == words_dealt(tasks, readers, reader)
+
+  prove every id in meeting.items.keys() {
+    can_be_checked(meeting, id) or words_for(meeting, checkers, who, id) == 0
+  }
+
+  filter_sum(
+    meeting.items.keys(),
+    id => can_be_checked(meeting, id),
+    id => words_for(meeting, checkers, who, id),
+  )
+  prove reading(meeting, checkers, who) == ids.sum(id => words_for(meeting, checkers, who, id))
+  prove every at, id in ids { (holder(checkers, id) == who) == (readers[at] == reader) }
+  sum_by_position(
+    ids,
+    id => words_for(meeting, checkers, who, id),
+    at => words_if(tasks, at, readers.get(at) == reader),
+  )
+}
+
+proof fn sum_by_position<T: Exact>(all: [T], by_item: fn(T) -> Int, by_position: fn(Int) -> Int) {
+  require every at, item in all { by_item(item) == by_position(at) }
+  claim all.sum(by_item) == range_list(0, all.size).sum(by_position)
+
+  prove every count in 0..=all.size {
+    all[..count].sum(by_item) == range_list(0, count).sum(by_position)
+  }
+}
+
+proof fn best_deal_is_best(
+  meeting: Meeting,
+  pins: Checkers,
+  ids: [ItemId],
+  tasks: [Task],
+  readers: [Int],
+  checkers: Checkers,
+  other: Checkers,
+) {
+  spec everyone = meeting.councillors.keys()
+
+  require are_tasks_for(meeting, pins, ids, tasks)
+    and balance.is_most_even(tasks, everyone.size, readers)
+  require is_permitted(meeting, pins, checkers) and is_permitted(meeting, pins, other)
+  require every at, id in ids {
+    if readers.get(at) is some(reader)
+        and everyone.get(reader) is some(who)
+        and may_take(meeting, pins, who, id) {
+      holder(checkers, id) == who
+    }
+  }
+
+  claim unevenness(meeting, checkers) <= unevenness(meeting, other)
+
+  rival = ids.map(id => place_of(meeting, holder(other, id)))
+  prove every id in ids {
+    holder(other, id) is some(who) and may_take(meeting, pins, who, id) and everyone.has(who)
+  }
+
+  prove agree(meeting, ids, rival, other)
+  prove is_deal(tasks, everyone.size, rival)
+  prove balance.is_as_even(tasks, everyone.size, readers, rival)
+  prove agree(meeting, ids, readers, checkers)
+  sums_agree(meeting, pins, ids, tasks, rival, other)
+  sums_agree(meeting, pins, ids, tasks, readers, checkers)
+}
+
+spec fn place_of(meeting: Meeting, who: CouncillorId?) -> Int {
+  meeting.councillors.keys().find_where(it => who == it) else -1
+}
+
+// Checkers who follow the proposal wherever they may are as even as can be.
+spec fn is_best_proposal(
+  meeting: Meeting,
+  pins: Checkers,
+  proposed: Map<ItemId, CouncillorId>,
+) -> Bool {
+  every checkers: Checkers {
+    every other: Checkers { does_no_worse(meeting, pins, proposed, checkers, other) }
+  }
+}
+
+spec fn does_no_worse(
+  meeting: Meeting,
+  pins: Checkers,
+  proposed: Map<ItemId, CouncillorId>,
+  checkers: Checkers,
+  other: Checkers,
+) -> Bool {
+  not follows(meeting, pins, proposed, checkers)
+    or not is_permitted(meeting, pins, other)
+    or unevenness(meeting, checkers) <= unevenness(meeting, other)
+}
+
+spec fn follows(
+  meeting: Meeting,
+  pins: Checkers,
+  proposed: Map<ItemId, CouncillorId>,
+  checkers: Checkers,
+) -> Bool {
+  is_permitted(meeting, pins, checkers) and every id, who in proposed {
+    if may_take(meeting, pins, who, id) { holder(checkers, id) == who }
+  }
+}
+
+proof fn best_deal_is_best_proposal(
+  meeting: Meeting,
+  pins: Checkers,
+  ids: [ItemId],
+  tasks: [Task],
+  readers: [Int],
+  proposed: Map<ItemId, CouncillorId>,
+) {
+  spec everyone = meeting.councillors.keys()
+
+  require are_tasks_for(meeting, pins, ids, tasks)
+    and balance.is_most_even(tasks, everyone.size, readers)
+  require every at, id in ids {
+    readers.get(at) is some(reader) and proposed.get(id) == everyone.get(reader)
+  }
+
+  claim is_best_proposal(meeting, pins, proposed)
+
+  prove every checkers: Checkers {
+    every other: Checkers { does_no_worse(meeting, pins, proposed, checkers, other) }
+  } by {
+    if follows(meeting, pins, proposed, checkers) and is_permitted(meeting, pins, other) {
+      best_deal_is_best(meeting, pins, ids, tasks, readers, checkers, other)
+    }
+  }
+}
+
+proof fn leaves_the_same_choices(meeting: Meeting, before: Checkers, after: Checkers) {
+  require keeps_pins(meeting, before, after)
+  claim count_choices(meeting, before) == count_choices(meeting, after)
+  claim every other: Checkers {
+    is_permitted(meeting, before, other) == is_permitted(meeting, after, other)
+  }
+
+  prove every id: ItemId {
+    every who: CouncillorId {
+      may_take(meeting, before, who, id) == may_take(meeting, after, who, id)
+    }
+  }
+
+  prove every id: ItemId {
+    has_choice(meeting, before, id) == has_choice(meeting, after, id)
+  }
+}
+
+// The two have the same reading to do, and the same people may do it.
+pub spec fn are_alike(before: Meeting, after: Meeting) -> Bool {
+  every id: ItemId {
+    before.items.get(id)?.words == after.items.get(id)?.words
+      and every who: CouncillorId { may_check(before, who, id) == may_check(after, who, id) }
+  }
+}
+
+// This is why some corrections need no new sharing.
+pub proof fn stays_as_even(before: Meeting, after: Meeting, checkers: Checkers) {
+  require are_alike(before, after)
+  require every id, _ in before.items {
+    checkers.get(id) is some(checker) and is_proper(before, id, checker)
+  }
+
+  claim count_choices(before, checkers) == count_choices(after, checkers)
+  claim if is_most_even(before, checkers) { is_most_even(after, checkers) }
+
+  prove every id: ItemId { before.items.has(id) == after.items.has(id) }
+  prove every id: ItemId {
+    before.items.keys().count_of(id) == after.items.keys().count_of(id)
+  } by {
+    has_a_key_once(before.items, id)
+    has_a_key_once(after.items, id)
+  }
+
+  prove is_permutation(before.items.keys(), after.items.keys())
+  prove every id: ItemId {
+    every who: CouncillorId {
+      may_take(before, checkers, who, id) == may_take(after, checkers, who, id)
+    }
+  }
+
+  prove every id: ItemId {
+    has_choice(before, checkers, id) == has_choice(after, checkers, id)
+  }
+
+  prove is_permitted(after, checkers, checkers)
+  prove every other: Checkers {
+    if is_permitted(after, checkers, other) {
+      is_permitted(before, checkers, other)
+        and unevenness(before, other) == unevenness(after, other)
+    }
+  } by {
+    prove is_permitted(before, checkers, other)
+    sums_stay(before, after, checkers, other)
+  }
+}
+
+proof fn sums_stay(before: Meeting, after: Meeting, pins: Checkers, checkers: Checkers) {
+  require are_alike(before, after) and is_permutation(before.items.keys(), after.items.keys())
+  require is_permitted(before, pins, checkers)
+  claim unevenness(before, checkers) == unevenness(after, checkers)
+
+  prove every who: CouncillorId {
+    reading(before, checkers, who) == reading(after, checkers, who)
+  } by {
+    prove every id: ItemId {
+      words_for(before, checkers, who, id) == words_for(after, checkers, who, id)
+    }
+
+    permutation_sum(
+      before.items.keys(),
+      after.items.keys(),
+      id => words_for(before, checkers, who, id),
+    )
+  }
+
+  // Someone who's in only one of the meetings has nothing to read.
+  prove every who: CouncillorId {
+    if not (before.councillors.has(who) and after.councillors.has(who)) {
+      square(reading(before, checkers, who)) == 0
+    }
+  } by {
+    prove every id in before.items.keys() { words_for(before, checkers, who, id) == 0 }
+    prove reading(before, checkers, who) == 0
+  }
+
+  stayers = before.councillors.keys().filter(who => after.councillors.has(who))
+  veterans = after.councillors.keys().filter(who => before.councillors.has(who))
+  prove every who: CouncillorId { stayers.count_of(who) == veterans.count_of(who) } by {
+    has_a_key_once(before.councillors, who)
+    has_a_key_once(after.councillors, who)
+  }
+
+  prove is_permutation(stayers, veterans)
+  filter_sum(
+    before.councillors.keys(),
+    who => after.councillors.has(who),
+    who => square(reading(before, checkers, who)),
+  )
+  filter_sum(
+    after.councillors.keys(),
+    who => before.councillors.has(who),
+    who => square(reading(before, checkers, who)),
+  )
+  permutation_sum(stayers, veterans, who => square(reading(before, checkers, who)))
+}
+
+proof fn has_a_key_once<K: Key + Copy, V>(map: Map<K, V>, key: K) {
+  claim map.keys().count_of(key) == if map.has(key) { 1 } else { 0 }
+
+  prove every count in 0..=map.size {
+    map.keys()[..count].count_of(key) == if map.keys()[..count].has(key) { 1 } else { 0 }
+  }
+}
