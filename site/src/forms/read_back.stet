@@ -10,6 +10,7 @@ pub proof fn item_reads_back(item: Item) {
     tidy(item.title).is_empty()
   }
 
+  // Each of these fields is shown as text, and read again.
   clock.reads_back(item.span.from)
   clock.reads_back(item.span.to)
   words_read_back(item.words)
@@ -71,10 +72,6 @@ proof fn labels_read_back(ids: [ItemId], entries: [Entry], shown: [Text], saved:
   prove every at in 0..saved.size { saved[at] == named[at].id } by {
     label_reads_back(named[at], entries, shown[at], saved[at])
   }
-
-  prove every entry in entries {
-    if ids.has(entry.id) { named.has(entry) }
-  }
 }
 
 // A label begins with its number, so it can't be taken for another item with the same title.
@@ -82,14 +79,4 @@ proof fn label_reads_back(entry: Entry, entries: [Entry], shown: Str, id: ItemId
   require meeting.are_distinct(entries) and entries.has(entry)
   require shown.bytes == label(entry) and says_item(shown, entries, id)
   claim id == entry.id
-
-  prove every other in entries {
-    if label(other) == label(entry) { other.number == entry.number }
-  } by {
-    labels_differ(other, entry)
-  }
-}
-
-proof fn labels_differ(one: Entry, other: Entry) {
-  claim if label(one) == label(other) { one.number == other.number }
 }

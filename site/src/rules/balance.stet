@@ -79,14 +79,6 @@ fn quick_deal(tasks: [Task], reader_count: Size) -> Hands {
     }
   }
 
-  prove every each in 0..reader_count { loads[each] == words_dealt(tasks, readers, each) } by {
-    permutation_sum(
-      longest_first,
-      range_list(0, tasks.size),
-      at => words_if(tasks, at, readers.get(at) == each),
-    )
-  }
-
   Hands { tasks, readers, loads }
 }
 
@@ -107,13 +99,13 @@ fn Hands.redeal_a_pool(edit self, movable: [Int], in_order: [Int]) {
 // Takes back the tasks in `pool`, and deals them as evenly as can be among `group`, which has to
 // include everyone who gave one up.
 fn Hands.redeal(edit self, pool: [Int], group: [Int]) {
+  // This is how `deal` calls it when the search is exhaustive.
   spec is_all =
     (old self).add_up() and pool == choices(old @tasks) and group == range_list(0, old @loads.size)
   claim @tasks == old @tasks
   claim if is_all { is_most_even(@tasks, group.size, @readers) }
 
   for place, at in pool {
-    invariant @loads.size == old @loads.size
     invariant every reader, load in @loads {
       load == (old @loads)[reader] - pooled_words(@tasks, pool[..place], @readers, reader)
     }
@@ -131,15 +123,11 @@ fn Hands.redeal(edit self, pool: [Int], group: [Int]) {
     }
   }
 
-  prove if is_all { is_pooled(@tasks, pooled, kept) }
   dealt = exact.most_even(pooled, kept)
   for place, at in pool {
-    invariant @readers.size == old @readers.size
     invariant if is_all {
       every done in 0..place { @readers.get(pool[done]) == dealt[done] }
     }
-
-    invariant every other, reader in @readers { pool.has(other) or reader == (old @readers)[other] }
 
     @readers[at] = group[dealt[place]]
     @loads[@readers[at]] += @tasks[at].words

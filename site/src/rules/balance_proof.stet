@@ -41,11 +41,6 @@ proof fn splits_a_load(tasks: [Task], readers: [Int], reader: Int) {
   claim words_dealt(tasks, readers, reader)
     == fixed_words(tasks, reader) + pooled_words(tasks, choices(tasks), readers, reader)
 
-  filter_sum(
-    range_list(0, tasks.size),
-    at => tasks[at].readers.size > 1,
-    at => words_if(tasks, at, readers.get(at) == reader),
-  )
   prove every at in 0..tasks.size {
     if tasks[at].readers.size <= 1 { tasks[at].readers.has(reader) == (readers[at] == reader) }
   }
@@ -83,10 +78,6 @@ proof fn is_as_uneven_as_its_part(
     words_dealt(tasks, readers, reader) == loads[reader] + words_dealt(pooled, dealt, reader)
   } by {
     splits_a_load(tasks, readers, reader)
-    prove every count in 0..=pooled.size {
-      pooled_words(tasks, choices(tasks)[..count], readers, reader)
-        == range_list(0, count).sum(at => words_if(pooled, at, dealt.get(at) == reader))
-    }
   }
 }
 

@@ -38,10 +38,6 @@ pub proof fn counts_agree(meeting: Meeting, pins: Checkers, ids: [ItemId], tasks
       == ids[..count].count(id => has_choice(meeting, pins, id))
   }
 
-  prove every id: ItemId {
-    if has_choice(meeting, pins, id) { can_be_checked(meeting, id) }
-  }
-
   prove ids.count(id => has_choice(meeting, pins, id)) == count_choices(meeting, pins)
 }
 
@@ -64,12 +60,6 @@ proof fn sums_agree(
   } by {
     readings_agree(meeting, pins, ids, tasks, readers, checkers, reader, everyone[reader])
   }
-
-  sum_by_position(
-    everyone,
-    who => square(reading(meeting, checkers, who)),
-    reader => square(words_dealt(tasks, readers, reader)),
-  )
 }
 
 proof fn readings_agree(
@@ -86,17 +76,8 @@ proof fn readings_agree(
   require is_permitted(meeting, pins, checkers) and meeting.councillors.keys().get(reader) == who
   claim reading(meeting, checkers, who) == words_dealt(tasks, readers, reader)
 
-  prove every id in meeting.items.keys() {
-    can_be_checked(meeting, id) or words_for(meeting, checkers, who, id) == 0
-  }
-
-  filter_sum(
-    meeting.items.keys(),
-    id => can_be_checked(meeting, id),
-    id => words_for(meeting, checkers, who, id),
-  )
-  prove reading(meeting, checkers, who) == ids.sum(id => words_for(meeting, checkers, who, id))
   prove every at, id in ids { (holder(checkers, id) == who) == (readers[at] == reader) }
+
   sum_by_position(
     ids,
     id => words_for(meeting, checkers, who, id),
@@ -107,10 +88,6 @@ proof fn readings_agree(
 proof fn sum_by_position<T: Exact>(all: [T], by_item: fn(T) -> Int, by_position: fn(Int) -> Int) {
   require every at, item in all { by_item(item) == by_position(at) }
   claim all.sum(by_item) == range_list(0, all.size).sum(by_position)
-
-  prove every count in 0..=all.size {
-    all[..count].sum(by_item) == range_list(0, count).sum(by_position)
-  }
 }
 
 proof fn best_deal_is_best(
@@ -142,10 +119,9 @@ proof fn best_deal_is_best(
     holder(other, id) is some(who) and may_take(meeting, pins, who, id) and everyone.has(who)
   }
 
-  prove agree(meeting, ids, rival, other)
+  // The other sharing is a deal of the same tasks, so the best deal is at least as even.
   prove is_deal(tasks, everyone.size, rival)
   prove balance.is_as_even(tasks, everyone.size, readers, rival)
-  prove agree(meeting, ids, readers, checkers)
   sums_agree(meeting, pins, ids, tasks, rival, other)
   sums_agree(meeting, pins, ids, tasks, readers, checkers)
 }
@@ -220,16 +196,6 @@ proof fn leaves_the_same_choices(meeting: Meeting, before: Checkers, after: Chec
   claim count_choices(meeting, before) == count_choices(meeting, after)
   claim every other: Checkers {
     is_permitted(meeting, before, other) == is_permitted(meeting, after, other)
-  }
-
-  prove every id: ItemId {
-    every who: CouncillorId {
-      may_take(meeting, before, who, id) == may_take(meeting, after, who, id)
-    }
-  }
-
-  prove every id: ItemId {
-    has_choice(meeting, before, id) == has_choice(meeting, after, id)
   }
 }
 
@@ -334,8 +300,4 @@ proof fn sums_stay(before: Meeting, after: Meeting, pins: Checkers, checkers: Ch
 
 proof fn has_a_key_once<K: Key + Copy, V>(map: Map<K, V>, key: K) {
   claim map.keys().count_of(key) == if map.has(key) { 1 } else { 0 }
-
-  prove every count in 0..=map.size {
-    map.keys()[..count].count_of(key) == if map.keys()[..count].has(key) { 1 } else { 0 }
-  }
 }

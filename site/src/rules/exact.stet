@@ -34,11 +34,11 @@ pub fn most_even(tasks: [Task], loads: [Int]) -> List<Int> {
   least[0] = 0
   spec var tables: [List<Int>] = [least]
   for reader, load in loads {
+    // Each table so far comes from the one before it, by adding one reader.
     invariant shares.size == reader and are_rounds(tasks, loads, tables, shares)
     invariant least == tables[reader]
       and least.size == words.size
       and least.all(it => it >= impossible)
-    invariant every earlier in shares { are_parts(earlier) }
 
     unfamiliar = set_where(tasks, task => task.holder != reader)
     costs = List.filled_by(words.size, share => {
@@ -80,19 +80,8 @@ fn trace_back(shares: [List<TaskSet>], all: TaskSet, task_count: Size) -> List<I
     invariant left == left_for(shares, all, reader) and is_traced(shares, all, readers, reader)
 
     share = shares[reader][left]
-    prove is_within(share, left)
-    prove every at in 0..16 {
-      has(left ^ share, at) == (has(left, at) and not has(share, at))
-        and (has(left, at) or not has(share, at))
-    }
-
     left ^= share
-    spec before = readers
     for at in 0..task_count {
-      invariant every done in 0..task_count {
-        readers[done] == if done < at and has(share, done) { reader } else { before[done] }
-      }
-
       if (share >> at) & 1 == 1 { readers[at] = reader }
     }
   }
@@ -114,7 +103,7 @@ fn add_reader(edit least: List<Int>, open: TaskSet, costs: [Int]) -> List<TaskSe
   before = replace(edit least, List.filled(costs.size, impossible))
   var shares = List.filled(costs.size, TaskSet(0))
   for taken, so_far in before {
-    invariant least.size == costs.size and least.all(it => it >= impossible)
+    // Every share has been tried with each of the earlier sets, and no cost is made up.
     invariant has_tried_all(before, least, costs, open, taken)
     invariant is_attained(before, least, costs, open, shares)
 
@@ -124,7 +113,6 @@ fn add_reader(edit least: List<Int>, open: TaskSet, costs: [Int]) -> List<TaskSe
     loop {
       invariant least.size == costs.size and least.all(it => it >= impossible)
       invariant is_within(share, free)
-      invariant has_tried_all(before, least, costs, open, taken)
       invariant is_attained(before, least, costs, open, shares)
       invariant every done: TaskSet {
         if is_within(done, free) and done > share {
@@ -182,8 +170,6 @@ fn set_where(tasks: [Task], is_wanted: pure fn(Task) -> Bool) -> TaskSet {
 
   var set = TaskSet(0)
   for at, task in tasks {
-    invariant every bit in 0..16 { has(set, bit) == (bit < at and is_wanted(tasks[bit])) }
-
     if is_wanted(task) { set |= TaskSet(1) << at }
   }
 

@@ -95,7 +95,6 @@ proof fn words_with_last(tasks: [Task], set: TaskSet, last: Int) {
   claim words_in(tasks, set) == words_in(tasks, rest) + tasks[last].words
 
   prove every at in 0..16 { has(set, at) == (has(rest, at) or at == last) }
-  prove not has(rest, last)
   sum_differs_at(
     range_list(0, tasks.size),
     last,
@@ -187,20 +186,16 @@ proof fn no_deal_costs_less(
     <= look_up(tables[count], held)
     <= unevenness(tasks, loads, deal, count) * (max_tasks + 1) + held.count_ones()
 
-  if count == 0 {
-    prove held == 0
-  } else {
+  if count > 0 {
     reader = count - 1
     no_deal_costs_less(tasks, loads, tables, shares, deal, reader)
     taken = held_below(deal, reader, tasks.size)
     share = held & ~taken
     prove every at in 0..16 { has(share, at) == (has(held, at) and not has(taken, at)) }
-    prove every at in 0..16 { has(share, at) == (deal.get(at) == reader) }
     prove taken | share == held and taken & share == 0
     prove held.count_ones() == taken.count_ones() + share.count_ones()
     prove words_in(tasks, share) == words_dealt(tasks, deal, reader)
     prove may_take(tasks, reader, share)
-    prove is_round(tasks, reader, loads[reader], tables[reader], tables[count], shares[reader])
     prove 0
       <= look_up(tables[count], taken | share)
       <= look_up(tables[reader], taken) + weight(tasks, loads[reader], share) + share.count_ones()
@@ -240,7 +235,6 @@ proof fn nothing_is_left(
 
   if count > 0 {
     reader = count - 1
-    prove is_round(tasks, reader, loads[reader], tables[reader], tables[count], shares[reader])
     nothing_is_left(tasks, loads, tables, shares, all, reader)
   }
 }

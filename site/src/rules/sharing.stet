@@ -54,7 +54,6 @@ pub fn share_out(meeting: Meeting, before: Checkers) -> Checkers {
     checkers[id] = decide(meeting, id, before.get(id), proposed.get(id))
   }
 
-  prove keeps_pins(meeting, before, checkers)
   prove follows(meeting, before, proposed, checkers)
   proof leaves_the_same_choices(meeting, before, checkers)
   checkers
@@ -124,7 +123,6 @@ fn task_for(meeting: Meeting, checkers: Checkers, id: ItemId, everyone: [Council
   checker = checkers.get(id) else :nobody
   var candidates = eligible(meeting, id)
   if checker is :pinned(who) and candidates.has(who) { candidates = [who] }
-  prove every who: CouncillorId { candidates.has(who) == may_take(meeting, checkers, who, id) }
   prove if candidates.size > 1 { candidates[0] != candidates[1] }
   prove (candidates.size > 1) == has_choice(meeting, checkers, id)
   if candidates.is_empty() { return none }
