@@ -30,10 +30,15 @@ claim before desk.save_change(before, after) {
   }
 }
 
-// Only a correction changes the record of the meeting.
+// Every such change goes through `change`, which takes `before` from the open book.
+claim never uses desk.save_change except [desk.change]
+
+// Only a correction from a form changes the record of the meeting.
 claim before desk.save_change(before, after) {
   identical(after.meeting, before.meeting) or Book.revise called
 }
+
+claim never uses Book.revise except [OpenForm]
 
 // Only the margins and the ribbons pin or unpin.
 claim never uses Book.pin except [margin.Margin, ribbons.BesideItem]

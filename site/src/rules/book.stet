@@ -88,6 +88,7 @@ pub fn Book.reshare(edit self) {
 // to read, the book is shared out again. A pin that's no longer allowed comes out.
 pub fn Book.revise(edit self, take meeting: Meeting) {
   claim identical(@meeting, old meeting)
+  claim if @awaits_sharing { old @awaits_sharing }
   claim keeps_pins(@meeting, old @checkers, @checkers)
 
   if not shares_alike(@meeting, meeting) {
