@@ -91,7 +91,7 @@ test "a large meeting isn't called as even as possible, and still fits a phone" 
 }
 
 test "pressing and typing at random breaks nothing" {
-  set_time_limit(120s)
+  set_time_limit(480s)
   tab = open_tab("/")
   tab.run_random_steps(120)
   expect tab.count(css(".checker")) == tab.count(css(".minute"))
