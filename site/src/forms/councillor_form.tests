@@ -1,5 +1,5 @@
 import test_tabs { css, open_tab, role }
-import ../views/steps { checker, is_pinned, pin }
+import ../views/steps { checker, is_pinned, pin, retype }
 
 with test_tabs
 
@@ -24,6 +24,20 @@ test "an interest that's typed but never picked isn't silently dropped" {
   tab.click("Save")
   expect checker(tab, 105) != "Joan Corrigan"
   expect tab.texts(css(".ink-2 .attendance")) == ["Left 20:52 · Interest in 105"]
+}
+
+test "an interest in minute 5 isn't put on an earlier item with a 5 in its title" {
+  tab = open_tab("/")
+  retype(tab, "the heading", "First minute number", "1")
+  retype(tab, "minute 2", "Title", "Minutes of 5 December")
+  expect checker(tab, 5) == "Joan Corrigan"
+  tab.click("Edit Joan Corrigan")
+  tab.type("Declared an interest, and withdrew", "5")
+  tab.press("enter")
+  tab.click("Name")
+  tab.click("Save")
+  expect tab.texts(css(".ink-2 .attendance")) == ["Left 20:52 · Interest in 5"]
+  expect checker(tab, 5) != "Joan Corrigan"
 }
 
 test "an interest that names no item, or several, is refused" {
