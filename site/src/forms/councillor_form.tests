@@ -1,5 +1,8 @@
 import test_tabs { css, open_tab, role }
-import ../views/steps { checker, is_pinned, pin, retype }
+import ../rules/book { Book }
+import ../rules/clock { Span, at }
+import ../rules/meeting { Councillor, Item, Meeting }
+import ../views/steps { checker, is_pinned, open_book, pin, retype }
 
 with test_tabs
 
@@ -38,6 +41,40 @@ test "an interest in minute 5 isn't put on an earlier item with a 5 in its title
   tab.click("Save")
   expect tab.texts(css(".ink-2 .attendance")) == ["Left 20:52 · Interest in 5"]
   expect checker(tab, 5) != "Joan Corrigan"
+}
+
+// Minutes 1 to 11. The first has every other's number and label in its title.
+fn book_of_cross_references() -> Book {
+  var record = Meeting(), contents = "Contents:"
+  for number in 2..=11 { contents.add(" {number} Grants") }
+  for number in 1..=11 {
+    span = Span { from: at(19, number), to: at(19, number + 1) }
+    record.add_item(Item { title: if number == 1 { contents } else { "Grants" }, span, words: 9 })
+  }
+
+  record.add_councillor(Councillor { name: "Ada" })
+  Book(record)
+}
+
+test "a number or a label means that minute and no other, however it's entered" {
+  set_time_limit(120s)
+  book = book_of_cross_references()
+  key = each("enter", "tab", ",")
+  for entry in book.meeting.entries() {
+    tab = open_book(book)
+
+    // By the second time it's chosen already, and so it's left out of the list.
+    for typed in ["{entry.number}", "{entry.number}", "{entry.number} {entry.item.title}"] {
+      tab.click("Edit Ada")
+      tab.type("Declared an interest, but stayed", typed)
+      tab.press(key)
+      tab.focus("Name")
+      tab.click("Save")
+      expect tab.texts(css(".attendance")) == ["Interest in {entry.number}"]
+    }
+
+    tab.close()
+  }
 }
 
 test "an interest that names no item, or several, is refused" {
