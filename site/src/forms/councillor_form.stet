@@ -1,5 +1,4 @@
 import icons { Icon }
-import text_search
 import widgets/combobox
 import ../desk
 import ../rules/meeting { Entry, Seat }
@@ -87,7 +86,7 @@ view TimesOut(edit spans: List<SpanDraft>) {
 // refuse. Otherwise an interest could be dropped without the clerk noticing.
 view Interests(id: HtmlName, label: Str, entries: [Entry], edit items: List<Text>) {
   var search = ""
-  live offered = entries.map(drafts.label_of).filter(it => text_search.contains(it, @search))
+  live offered = drafts.items_meant(@search, entries).map(drafts.label_of)
 
   <div class="labelled">
     <label for={id}>{label}</label>

@@ -141,10 +141,14 @@ spec fn says_items(typed: [Text], entries: [Entry], ids: [ItemId]) -> Bool {
   ids.size == typed.size and every at in 0..ids.size { says_item(typed[at], entries, ids[at]) }
 }
 
-// It's one of the entries, and one that has this label if any has.
+// It's one of the entries. A label means the entry that has it, and otherwise so does a number.
 spec fn says_item(typed: Str, entries: [Entry], id: ItemId) -> Bool {
-  is_label = entries.any(it => label(it) == typed.bytes)
-  entries.any(it => it.id == id and (label(it) == typed.bytes or not is_label))
+  if entries.any(it => label(it) == typed.bytes) {
+    entries.any(it => it.id == id and label(it) == typed.bytes)
+  } else {
+    number = typed.trim().to_int()
+    entries.any(it => it.id == id and (number is none or number == it.number))
+  }
 }
 
 spec fn label(entry: Entry) -> [u8] {
@@ -157,17 +161,23 @@ fn labels_of(ids: [ItemId], entries: [Entry]) -> List<Text> {
   entries.filter(it => ids.has(it.id)).map(label_of)
 }
 
-// An item is named by its label, its number, or a part of its title that no other has.
+// An item is named by its label or its number, or else by a part of its label. The form's list and
+// its Save both go by this, since Enter picks whatever is first in the list.
+pub fn items_meant(typed: Str, entries: [Entry]) -> List<Entry> {
+  claim every entry in result { says_item(typed, entries, entry.id) }
+
+  if entries.first_where(it => label_of(it) == typed) is some(entry) { return [entry] }
+  match typed.trim().to_int() {
+    some(number) => entries.filter(it => it.number == number)
+    none => entries.filter(it => text_search.contains(label_of(it), typed))
+  }
+}
+
 fn read_item(typed: Str, entries: [Entry]) -> ItemId {
   claim if succeeds { says_item(typed, entries, result) }
 
-  if entries.first_where(it => label_of(it) == typed) is some(entry) { return entry.id }
-  matching = match typed.trim().to_int() {
-    some(number) => entries.filter(it => it.number == number)
-    none => entries.filter(it => text_search.contains(it.item.title, typed))
-  }
-
-  [entry] = matching else fail Problem { text: "Which item is “{typed}”? Choose it from the list." }
+  meant = items_meant(typed, entries)
+  [entry] = meant else fail Problem { text: "Which item is “{typed}”? Choose it from the list." }
   entry.id
 }
 
