@@ -129,6 +129,20 @@ test "a time outside the meeting's hours is queried" {
   expect tab.texts(css(".person .query")) == ["Outside the meeting’s hours: 07:18"]
 }
 
+test "a time out at 10.05 in an evening meeting isn't put in the morning" {
+  tab = open_tab("/")
+  retype(tab, "minute 111", "Ended", "22:30")
+  tab.click("Edit Wilf Garrick")
+  tab.type("Stepped out at", "10.05")
+  tab.type("Came back at", "10.15")
+  tab.click("Save")
+  expect tab.is_visible("Give the time the absence began, such as 19:30 or 7.30pm.")
+  tab.type("Stepped out at", "10.05pm")
+  tab.type("Came back at", "10.15pm")
+  tab.click("Save")
+  expect checker(tab, 111) != "Wilf Garrick"
+}
+
 test "someone who's absent or removed has nothing to read" {
   tab = open_tab("/")
   pin(tab, 104, "Dev Batra")
