@@ -9,6 +9,22 @@ test "what isn't plainly one time is refused" {
   expect parse(typed) is none
 }
 
+test "every time on the twelve-hour clock is read rightly, and is refused without its am or pm" {
+  for minute in day_start..day_end {
+    hour = minute / 60 % 24
+    face = "{(hour + 11) % 12 + 1}.{(minute % 60).zero_pad(2)}"
+    expect parse(if hour < 12 { "{face}am" } else { "{face}pm" }) == minute
+    expect parse(face) is none
+  }
+}
+
+test "every time on the 24-hour clock is read rightly, and with a dot if it could be no other" {
+  for minute in day_start..day_end {
+    expect parse(show(minute).replace(":", "")) == minute
+    if minute / 60 is not 10..=12 { expect parse(show(minute).replace(":", ".")) == minute }
+  }
+}
+
 test "noon and midnight are told apart" {
   expect parse("12pm") == 12 * 60
   expect parse("12am") == 24 * 60
