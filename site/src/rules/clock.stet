@@ -33,8 +33,8 @@ pub fn show(minute: Minute) -> Text {
   "{(minute / 60 % 24).zero_pad(2)}:{(minute % 60).zero_pad(2)}"
 }
 
-// Reads "19:30", "19.30", "1930", "7.30pm" or "7pm". It refuses a bare "7.30", which a clerk would
-// probably mean for the evening. Read as the morning, it would put a latecomer in the room.
+// Reads "19:30", "19.30", "1930", "7.30pm" or "7pm". It refuses a bare "7.30" or "10.15", which a
+// clerk may mean for the evening. Read as the morning, it would put a latecomer in the room.
 pub fn parse(typed: Str) -> Minute? {
   text = typed.trim().lower_ascii()
   if text.strip_suffix("am") is some(rest) { return parse_twelve_hour(rest.trim(), 0) }
@@ -47,12 +47,15 @@ pub fn parse(typed: Str) -> Minute? {
     else => return none
   }
 
+  if text.has('.') and 10 <= hour <= 12 { return none }
   if 0 <= hour < 24 and 0 <= minute < 60 { at(hour, minute) } else { none }
 }
 
 // A form shows each time and reads it again, so this is what keeps it from drifting.
 pub proof fn reads_back(minute: Minute) {
   claim parse(show(minute)) == minute and not show(minute).is_blank()
+
+  prove not show(minute).trim().lower_ascii().has('.')
 }
 
 fn parse_twelve_hour(text: Str, hours_to_add: Int) -> Minute? {
