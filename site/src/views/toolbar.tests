@@ -1,5 +1,5 @@
 import test_tabs { BrowserTab, css, open_tab }
-import ./steps { checker, is_pinned, pin }
+import ./steps { checker, is_pinned, pin, retype }
 
 with test_tabs
 
@@ -69,6 +69,14 @@ test "her own work is replaced only if she agrees, and Undo brings it back" {
   expect tab.count(css(".minute")) == 11
   tab.click("Undo")
   expect tab.count(css(".minute")) == 12
+}
+
+test "a heading is her work too" {
+  tab = open_tab("/")
+  choose(tab, "Start a blank book")
+  retype(tab, "the heading", "Council", "Little Snoring")
+  choose(tab, "Show the sample meeting")
+  expect tab.is_visible("Replace this meeting?")
 }
 
 test "a book that's saved to a file opens in another browser, with its pins" {
