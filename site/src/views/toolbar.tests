@@ -1,5 +1,9 @@
 import test_tabs { BrowserTab, css, open_tab }
-import ./steps { checker, is_pinned, pin, retype }
+import time
+import ../rules/book { Book }
+import ../rules/helpers { random_meeting }
+import ../rules/meeting { Heading, Meeting }
+import ./steps { checker, is_pinned, open_book, pin, retype, saved_book }
 
 with test_tabs
 
@@ -77,6 +81,23 @@ test "a heading is her work too" {
   retype(tab, "the heading", "Council", "Little Snoring")
   choose(tab, "Show the sample meeting")
   expect tab.is_visible("Replace this meeting?")
+}
+
+test "she's asked about a book with anything at all in it, and not about a blank one" {
+  var record = random_meeting(1, each(0, 1), each(0, 1))
+  record.heading = each(
+    Heading {},
+    Heading { council: "Little Snoring" },
+    Heading { title: "Annual meeting" },
+    Heading { date: time.Date.of(2027, 3, 1) },
+    Heading { first_number: 7 },
+  )
+
+  tab = open_book(Book(record))
+  choose(tab, "Show the sample meeting")
+  is_blank = record == Meeting()
+  expect tab.is_visible("Replace this meeting?") == not is_blank
+  expect (saved_book(tab).meeting == record) == not is_blank
 }
 
 test "a book that's saved to a file opens in another browser, with its pins" {
