@@ -5,7 +5,7 @@ import widgets/dialog
 import widgets/toasts
 import ./rules/book { Book }
 import ./rules/eligibility { Obstacle }
-import ./rules/meeting { ItemId, Meeting, Seat }
+import ./rules/meeting { Heading, ItemId, Meeting, Seat }
 import ./rules/sample { sample_meeting }
 import ./rules/tally
 import ./rules/wording
@@ -126,7 +126,7 @@ pub action open_instead(other: Book) {
 
 fn is_her_work() -> Bool {
   catch_up()
-  not @is_sample and @entries.size + @seats.size > 0
+  not @is_sample and (@entries.size + @seats.size > 0 or @meeting.heading != Heading {})
 }
 
 fn replace_book(other: Book) {
