@@ -16,6 +16,11 @@ pub fn pin(tab: BrowserTab, number: Int, name: Str) {
   tab.click(css(".choice b", text: name))
 }
 
+pub fn choose(tab: BrowserTab, command: Str) {
+  tab.click("Meetings")
+  tab.click(command)
+}
+
 // Opens the form for something such as "minute 104", changes one field, and saves it.
 pub fn retype(tab: BrowserTab, what: Str, field: Str, text: Str) {
   tab.click("Edit {what}")

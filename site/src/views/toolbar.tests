@@ -3,14 +3,9 @@ import time
 import ../rules/book { Book }
 import ../rules/helpers { random_meeting }
 import ../rules/meeting { Heading, Meeting }
-import ./steps { checker, is_pinned, open_book, pin, retype, saved_book }
+import ./steps { checker, choose, is_pinned, open_book, pin, retype, saved_book }
 
 with test_tabs
-
-fn choose(tab: BrowserTab, command: Str) {
-  tab.click("Meetings")
-  tab.click(command)
-}
 
 fn add_item(tab: BrowserTab, title: Str, from: Str, to: Str, words: Int) {
   tab.click("Add an item")
