@@ -1,3 +1,4 @@
+import browser
 import widgets/dialog
 import widgets/shortcuts
 import widgets/toasts
@@ -63,8 +64,13 @@ claim before desk.replace_book(_) {
   desk.is_her_work returned false or dialog.confirm returned true
 }
 
-// Nothing is saved without first taking in what other tabs have saved.
+// Nothing is saved, sent out or carried on to the next meeting without first taking in what other
+// tabs have saved.
 claim before desk.save(_) { desk.catch_up called }
+claim before Files.download(_) { desk.catch_up called }
+claim before Clipboard.write(_) { desk.catch_up called }
+claim before Window.print() { desk.catch_up called }
+claim before Meeting.following(_) { desk.catch_up called }
 
 // Nothing amends or removes a record without first asking whether another tab has changed it.
 claim never uses Meeting.amend_item except [corrections.save_item]
