@@ -42,7 +42,16 @@ fn forget_history() {
 }
 
 // A tab that was frozen in the background may have missed such a change.
-fn catch_up() { @saved.read_again() }
+pub fn catch_up() { @saved.read_again() }
+
+// A press is aimed at the book that's drawn. In another, it could reach a different pin or item.
+fn is_press_in_time() -> Bool {
+  drawn = copy @book
+  catch_up()
+  if @book == drawn { return true }
+  toasts.show("Another tab has changed the book. Look at it, and try again.", kind: :warning)
+  false
+}
 
 fn save(changed: Book) {
   @refusal = none
@@ -78,12 +87,15 @@ pub fn step_forward() {
 }
 
 pub fn pin(item: ItemId, seat: Seat) {
+  if not is_press_in_time() { return }
   var obstacle: Obstacle? = none
   change(it => obstacle = it.pin(item, seat.id))
   @refusal = obstacle.map(found => Refusal { item, name: seat.councillor.name, obstacle: found })
 }
 
-pub fn unpin(item: ItemId) { change(it => it.unpin(item)) }
+pub fn unpin(item: ItemId) {
+  if is_press_in_time() { change(it => it.unpin(item)) }
+}
 
 pub fn reshare() {
   before = change(it => it.reshare())
@@ -106,8 +118,10 @@ pub fn revise<E>(correct: fn(edit Meeting) fails E) {
   if moved > 0 { toasts.show(wording.moved(moved)) }
 }
 
+pub type Replacement = next_meeting | other(Book)
+
 // Undo doesn't outlast a reload, so this asks before it puts away any work of the clerk's own.
-pub action open_instead(other: Book) {
+pub action open_instead(replacement: Replacement) {
   skip if running
 
   detail = "This browser keeps one meeting at a time."
@@ -121,7 +135,7 @@ pub action open_instead(other: Book) {
     return
   }
 
-  replace_book(other)
+  replace_book(replacement)
 }
 
 fn is_her_work() -> Bool {
@@ -129,8 +143,13 @@ fn is_her_work() -> Bool {
   not @is_sample and (@entries.size + @seats.size > 0 or @meeting.heading != Heading {})
 }
 
-fn replace_book(other: Book) {
+fn replace_book(replacement: Replacement) {
   catch_up()
+  other = match replacement {
+    :next_meeting => Book(@meeting.following())
+    :other(given) => given
+  }
+
   if other != @book { @history.record(@book) }
   save(other)
 }

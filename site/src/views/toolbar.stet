@@ -33,14 +33,14 @@ pub view Toolbar() {
       <Icon name={icons.redo_2}/>
     </button>
     <MeetingsMenu/>
-    <button class="ghost tool wide-only" on.click={Window.print()}>
+    <button class="ghost tool wide-only" on.click={print_book()}>
       <Icon name={icons.printer}/>"Print"
     </button>
     <button class="ghost tool" on.click={@shows_note = true}>
       <Icon name={icons.mail}/>"Covering note"
     </button>
     if desk.is_sample {
-      <button class="invitation wide-only" on.click={desk.open_instead(Book(Meeting()))}>
+      <button class="invitation wide-only" on.click={desk.open_instead(:other(Book(Meeting())))}>
         "Start your own"
       </button>
     }
@@ -54,13 +54,13 @@ view MeetingsMenu() {
 
   <menus.Menu class="ghost tool">
     view label() { <Icon name={icons.book_open}/>"Meetings" }
-    <menus.MenuItem on.click={desk.open_instead(Book(desk.meeting.following()))}>
+    <menus.MenuItem on.click={desk.open_instead(:next_meeting)}>
       "Start the next meeting"
     </menus.MenuItem>
-    <menus.MenuItem on.click={desk.open_instead(Book(Meeting()))}>
+    <menus.MenuItem on.click={desk.open_instead(:other(Book(Meeting())))}>
       "Start a blank book"
     </menus.MenuItem>
-    <menus.MenuItem on.click={desk.open_instead(Book(sample_meeting()))}>
+    <menus.MenuItem on.click={desk.open_instead(:other(Book(sample_meeting())))}>
       "Show the sample meeting"
     </menus.MenuItem>
     <menus.MenuItem on.click={download()}>"Save to a file"</menus.MenuItem>
@@ -80,7 +80,16 @@ view MeetingsMenu() {
   />
 }
 
+action print_book() {
+  skip if running
+
+  desk.catch_up()
+  await next_draw()
+  Window.print()
+}
+
 fn download() {
+  desk.catch_up()
   name = if desk.meeting.heading.date is some(date) {
     "minutes-{date}.json"
   } else {
@@ -94,7 +103,7 @@ action open_file(file: File) {
   skip if running
 
   if await Files.read_text(file) is some(text) and json.try_decode<Book>(text) is some(opened) {
-    desk.open_instead(opened)
+    desk.open_instead(:other(opened))
   } else {
     toasts.show("That file isn’t a minute book, or it has been damaged.", kind: :error)
   }
