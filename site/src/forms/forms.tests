@@ -3,7 +3,7 @@ import ../rules/book { Book }
 import ../rules/helpers { random_meeting }
 import ../rules/sample { sample_meeting }
 import ../views/steps {
-  checker, elsewhere, is_pinned, open_book, pin, retype, saved_book, saved_text,
+  checker, choose, elsewhere, is_pinned, open_book, pin, retype, saved_book, saved_text,
 }
 
 with test_tabs
@@ -107,6 +107,27 @@ test "a new interest isn't put on an item that another tab has changed or remove
     "Save",
     "Another tab has changed an item that’s named here. Cancel, and open this again.",
   )
+}
+
+fn start_next_meeting(tab: BrowserTab) {
+  choose(tab, "Start the next meeting")
+  tab.click("Replace")
+}
+
+// Its councillors will have the same ids and records in the meeting that follows it.
+fn open_february() -> BrowserTab {
+  tab = open_book(Book(sample_meeting().following()))
+  retype(tab, "the heading", "Date", "2027-02-02")
+  tab
+}
+
+test "a departure from one meeting isn't recorded in the next" {
+  tab = open_february()
+  tab.click("Edit Ife Eze")
+  tab.type("Left early at", "20:00")
+  elsewhere(tab, true, start_next_meeting)
+  tab.click("Save")
+  expect saved_book(tab).meeting.councillors.all((_, it) => it.left is none)
 }
 
 test "a name that another tab has just used is taken" {
