@@ -130,6 +130,28 @@ test "a departure from one meeting isn't recorded in the next" {
   expect saved_book(tab).meeting.councillors.all((_, it) => it.left is none)
 }
 
+test "no form changes a meeting other than the one that it was opened in" {
+  tab = open_february()
+  (opener, button) = each(
+    ("Edit Ife Eze", "Save"),
+    ("Edit Ife Eze", "Remove"),
+    ("Edit the heading", "Save"),
+    ("Add councillors", "Save"),
+    ("Add an item", "Save"),
+    ("Add an item", "Save and add another"),
+  )
+
+  tab.click(opener)
+  if opener == "Add councillors" { tab.paste("Names", "Ada Pike,") }
+  if opener == "Add an item" {
+    for field in ["Title", "Began", "Words"] { tab.type(field, "1900") }
+    tab.type("Ended", "1930")
+  }
+
+  elsewhere(tab, each(true, false), start_next_meeting)
+  expect_refusal(tab, button, "Another tab has changed the heading. Cancel, and open it again.")
+}
+
 test "a name that another tab has just used is taken" {
   tab = open_tab("/")
   if each(true, false) {
