@@ -41,6 +41,9 @@ claim before desk.save_change(before, after) {
 
 claim never uses Book.revise except [OpenForm]
 
+// No form is saved without first asking whether it's still the same meeting.
+claim before Book.revise(_, _) { corrections.check_heading returned _ }
+
 // Only the margins and the ribbons pin or unpin.
 claim never uses Book.pin except [margin.Margin, ribbons.BesideItem]
 claim never uses Book.unpin except [margin.Margin, ribbons.BesideItem]

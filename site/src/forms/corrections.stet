@@ -92,11 +92,16 @@ pub fn save_heading(edit meeting: Meeting, opened: Heading, heading: Heading) {
   claim identical(meeting.items, (old meeting).items)
   claim identical(meeting.councillors, (old meeting).councillors)
 
+  check_heading(meeting, opened)
+  meeting.heading = heading
+}
+
+pub fn check_heading(meeting: Meeting, opened: Heading) {
+  claim succeeds == (meeting.heading == opened)
+
   if meeting.heading != opened {
     fail another_tab_has("changed the heading. Cancel, and open it again.")
   }
-
-  meeting.heading = heading
 }
 
 fn another_tab_has(what: Str) -> Problem { Problem { text: "Another tab has {what}" } }

@@ -1,6 +1,7 @@
 // Which form is open.
 import ../rules/meeting { Entry, Seat }
 import ./councillor_form { CouncillorForm }
+import ./frame
 import ./item_form { ItemForm }
 import ./heading_form { HeadingForm }
 import ./names_form { NamesForm }
@@ -9,7 +10,10 @@ pub type Choice = item(Entry?) | councillor(Seat) | names | heading
 
 var chosen: Choice? = none
 
-pub fn open(choice: Choice) { @chosen = choice }
+pub fn open(choice: Choice) {
+  frame.tie_to_this_meeting()
+  @chosen = choice
+}
 
 pub view OpenForm() {
   match @chosen {

@@ -2,7 +2,8 @@
 import widgets/combobox
 import widgets/dialog
 import ../desk
-import ../rules/meeting { Meeting }
+import ../rules/meeting { Heading, Meeting }
+import ./corrections
 import ./drafts { Problem }
 
 // A stray click outside doesn't close it, since that would lose what has been typed.
@@ -21,9 +22,17 @@ pub view Frame(title: Str, problem: Text?, on.save, on.close, children: view(), 
   </dialog.AlertDialog>
 }
 
+// Every book uses the same ids, so it's the heading that tells one meeting from another.
+var opened_under = Heading {}
+
+pub fn tie_to_this_meeting() { @opened_under = desk.meeting.heading }
+
 // Makes a correction, or returns the problem that stopped it.
 pub fn attempt(correct: fn(edit Meeting) fails Problem) -> Text? {
-  desk.revise(correct) catch problem { return problem.text }
+  desk.revise(it => {
+    corrections.check_heading(it, @opened_under)
+    correct(edit it)
+  }) catch problem { return problem.text }
   none
 }
 
