@@ -1,8 +1,10 @@
+import json
 import test_tabs { BrowserTab, css, open_tab }
 import time
 import ../rules/book { Book }
 import ../rules/helpers { random_meeting }
 import ../rules/meeting { Heading, Meeting }
+import ../rules/sample { sample_meeting }
 import ./steps { checker, choose, is_pinned, open_book, pin, retype, saved_book }
 
 with test_tabs
@@ -114,6 +116,37 @@ test "any other file is refused, and the book stays" {
   tab.type(css("#book-file"), "other.json")
   expect tab.is_visible("That file isn’t a minute book, or it has been damaged.")
   expect tab.count(css(".minute")) == 11
+}
+
+fn open_edited_sample(from: Str, to: Str) -> BrowserTab {
+  text = json.encode(Book(sample_meeting()))
+  expect text.contains(from)
+  tab = open_tab("/")
+  tab.add_file("edited.json", "application/json", text.replace(from, to).bytes)
+  tab.type(css("#book-file"), "edited.json")
+  tab
+}
+
+test "a file that's less even than it says is shared out again, with a notice" {
+  // This gives Dev Batra's only item to Joan Corrigan.
+  tab = open_edited_sample(`[4,{"shared":13}]`, `[4,{"shared":14}]`)
+  expect tab.is_visible("This is as even as attendance permits.")
+  expect tab.texts(css(".words")).sorted() == ["560", "590", "630", "640", "710", "760"]
+  expect tab.is_visible("That file’s reading isn’t even, so opening it shares it out again.")
+}
+
+test "a file with a record that the page couldn't have made is refused" {
+  (from, to) = each(
+    (`"arrived"`, `"arived"`),
+    (`"stayed_for":[9]`, `"stayed_for":[9,18]`),
+    ("Ife Eze", "dev batra"),
+    ("Ife Eze", " "),
+    (`"next_id":18`, `"next_id":9223372036854775807`),
+  )
+
+  tab = open_edited_sample(from, to)
+  expect tab.is_visible("That file isn’t a minute book, or it has been damaged.")
+  expect tab.is_disabled("Undo")
 }
 
 // test/browser.mjs presses Print itself, and checks that the ribbons' ink reaches the paper.
