@@ -4,6 +4,7 @@ import icons { Icon }
 import json
 import widgets/menus
 import widgets/toasts
+import ../book_file
 import ../desk
 import ../rules/book { Book }
 import ../rules/meeting { Meeting }
@@ -102,8 +103,8 @@ fn download() {
 action open_file(file: File) {
   skip if running
 
-  if await Files.read_text(file) is some(text) and json.try_decode<Book>(text) is some(opened) {
-    desk.open_instead(:other(opened))
+  if await Files.read_text(file) is some(text) and book_file.open(text) is some(opened) {
+    desk.open_instead(:other(opened.book))
   } else {
     toasts.show("That file isn’t a minute book, or it has been damaged.", kind: :error)
   }
