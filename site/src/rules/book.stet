@@ -24,6 +24,7 @@ pub type Book {
 pub Book is Json
 
 // This isn't among the claims that a saved book is tested against, since that would take a search.
+// book_file.stet does that search as a file is opened.
 pub spec fn Book.is_as_even_as_it_says(self) -> Bool {
   @awaits_sharing or count_choices(@meeting, @checkers) > 14 or is_most_even(@meeting, @checkers)
 }

@@ -108,6 +108,12 @@ pub fn Meeting.remove_councillor(edit self, id: CouncillorId) {
   @councillors.retain((other, _) => other != id)
 }
 
+// Every interest is in an item, and there are ids to spare. Only an edited file could lack either.
+pub fn Meeting.has_sound_ids(self) -> Bool {
+  interests = @councillors.values().flat_map(it => it.withdrew_from + it.stayed_for)
+  interests.all(id => @items.has(id)) and @next_id < Int.max_value() / 2
+}
+
 // From the start of the first item to the end of the last.
 pub fn Meeting.hours(self) -> Span? {
   from = try @items.map((_, item) => item.span.from).min()

@@ -104,6 +104,13 @@ action open_file(file: File) {
   skip if running
 
   if await Files.read_text(file) is some(text) and book_file.open(text) is some(opened) {
+    if opened.was_uneven {
+      toasts.show(
+        "That file’s reading isn’t even, so opening it shares it out again.",
+        kind: :warning,
+      )
+    }
+
     desk.open_instead(:other(opened.book))
   } else {
     toasts.show("That file isn’t a minute book, or it has been damaged.", kind: :error)
