@@ -23,6 +23,15 @@ test "opening any form and saving it changes nothing" {
   expect tab.is_disabled("Undo")
 }
 
+test "an Escape too many, in closing the list of items, doesn't lose the form" {
+  tab = open_tab("/")
+  tab.click("Edit Ife Eze")
+  tab.type("Left early at", "20:00")
+  tab.type("Declared an interest, and withdrew", "budg")
+  for _ in 0..3 { tab.press("escape") }
+  expect tab.count(css(".frame")) == 1
+}
+
 // In the rest of these tests, a form is left open while another tab changes the book.
 
 fn remove(tab: BrowserTab, what: Str) {
