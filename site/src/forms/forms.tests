@@ -32,6 +32,36 @@ test "an Escape too many, in closing the list of items, doesn't lose the form" {
   expect tab.count(css(".frame")) == 1
 }
 
+test "every form asks before Escape or a reload loses a change, and only if it has one" {
+  tab = open_tab("/")
+  (opener, field) = each(
+    ("Add an item", "Summary or full wording (optional)"),
+    ("Edit minute 104", "Title"),
+    ("Add councillors", "Names"),
+    ("Edit Ife Eze", "Declared an interest, and withdrew"),
+    ("Edit the heading", "Council"),
+    ("Edit the heading", "First minute number"),
+  )
+
+  tab.click(opener)
+  tab.press("escape")
+  expect tab.count(css("dialog")) == 0
+  tab.click(opener)
+  tab.reload()
+  expect tab.browser_messages().is_empty()
+
+  for answer in ["Discard", "Keep editing"] {
+    tab.click(opener)
+    tab.type(field, "105")
+    tab.press_in("Save", "escape")
+    tab.click(answer)
+    expect tab.is_visible("Save") == (answer == "Keep editing")
+  }
+
+  tab.reload()
+  expect tab.browser_messages() == ["Leave site?"]
+}
+
 // In the rest of these tests, a form is left open while another tab changes the book.
 
 fn remove(tab: BrowserTab, what: Str) {
