@@ -103,3 +103,15 @@ test "if what was saved can't be read, the page says so" {
   tab.reload()
   expect tab.is_visible("The meeting that was saved here can’t be read, so this is the sample.")
 }
+
+test "while a change can't be stored, the browser asks before it's lost" {
+  tab = open_tab("/")
+  tab.set_storage_full(true)
+  pin(tab, 105, "Ife Eze")
+  is_full = each(true, false)
+  tab.set_storage_full(is_full)
+  pin(tab, 104, "Ife Eze")
+  tab.reload()
+  expect tab.browser_messages().has("Leave site?") == is_full
+  expect is_pinned(tab, 105) == not is_full
+}

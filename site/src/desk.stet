@@ -1,4 +1,5 @@
 // The book that lies open, which is saved in the browser. Other files change it only through here.
+import router
 import storage
 import extra/undo
 import widgets/dialog
@@ -16,6 +17,12 @@ live saved = storage.slot(
   area: :unsent,
   on.outside_change: forget_history(),
 )
+
+task guard_unsaved_changes {
+  run while @saved.has_failed
+
+  await router.ask_before_leaving("Leave, and lose the changes that couldn’t be saved?")
+}
 
 var history = undo.History<Book>.new(max_steps: 200)
 

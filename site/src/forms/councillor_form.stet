@@ -8,7 +8,8 @@ import ./frame { Frame, as_options, attempt }
 
 pub view CouncillorForm(seat: Seat, on.close) {
   var entries = copy desk.entries
-  var draft = drafts.draft_of_councillor(seat.councillor, @entries)
+  var opened = drafts.draft_of_councillor(seat.councillor, @entries)
+  var draft = copy @opened
   var problem: Text? = none
 
   fn save() {
@@ -21,7 +22,13 @@ pub view CouncillorForm(seat: Seat, on.close) {
     if @problem is none { on.close() }
   }
 
-  <Frame title={seat.councillor.name} problem={@problem} on.save={save()} on.close={on.close()}>
+  <Frame
+    title={seat.councillor.name}
+    problem={@problem}
+    is_changed={@draft != @opened}
+    on.save={save()}
+    on.close={on.close()}
+  >
     <label>"Name" <input value={edit @draft.name}/></label>
     <label>
       <input type="checkbox" checked={edit @draft.is_absent}/>"Absent from the whole meeting"

@@ -1,4 +1,5 @@
 // What the forms share.
+import router
 import widgets/combobox
 import widgets/dialog
 import ../desk
@@ -6,9 +7,38 @@ import ../rules/meeting { Heading, Meeting }
 import ./corrections
 import ./drafts { Problem }
 
-// A stray click outside doesn't close it, since that would lose what has been typed.
-pub view Frame(title: Str, problem: Text?, on.save, on.close, children: view(), buttons: view()) {
-  <dialog.AlertDialog class="frame" aria-label={title} on.close={on.close()}>
+// So as not to lose what has been typed, a click outside does nothing, and Escape asks first.
+pub view Frame(
+  title: Str,
+  problem: Text?,
+  is_changed: Bool,
+  on.save,
+  on.close,
+  children: view(),
+  buttons: view(),
+) {
+  task guard_changes {
+    run while is_changed
+
+    await router.ask_before_leaving("Leave without saving this form?")
+  }
+
+  action escape() {
+    skip if running
+
+    question = "Discard what you’ve typed?"
+    if not is_changed
+        or await dialog.confirm(
+          question,
+          accept: "Discard",
+          decline: "Keep editing",
+          is_destructive: true,
+        ) {
+      await on.close()
+    }
+  }
+
+  <dialog.AlertDialog class="frame" aria-label={title} on.close={escape()}>
     <form autocomplete="off" on.submit={on.save()}>
       <h2>{title}</h2>
       children()
@@ -32,7 +62,10 @@ pub fn attempt(correct: fn(edit Meeting) fails Problem) -> Text? {
   desk.revise(it => {
     corrections.check_heading(it, @opened_under)
     correct(edit it)
-  }) catch problem { return problem.text }
+  }) catch problem {
+    return problem.text
+  }
+
   none
 }
 

@@ -22,7 +22,13 @@ pub view HeadingForm(on.close) {
     if @problem is none { on.close() }
   }
 
-  <Frame title="The heading" problem={@problem} on.save={save()} on.close={on.close()}>
+  <Frame
+    title="The heading"
+    problem={@problem}
+    is_changed={@draft != @opened or @first_number != @opened.first_number}
+    on.save={save()}
+    on.close={on.close()}
+  >
     <label>"Council" <input value={edit @draft.council}/></label>
     <label>"Meeting" <input value={edit @draft.title}/></label>
     <div class="side-by-side">

@@ -8,7 +8,8 @@ import ./frame { Frame, attempt }
 
 // With no entry, this adds an item.
 pub view ItemForm(entry: Entry?, on.close) {
-  var draft = if entry is some(found) { drafts.draft_of_item(found.item) } else { next_draft() }
+  var opened = if entry is some(found) { drafts.draft_of_item(found.item) } else { next_draft() }
+  var draft = copy @opened
   var problem: Text? = none
   live title = if entry is some(found) { "Minute {found.number}" } else { "A new item" }
   live counted = @draft.summary.words().list().size
@@ -25,7 +26,8 @@ pub view ItemForm(entry: Entry?, on.close) {
 
   fn save_and_go_on() {
     if not save() { return }
-    @draft = next_draft()
+    @opened = next_draft()
+    @draft = @opened
     Window.focus("item-title")
   }
 
@@ -34,7 +36,13 @@ pub view ItemForm(entry: Entry?, on.close) {
     if @problem is none { on.close() }
   }
 
-  <Frame title={@title} problem={@problem} on.save={if save() { on.close() }} on.close={on.close()}>
+  <Frame
+    title={@title}
+    problem={@problem}
+    is_changed={@draft != @opened}
+    on.save={if save() { on.close() }}
+    on.close={on.close()}
+  >
     <label>"Title" <input id="item-title" autofocus value={edit @draft.title}/></label>
     <div class="side-by-side">
       <label>"Began" <input placeholder="hh:mm" value={edit @draft.from}/></label>

@@ -11,7 +11,13 @@ pub view NamesForm(on.close) {
     if @problem is none { on.close() }
   }
 
-  <Frame title="New councillors" problem={@problem} on.save={save()} on.close={on.close()}>
+  <Frame
+    title="New councillors"
+    problem={@problem}
+    is_changed={not @typed.is_empty()}
+    on.save={save()}
+    on.close={on.close()}
+  >
     <div class="labelled">
       <label for="names">"Names"</label>
       <combobox.MultiSelect
