@@ -9,6 +9,7 @@ import { createServer } from "node:http";
 import { tmpdir } from "node:os";
 import { extname, join } from "node:path";
 import { setTimeout as sleep } from "node:timers/promises";
+import { inflateSync } from "node:zlib";
 
 const signal = AbortSignal.timeout(120_000);
 const folder = mkdtempSync(join(tmpdir(), "minute-book-"));
@@ -100,6 +101,13 @@ async function ribbonsKeepTheirInk() {
   await send("Emulation.setEmulatedMedia", { media: "" });
 }
 
+const isFirstChecker = name => document.querySelector(".checker").textContent === name;
+
+async function backToTheSample() {
+  await inPage(() => document.querySelector("[aria-label=Undo]").click());
+  await waitFor("the sample", isFirstChecker, "Tom Dunphy");
+}
+
 // It's chosen twice, since a field says nothing if it's given the file that it already has.
 async function aFileCanBeChosenAndOpened() {
   const file = join(folder, "minutes.json");
@@ -112,7 +120,6 @@ async function aFileCanBeChosenAndOpened() {
     checkers: [[1, { pinned: 2 }]],
   }));
 
-  const isFirstChecker = name => document.querySelector(".checker").textContent === name;
   await send("Page.setInterceptFileChooserDialog", { enabled: true });
   for (const time of ["first", "second"]) {
     const patience = AbortSignal.timeout(30_000);
@@ -122,8 +129,38 @@ async function aFileCanBeChosenAndOpened() {
     const [{ params }] = await chooser.catch(() => assert.fail("No files were offered."));
     await send("DOM.setFileInputFiles", { files: [file], backendNodeId: params.backendNodeId });
     await waitFor(`the file's meeting, the ${time} time`, isFirstChecker, "Ada Pike");
-    await inPage(() => document.querySelector("[aria-label=Undo]").click());
-    await waitFor("the sample", isFirstChecker, "Tom Dunphy");
+    await backToTheSample();
+  }
+}
+
+// Whether each sheet of the book has any text, on A4. In a PDF, text begins with the word BT.
+async function printedSheets() {
+  const { data } = await send("Page.printToPDF", { paperWidth: 8.27, paperHeight: 11.7 });
+  const pdf = Buffer.from(data, "base64");
+  return [...pdf.toString("latin1").matchAll(/\/Contents (\d+) 0 R/g)].map(([, object]) => {
+    const start = pdf.indexOf("stream\n", pdf.indexOf(`\n${object} 0 obj`)) + "stream\n".length;
+    return /^BT$/m.test(inflateSync(pdf.subarray(start, pdf.indexOf("\nendstream", start))));
+  });
+}
+
+async function noSheetIsBlank(councilSizes) {
+  for (const size of councilSizes) {
+    const file = join(folder, `council-of-${size}.json`);
+    writeFileSync(file, JSON.stringify({
+      meeting: {
+        items: [[1, { title: "Bins", span: { from: 19 * 60, to: 20 * 60 }, words: 100 }]],
+        councillors: Array.from({ length: size }, (_, at) => [2 + at, { name: `Member ${at}` }]),
+        next_id: 2 + size,
+      },
+      checkers: [[1, { shared: 2 }]],
+    }));
+
+    const field = await send("Runtime.evaluate", { expression: `window["book-file"]` });
+    await send("DOM.setFileInputFiles", { files: [file], objectId: field.result.objectId });
+    await waitFor(`a council of ${size}`, isFirstChecker, "Member 0");
+    const sheets = await printedSheets();
+    assert.ok(sheets.length >= 2 && !sheets.includes(false), `With ${size} councillors: ${sheets}`);
+    await backToTheSample();
   }
 }
 
@@ -133,9 +170,10 @@ try {
   await send("Page.enable");
   await send("Page.navigate", { url: address });
   await waitFor("the book", () => document.querySelector(".checker") !== null);
-  await printStartsPrinting();
   await ribbonsKeepTheirInk();
   await aFileCanBeChosenAndOpened();
+  await noSheetIsBlank(Array.from({ length: 40 }, (_, at) => at + 1));
+  await printStartsPrinting();  // This is last, since its dialog stays open.
 } finally {
   server.close();
   chromium.kill();
