@@ -111,6 +111,7 @@ meter::-moz-meter-bar { border-radius: 0; background: var(--ink) }
 }
 
 @media print {
+  .register { padding-bottom: 0 }
   .name :global(svg) { display: none }
   meter { print-color-adjust: exact }
 }
