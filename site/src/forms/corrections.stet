@@ -8,7 +8,7 @@ pub fn save_item(edit meeting: Meeting, opened: Entry, draft: ItemDraft) {
   spec is_fresh = (old meeting).items.get(opened.id) == opened.item
   claim succeeds == (is_fresh and draft.to_item() succeeds)
   claim if succeeds { meeting.items.get(opened.id) == draft.to_item() }
-  claim keeps_other_items(old meeting, meeting, opened.id)
+  claim keeps_heading_and_other_items(old meeting, meeting, opened.id)
   claim identical(meeting.councillors, (old meeting).councillors)
 
   check_item(meeting, opened)
@@ -18,7 +18,11 @@ pub fn save_item(edit meeting: Meeting, opened: Entry, draft: ItemDraft) {
 pub fn remove_item(edit meeting: Meeting, opened: Entry) {
   claim succeeds == ((old meeting).items.get(opened.id) == opened.item)
   claim if succeeds { not meeting.items.has(opened.id) }
-  claim keeps_other_items(old meeting, meeting, opened.id)
+  claim if succeeds {
+    every _, councillor in meeting.councillors { not councillor.has_interest_in(opened.id) }
+  }
+
+  claim keeps_heading_and_other_items(old meeting, meeting, opened.id)
   claim every who, was in (old meeting).councillors {
     meeting.councillors.get(who) is some(now) and differ_only_over(opened.id, was, now)
   }
@@ -82,6 +86,9 @@ fn check_councillor(meeting: Meeting, opened: Seat) {
 }
 
 pub fn add_councillors(edit meeting: Meeting, typed: [Text]) {
+  claim every who, was in (old meeting).councillors { meeting.councillors.get(who) == was }
+  claim identical(meeting.items, (old meeting).items) and meeting.heading == (old meeting).heading
+
   known = meeting.councillors.map((_, councillor) => copy councillor.name)
   for name in drafts.read_new_names(typed, known) { meeting.add_councillor(Councillor { name }) }
 }
@@ -106,16 +113,18 @@ pub fn check_heading(meeting: Meeting, opened: Heading) {
 
 fn another_tab_has(what: Str) -> Problem { Problem { text: "Another tab has {what}" } }
 
-spec fn keeps_other_items(before: Meeting, after: Meeting, id: ItemId) -> Bool {
-  every other: ItemId {
+spec fn keeps_heading_and_other_items(before: Meeting, after: Meeting, id: ItemId) -> Bool {
+  after.heading == before.heading and every other: ItemId {
     other == id or after.items.get(other) == before.items.get(other)
   }
 }
 
 spec fn keeps_all_but_councillor(before: Meeting, after: Meeting, who: CouncillorId) -> Bool {
-  identical(after.items, before.items) and every other: CouncillorId {
-    other == who or after.councillors.get(other) == before.councillors.get(other)
-  }
+  after.heading == before.heading
+    and identical(after.items, before.items)
+    and every other: CouncillorId {
+      other == who or after.councillors.get(other) == before.councillors.get(other)
+    }
 }
 
 // Only their interest in this one item may differ.

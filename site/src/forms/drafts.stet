@@ -27,6 +27,10 @@ pub fn draft_of_item(item: Item) -> ItemDraft {
 }
 
 pub fn ItemDraft.to_item(self) -> Item {
+  claim if succeeds {
+    clock.parse(@from) == result.span.from and clock.parse(@to) == result.span.to
+  }
+
   title = tidy(@title)
   if title.is_empty() { fail Problem { text: "Give the item a title." } }
   span = read_span(@from, @to, "the item")
@@ -120,6 +124,7 @@ pub spec fn CouncillorDraft.says(self, saved: Councillor, entries: [Entry]) -> B
     and says_time(@left, saved.left)
     and says_items(@withdrew_from, entries, saved.withdrew_from)
     and says_items(@stayed_for, entries, saved.stayed_for)
+    and saved.stepped_out.all(it => @stepped_out.any(typed => says_span(typed, it)))
     and every typed in @stepped_out {
       typed.is_blank() or saved.stepped_out.any(it => says_span(typed, it))
     }

@@ -119,24 +119,48 @@ pub fn Book.is_shared_exactly(self) -> Bool {
   balance.is_exact(tasks.values())
 }
 
-// This is the harm that must never happen. It's stated straight from the clerk's record, with none
-// of the helpers that the rule is written in.
-pub proof fn no_checker_missed_anything(book: Book, id: ItemId, who: CouncillorId) {
-  require book.checkers.get(id) == :shared(who) or book.checkers.get(id) == :pinned(who)
-  claim book.meeting.items.get(id) is some(item)
-    and book.meeting.councillors.get(who) is some(checker)
-    and not checker.is_absent
+// The two harms are stated straight from the clerk's record, with none of the helpers that the rule
+// is written in.
+spec fn is_clear(record: Meeting, who: CouncillorId, id: ItemId) -> Bool {
+  span = record.items.get(id)?.span else return false
+  checker = record.councillors.get(who) else return false
+  not checker.is_absent
     and not checker.withdrew_from.has(id)
     and not checker.stayed_for.has(id)
-    and (if checker.arrived is some(minute) { minute <= item.span.from })
-    and (if checker.left is some(minute) { minute >= item.span.to })
-    and checker.stepped_out.all(away => away.to <= item.span.from or away.from >= item.span.to)
+    and (if checker.arrived is some(minute) { minute <= span.from })
+    and (if checker.left is some(minute) { minute >= span.to })
+    and checker.stepped_out.all(away => away.to <= span.from or away.from >= span.to)
+    and every other in checker.withdrew_from {
+      if record.items.get(other)?.span is some(away) {
+        away.to <= span.from or away.from >= span.to
+      }
+    }
+}
 
-  // If they had stepped out during the item, they'd have missed the first minute of the overlap.
+pub proof fn no_checker_missed_anything(book: Book, id: ItemId, who: CouncillorId) {
+  require book.checkers.get(id) == :shared(who) or book.checkers.get(id) == :pinned(who)
+  claim is_clear(book.meeting, who, id)
+
+  // If they had been out during the item, they'd have missed the first minute of the overlap.
   (span, councillor) = (book.meeting.items[id].span, book.meeting.councillors[who])
   prove every away in councillor.stepped_out { not away.overlaps(span) } by {
     prove if away.overlaps(span) {
       not eligibility.was_in_room(book.meeting, councillor, max(away.from, span.from))
     }
+  }
+
+  prove every other in councillor.withdrew_from {
+    if book.meeting.items.get(other)?.span is some(away) { not away.overlaps(span) }
+  } by {
+    prove if book.meeting.items.get(other)?.span is some(away) and away.overlaps(span) {
+      not eligibility.was_in_room(book.meeting, councillor, max(away.from, span.from))
+    }
+  }
+}
+
+// A rule that barred everyone would satisfy the claim above.
+pub proof fn no_item_goes_unchecked_needlessly(book: Book, id: ItemId, who: CouncillorId) {
+  claim if is_clear(book.meeting, who, id) {
+    book.checkers.get(id) is some(:shared(_) | :pinned(_)) and may_check(book.meeting, who, id)
   }
 }

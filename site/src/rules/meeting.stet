@@ -97,6 +97,8 @@ pub fn Meeting.amend_councillor(edit self, id: CouncillorId, take councillor: Co
 }
 
 pub fn Meeting.remove_item(edit self, id: ItemId) {
+  claim every _, councillor in @councillors { not councillor.has_interest_in(id) }
+
   @items.retain((other, _) => other != id)
   for _, edit councillor in @councillors {
     councillor.withdrew_from.retain(other => other != id)

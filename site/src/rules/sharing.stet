@@ -11,6 +11,11 @@ pub type Checker = nobody | shared(CouncillorId) | pinned(CouncillorId)
 pub Checker is Json
 
 pub fn Checker.who(self) -> CouncillorId? {
+  // Evenness is defined by this, and would be trivially true if it gave none.
+  claim every who: CouncillorId {
+    (result == who) == (self == :shared(who) or self == :pinned(who))
+  }
+
   match self {
     :nobody => none
     :shared(who) | :pinned(who) => who
