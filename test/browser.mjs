@@ -1,6 +1,6 @@
 #!/usr/bin/env node
 // Presses Print and "Open a file" on the built site, in Chromium. Both open a dialog of the
-// browser's own, which a page test can't see.
+// browser's own, which a page test can't see. It also looks at the printed sheets.
 import assert from "node:assert/strict";
 import { spawn } from "node:child_process";
 import { EventEmitter, once } from "node:events";
@@ -11,7 +11,7 @@ import { extname, join } from "node:path";
 import { setTimeout as sleep } from "node:timers/promises";
 import { inflateSync } from "node:zlib";
 
-const signal = AbortSignal.timeout(120_000);
+const signal = AbortSignal.timeout(480_000);
 const folder = mkdtempSync(join(tmpdir(), "minute-book-"));
 
 const types = { ".html": "text/html", ".css": "text/css", ".js": "text/javascript" };
