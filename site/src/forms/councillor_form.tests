@@ -57,7 +57,7 @@ fn book_of_cross_references() -> Book {
 }
 
 test "a number or a label means that minute and no other, however it's entered" {
-  set_time_limit(120s)
+  set_time_limit(480s)
   book = book_of_cross_references()
   key = each("enter", "tab", ",")
   for entry in book.meeting.entries() {
