@@ -33,3 +33,14 @@ test "no misspelt field is passed over" {
     if text.bytes[at..].starts_with(`":`) { expect open("{text[..at]}x{text[at..]}") is none }
   }
 }
+
+test "a damaged file is refused, or opens as a book that can be saved and opened again" (
+  at: u16,
+  byte: u8,
+) {
+  var damaged = json.encode(Book(random_meeting(1, 4, 3))).into_bytes()
+  damaged[at % damaged.size] = byte
+  if open(damaged.utf8_lossy()) is some(opened) {
+    expect open(json.encode(opened.book)) == Opened { ..opened, was_uneven: false }
+  }
+}
