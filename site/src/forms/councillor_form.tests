@@ -77,6 +77,12 @@ test "a number or a label means that minute and no other, however it's entered" 
   }
 }
 
+test "a comma in a typed interest separates two entries" {
+  tab = open_tab("/")
+  retype(tab, "Joan Corrigan", "Declared an interest, but stayed", "103, 105")
+  expect tab.texts(css(".ink-2 .attendance")) == ["Left 20:52 · Interest in 103 and 105"]
+}
+
 test "an interest that names no item, or several, is refused" {
   tab = open_tab("/")
   typed = each("5", "meeting")
