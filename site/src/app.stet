@@ -9,6 +9,7 @@ import ./forms/forms { OpenForm }
 import ./rules/book { Book }
 import ./rules/eligibility { may_check }
 import ./rules/meeting { CouncillorId, ItemId, Meeting }
+import ./rules/sample
 import ./views/margin
 import ./views/minutes { Minutes }
 import ./views/register { Register }
@@ -80,6 +81,9 @@ claim never uses Meeting.amend_item except [corrections.save_item]
 claim never uses Meeting.remove_item except [corrections.remove_item]
 claim never uses Meeting.amend_councillor except [corrections.save_councillor]
 claim never uses Meeting.remove_councillor except [corrections.remove_councillor]
+
+// Nor can a typed time reach a new record without the checks in corrections.stet.
+claim never uses Meeting.add_item except [corrections.add_item, sample.sample_meeting]
 
 type Shortcut = undo | redo
 

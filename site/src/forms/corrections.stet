@@ -4,9 +4,17 @@
 import ../rules/meeting { Councillor, CouncillorId, Entry, Heading, ItemId, Meeting, Seat }
 import ./drafts { CouncillorDraft, ItemDraft, Problem }
 
+pub fn add_item(edit meeting: Meeting, draft: ItemDraft) {
+  spec is_in_doubt = (old meeting).is_in_the_evening() and draft.has_ambiguous_time()
+  claim succeeds == (not is_in_doubt and draft.to_item() succeeds)
+
+  meeting.add_item(draft.to_item())
+}
+
 pub fn save_item(edit meeting: Meeting, opened: Entry, draft: ItemDraft) {
   spec is_fresh = (old meeting).items.get(opened.id) == opened.item
-  claim succeeds == (is_fresh and draft.to_item() succeeds)
+  spec is_in_doubt = (old meeting).is_in_the_evening() and draft.has_ambiguous_time()
+  claim succeeds == (is_fresh and not is_in_doubt and draft.to_item() succeeds)
   claim if succeeds { meeting.items.get(opened.id) == draft.to_item() }
   claim keeps_heading_and_other_items(old meeting, meeting, opened.id)
   claim identical(meeting.councillors, (old meeting).councillors)
@@ -53,6 +61,7 @@ pub fn save_councillor(
     meeting.councillors.get(opened.id) is some(saved) and draft.says(saved, offered)
   }
 
+  claim if (old meeting).is_in_the_evening() and draft.has_ambiguous_time() { fails }
   claim keeps_all_but_councillor(old meeting, meeting, opened.id)
 
   check_councillor(meeting, opened)

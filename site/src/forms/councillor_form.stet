@@ -36,8 +36,10 @@ pub view CouncillorForm(seat: Seat, on.close) {
     // These are saved for an absentee too, so a problem may be in one of them.
     if not @draft.is_absent or @problem is not none {
       <div class="side-by-side">
-        <label>"Arrived late at" <input placeholder="hh:mm" value={edit @draft.arrived}/></label>
-        <label>"Left early at" <input placeholder="hh:mm" value={edit @draft.left}/></label>
+        <label>
+          "Arrived late at" <input placeholder="hh:mm" value={edit @draft.arrived.text}/>
+        </label>
+        <label>"Left early at" <input placeholder="hh:mm" value={edit @draft.left.text}/></label>
       </div>
       <TimesOut spans={edit @draft.stepped_out}/>
       <Interests
@@ -69,10 +71,11 @@ view TimesOut(edit spans: List<SpanDraft>) {
     <div class="side-by-side">
       <label>
         "Stepped out at"
-        <input id="stepped-out-{at}" placeholder="hh:mm" value={edit @spans[at].from}/>
+        <input id="stepped-out-{at}" placeholder="hh:mm" value={edit @spans[at].from.text}/>
       </label>
       <label>
-        "Came back at" <input id="came-back-{at}" placeholder="hh:mm" value={edit @spans[at].to}/>
+        "Came back at"
+        <input id="came-back-{at}" placeholder="hh:mm" value={edit @spans[at].to.text}/>
       </label>
       <button
         type="button"

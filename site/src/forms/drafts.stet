@@ -8,10 +8,25 @@ part read_back
 
 pub data Problem { text: Text }
 
+// A field for a time. It has its own note of what it opened with, since a time out can change rows.
+pub data TimeDraft { text: Text = "", shown: Minute? = none }
+
+pub fn draft_of_time(shown: Minute?) -> TimeDraft {
+  TimeDraft { text: shown.map(minute => show(minute)) else "", shown }
+}
+
+// Whether it's newly typed, and one such as 10:15, which could be meant for either half of the day.
+pub fn TimeDraft.is_ambiguous(self) -> Bool {
+  minute = clock.parse(@text) else return false
+  minute != @shown
+    and clock.at(10, 0) <= minute <= clock.at(12, 59)
+    and @text.trim() == show(minute)
+}
+
 pub data ItemDraft {
   title: Text = "",
-  from: Text = "",
-  to: Text = "",
+  from: TimeDraft = TimeDraft {},
+  to: TimeDraft = TimeDraft {},
   words: Text = "",
   summary: Text = "",
 }
@@ -19,8 +34,8 @@ pub data ItemDraft {
 pub fn draft_of_item(item: Item) -> ItemDraft {
   ItemDraft {
     title: item.title,
-    from: show(item.span.from),
-    to: show(item.span.to),
+    from: draft_of_time(item.span.from),
+    to: draft_of_time(item.span.to),
     words: "{item.words}",
     summary: item.summary,
   }
@@ -28,13 +43,17 @@ pub fn draft_of_item(item: Item) -> ItemDraft {
 
 pub fn ItemDraft.to_item(self) -> Item {
   claim if succeeds {
-    clock.parse(@from) == result.span.from and clock.parse(@to) == result.span.to
+    clock.parse(@from.text) == result.span.from and clock.parse(@to.text) == result.span.to
   }
 
   title = tidy(@title)
   if title.is_empty() { fail Problem { text: "Give the item a title." } }
   span = read_span(@from, @to, "the item")
   Item { title, span, words: read_words(@words), summary: unicode.trim(@summary) }
+}
+
+pub spec fn ItemDraft.has_ambiguous_time(self) -> Bool {
+  @from.is_ambiguous() or @to.is_ambiguous()
 }
 
 // Takes out the spaces at the ends, and any doubled ones.
@@ -50,7 +69,7 @@ fn read_words(typed: Str) -> Words {
   }
 }
 
-fn read_span(typed_from: Str, typed_to: Str, what: Str) -> Span {
+fn read_span(typed_from: TimeDraft, typed_to: TimeDraft, what: Str) -> Span {
   (from, to) = (read_time(typed_from, "{what} began"), read_time(typed_to, "{what} ended"))
   if from >= to {
     fail Problem { text: "The end of {what} has to be at least a minute after its start." }
@@ -59,19 +78,20 @@ fn read_span(typed_from: Str, typed_to: Str, what: Str) -> Span {
   Span { from, to }
 }
 
-fn read_time(typed: Str, when: Str) -> Minute {
-  clock.parse(typed) else fail Problem { text: "Give the time {when}, such as 19:30 or 7.30pm." }
+fn read_time(typed: TimeDraft, when: Str) -> Minute {
+  clock.parse(typed.text)
+    else fail Problem { text: "Give the time {when}, such as 19:30 or 7.30pm." }
 }
 
-pub data SpanDraft { from: Text = "", to: Text = "" }
+pub data SpanDraft { from: TimeDraft = TimeDraft {}, to: TimeDraft = TimeDraft {} }
 
-fn SpanDraft.is_blank(self) -> Bool { @from.is_blank() and @to.is_blank() }
+fn SpanDraft.is_blank(self) -> Bool { @from.text.is_blank() and @to.text.is_blank() }
 
 pub data CouncillorDraft {
   name: Text,
   is_absent: Bool,
-  arrived: Text,
-  left: Text,
+  arrived: TimeDraft,
+  left: TimeDraft,
   stepped_out: List<SpanDraft>,
   withdrew_from: List<Text>,
   stayed_for: List<Text>,
@@ -81,11 +101,11 @@ pub fn draft_of_councillor(councillor: Councillor, entries: [Entry]) -> Councill
   CouncillorDraft {
     name: councillor.name,
     is_absent: councillor.is_absent,
-    arrived: councillor.arrived.map(minute => show(minute)) else "",
-    left: councillor.left.map(minute => show(minute)) else "",
+    arrived: draft_of_time(councillor.arrived),
+    left: draft_of_time(councillor.left),
     stepped_out: councillor.stepped_out.map(it => SpanDraft {
-      from: show(it.from),
-      to: show(it.to),
+      from: draft_of_time(it.from),
+      to: draft_of_time(it.to),
     }),
     withdrew_from: labels_of(councillor.withdrew_from, entries),
     stayed_for: labels_of(councillor.stayed_for, entries),
@@ -130,16 +150,22 @@ pub spec fn CouncillorDraft.says(self, saved: Councillor, entries: [Entry]) -> B
     }
 }
 
-spec fn says_time(typed: Str, minute: Minute?) -> Bool {
-  if typed.is_blank() {
+pub spec fn CouncillorDraft.has_ambiguous_time(self) -> Bool {
+  @arrived.is_ambiguous()
+    or @left.is_ambiguous()
+    or @stepped_out.any(it => it.from.is_ambiguous() or it.to.is_ambiguous())
+}
+
+spec fn says_time(typed: TimeDraft, minute: Minute?) -> Bool {
+  if typed.text.is_blank() {
     minute is none
   } else {
-    minute is not none and clock.parse(typed) == minute
+    minute is not none and clock.parse(typed.text) == minute
   }
 }
 
 spec fn says_span(typed: SpanDraft, span: Span) -> Bool {
-  clock.parse(typed.from) == span.from and clock.parse(typed.to) == span.to
+  clock.parse(typed.from.text) == span.from and clock.parse(typed.to.text) == span.to
 }
 
 spec fn says_items(typed: [Text], entries: [Entry], ids: [ItemId]) -> Bool {
@@ -204,6 +230,6 @@ fn read_name(typed: Str, other_names: [Text]) -> Text {
   name
 }
 
-fn read_time_if_given(typed: Str, when: Str) -> Minute? {
-  if typed.is_blank() { none } else { read_time(typed, when) }
+fn read_time_if_given(typed: TimeDraft, when: Str) -> Minute? {
+  if typed.text.is_blank() { none } else { read_time(typed, when) }
 }

@@ -3,7 +3,7 @@ import test_tabs { BrowserTab, css, open_tab }
 import ../rules/book { Book }
 import ../rules/helpers { item }
 import ../rules/meeting { Councillor, Meeting }
-import ../views/steps { checker, open_book, pin, retype, saved_text }
+import ../views/steps { checker, choose, elsewhere, open_book, pin, retype, saved_text }
 
 with test_tabs
 
@@ -75,4 +75,68 @@ test "an evening meeting is one that begins at 17:00 or later" {
   } else {
     expect_both_ways(tab, "22:15", "10:15am")
   }
+}
+
+test "a blank book takes a morning meeting's times as they're typed" {
+  tab = open_tab("/")
+  choose(tab, "Start a blank book")
+  for (from, to) in [("10:00", "10:30"), ("10:30", "12:15")] {
+    start_item(tab, from, to)
+    tab.click("Save")
+  }
+
+  expect tab.texts(css(".particulars")) == ["10:00–10:30 · 50 words", "10:30–12:15 · 50 words"]
+}
+
+fn start_item(tab: BrowserTab, from: Str, to: Str) {
+  tab.click("Add an item")
+  for (field, text) in [("Title", "Bins"), ("Began", from), ("Ended", to), ("Words", "50")] {
+    tab.type(field, text)
+  }
+}
+
+test "it goes by the book as it's saved, which another tab may have made an evening meeting" {
+  tab = open_book(Book(Meeting()))
+  start_item(tab, "10:05", "10:15")
+  elsewhere(tab, each(true, false), other => {
+    start_item(other, "19:00", "19:30")
+    other.click("Save")
+  })
+
+  tab.click(each("Save", "Save and add another"))
+  expect_both_ways(tab, "22:05", "10:05am")
+}
+
+test "every field for a time asks which half of the day is meant" {
+  tab = open_tab("/")
+  for (what, field) in [
+    ("minute 101", "Began"),
+    ("minute 111", "Ended"),
+    ("Wilf Garrick", "Arrived late at"),
+    ("Dev Batra", "Left early at"),
+    ("Wilf Garrick", "Stepped out at"),
+    ("Wilf Garrick", "Came back at"),
+  ] {
+    retype(tab, what, field, "11:40")
+    expect_both_ways(tab, "23:40", "11:40am")
+    expect tab.value(field) == "11:40" and saved_text(tab) is none
+    tab.click("Cancel")
+  }
+}
+
+test "a time out that moves up a row isn't newly typed, but its time in another field is" {
+  tab = open_tab("/")
+  tab.click("Edit Wilf Garrick")
+  tab.click("Add a time out of the room")
+  tab.type(css("#stepped-out-1"), "10:05am")
+  tab.type(css("#came-back-1"), "10:15am")
+  tab.click("Save")
+
+  tab.click("Edit Wilf Garrick")
+  tab.type(css("#stepped-out-0"), "10:05")
+  tab.click("Save")
+  expect_both_ways(tab, "22:05", "10:05am")
+  tab.click("Remove time out 1")
+  tab.click("Save")
+  expect tab.texts(css(".ink-5 .attendance")) == ["Out 10:05–10:15 · Interest in 109"]
 }

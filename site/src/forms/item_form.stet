@@ -1,5 +1,4 @@
 import ../desk
-import ../rules/clock
 import ../rules/meeting { Entry }
 import ../rules/wording
 import ./corrections
@@ -18,7 +17,7 @@ pub view ItemForm(entry: Entry?, on.close) {
     @problem = attempt(it => if entry is some(found) {
       corrections.save_item(edit it, found, @draft)
     } else {
-      _ = it.add_item(@draft.to_item())
+      corrections.add_item(edit it, @draft)
     })
 
     @problem is none
@@ -45,8 +44,8 @@ pub view ItemForm(entry: Entry?, on.close) {
   >
     <label>"Title" <input id="item-title" autofocus value={edit @draft.title}/></label>
     <div class="side-by-side">
-      <label>"Began" <input placeholder="hh:mm" value={edit @draft.from}/></label>
-      <label>"Ended" <input placeholder="hh:mm" value={edit @draft.to}/></label>
+      <label>"Began" <input placeholder="hh:mm" value={edit @draft.from.text}/></label>
+      <label>"Ended" <input placeholder="hh:mm" value={edit @draft.to.text}/></label>
       <label>"Words" <input inputmode="numeric" value={edit @draft.words}/></label>
     </div>
     <label>
@@ -72,5 +71,5 @@ pub view ItemForm(entry: Entry?, on.close) {
 
 // A new item most likely began as the last one ended.
 fn next_draft() -> ItemDraft {
-  ItemDraft { from: desk.meeting.hours().map(span => clock.show(span.to)) else "" }
+  ItemDraft { from: drafts.draft_of_time(desk.meeting.hours()?.to) }
 }

@@ -51,6 +51,14 @@ pub proof fn councillor_reads_back(
   }
 }
 
+// So the rule for evening meetings refuses no time that's left as the form showed it.
+pub proof fn what_is_shown_is_not_ambiguous(item: Item, councillor: Councillor, entries: [Entry]) {
+  claim not draft_of_item(item).has_ambiguous_time()
+  claim not draft_of_councillor(councillor, entries).has_ambiguous_time()
+
+  prove every minute: Minute { clock.parse(show(minute)) == minute } by { clock.reads_back(minute) }
+}
+
 spec fn name_the_same(ids: [ItemId], others: [ItemId], entries: [Entry]) -> Bool {
   every entry in entries { ids.has(entry.id) == others.has(entry.id) }
 }

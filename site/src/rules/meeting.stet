@@ -123,6 +123,12 @@ pub fn Meeting.hours(self) -> Span? {
   Span { from, to }
 }
 
+pub fn Meeting.is_in_the_evening(self) -> Bool {
+  claim result == (@items.size > 0 and every _, item in @items { item.span.from >= 17 * 60 })
+
+  @hours() is some(span) and span.from >= clock.at(17, 0)
+}
+
 // An item as it stands in the minute book.
 pub data Entry { key id: ItemId, number: Int, item: Item }
 
