@@ -8,6 +8,7 @@ pub fn add_item(edit meeting: Meeting, draft: ItemDraft) {
   spec is_in_doubt = (old meeting).is_in_the_evening() and draft.has_ambiguous_time()
   claim succeeds == (not is_in_doubt and draft.to_item() succeeds)
 
+  if meeting.is_in_the_evening() { drafts.check_for_the_evening([draft.from, draft.to]) }
   meeting.add_item(draft.to_item())
 }
 
@@ -20,6 +21,7 @@ pub fn save_item(edit meeting: Meeting, opened: Entry, draft: ItemDraft) {
   claim identical(meeting.councillors, (old meeting).councillors)
 
   check_item(meeting, opened)
+  if meeting.is_in_the_evening() { drafts.check_for_the_evening([draft.from, draft.to]) }
   meeting.amend_item(opened.id, draft.to_item())
 }
 
@@ -65,6 +67,7 @@ pub fn save_councillor(
   claim keeps_all_but_councillor(old meeting, meeting, opened.id)
 
   check_councillor(meeting, opened)
+  if meeting.is_in_the_evening() { drafts.check_for_the_evening(draft.times()) }
   others = meeting.seats().filter(it => it.id != opened.id).map(it => copy it.councillor.name)
   councillor = draft.to_councillor(others, offered)
   for entry in offered {

@@ -16,11 +16,23 @@ pub fn draft_of_time(shown: Minute?) -> TimeDraft {
 }
 
 // Whether it's newly typed, and one such as 10:15, which could be meant for either half of the day.
-pub fn TimeDraft.is_ambiguous(self) -> Bool {
+fn TimeDraft.is_ambiguous(self) -> Bool {
   minute = clock.parse(@text) else return false
   minute != @shown
     and clock.at(10, 0) <= minute <= clock.at(12, 59)
     and @text.trim() == show(minute)
+}
+
+pub fn check_for_the_evening(times: [TimeDraft]) {
+  claim succeeds == not times.any(it => it.is_ambiguous())
+
+  doubted = times.first_where(it => it.is_ambiguous()) else return
+  minute = clock.parse(doubted.text) else panic("an ambiguous time can be read")
+  night = show(minute + 12 * 60)
+  day = "{show(minute)}{if minute < clock.at(12, 0) { "am" } else { "pm" }}"
+  fail Problem {
+    text: "This is an evening meeting. Type {night} for the night, or {day} for the day.",
+  }
 }
 
 pub data ItemDraft {
@@ -110,6 +122,10 @@ pub fn draft_of_councillor(councillor: Councillor, entries: [Entry]) -> Councill
     withdrew_from: labels_of(councillor.withdrew_from, entries),
     stayed_for: labels_of(councillor.stayed_for, entries),
   }
+}
+
+pub fn CouncillorDraft.times(self) -> List<TimeDraft> {
+  [@arrived, @left] + @stepped_out.flat_map(it => [it.from, it.to])
 }
 
 pub fn CouncillorDraft.to_councillor(self, other_names: [Text], entries: [Entry]) -> Councillor {
