@@ -9,7 +9,7 @@ import { createServer } from "node:http";
 import { tmpdir } from "node:os";
 import { extname, join } from "node:path";
 import { setTimeout as sleep } from "node:timers/promises";
-import { inflateSync } from "node:zlib";
+import { readSheets } from "./pdf.mjs";
 
 const signal = AbortSignal.timeout(480_000);
 const folder = mkdtempSync(join(tmpdir(), "minute-book-"));
@@ -133,14 +133,42 @@ async function aFileCanBeChosenAndOpened() {
   }
 }
 
-// Whether each sheet of the book has any text, on A4. In a PDF, text begins with the word BT.
-async function printedSheets() {
+// Prints the book on A4. `names` has what each ribbon should be called, from left to right.
+async function checkSheets(what, names, itemCount) {
   const { data } = await send("Page.printToPDF", { paperWidth: 8.27, paperHeight: 11.7 });
-  const pdf = Buffer.from(data, "base64");
-  return [...pdf.toString("latin1").matchAll(/\/Contents (\d+) 0 R/g)].map(([, object]) => {
-    const start = pdf.indexOf("stream\n", pdf.indexOf(`\n${object} 0 obj`)) + "stream\n".length;
-    return /^BT$/m.test(inflateSync(pdf.subarray(start, pdf.indexOf("\nendstream", start))));
-  });
+  const sheets = readSheets(Buffer.from(data, "base64"));
+  assert.ok(sheets.length >= 2, `${what} has too few sheets.`);
+  assert.equal(sheets.flatMap(itemsOn).length, itemCount, `${what} should have each item once.`);
+  for (const [at, sheet] of sheets.entries()) {
+    const where = `${what}, sheet ${at + 1}`;
+    assert.ok(sheet.texts.length > 0, `${where} is blank.`);
+    if (itemsOn(sheet).length + silksOn(sheet).length > 0) checkNames(where, sheet, names);
+  }
+}
+
+const itemsOn = sheet => sheet.texts.filter(it => /^\d\d:\d\d–\d\d:\d\d · /.test(it.text));
+
+// These are the ribbons and their labels. The key's swatch is on the left half of the sheet.
+const silksOn = sheet => sheet.gradients.filter(box => box.left > 298);
+
+function checkNames(where, sheet, names) {
+  const printed = sheet.texts.filter(it => it.isSideways).sort((a, b) => a.x - b.x);
+  assert.deepEqual(printed.map(it => it.text), names, `${where} doesn't name its ribbons.`);
+
+  const holds = (box, { x, y }) => box.left < x && x < box.right && box.top < y && y < box.bottom;
+  const labels = printed.map(name => silksOn(sheet).find(box => holds(box, name)));
+  const { top, bottom } = labels[0];
+  const middle = box => (box.left + box.right) / 2;
+  for (const ribbon of silksOn(sheet).filter(box => !labels.includes(box))) {
+    const isInLine = labels.some(label => Math.abs(middle(label) - middle(ribbon)) < 1);
+    assert.ok(isInLine && ribbon.top > bottom - 1, `${where} has a ribbon that's under no name.`);
+  }
+
+  // A line of text stands about ten points above its baseline.
+  const level = sheet.texts.filter(it => !it.isSideways && top < it.y && it.y < bottom + 10);
+  assert.deepEqual(level.map(it => it.text), ["TO CHECK", "MINUTE"], `${where} has covered text.`);
+  assert.ok(itemsOn(sheet).every(it => it.y > bottom), `${where} has an item above the names.`);
+  assert.ok(sheet.texts.length > printed.length + level.length, `${where} has only the names.`);
 }
 
 async function noSheetIsBlank(councilSizes) {
@@ -158,8 +186,7 @@ async function noSheetIsBlank(councilSizes) {
     const field = await send("Runtime.evaluate", { expression: `window["book-file"]` });
     await send("DOM.setFileInputFiles", { files: [file], objectId: field.result.objectId });
     await waitFor(`a council of ${size}`, isFirstChecker, "Member 0");
-    const sheets = await printedSheets();
-    assert.ok(sheets.length >= 2 && !sheets.includes(false), `With ${size} councillors: ${sheets}`);
+    await checkSheets(`A council of ${size}`, Array.from({ length: size }, (_, at) => `${at}`), 1);
     await backToTheSample();
   }
 }
@@ -171,6 +198,7 @@ try {
   await send("Page.navigate", { url: address });
   await waitFor("the book", () => document.querySelector(".checker") !== null);
   await ribbonsKeepTheirInk();
+  await checkSheets("The sample", ["Ashby", "Batra", "Corrigan", "Dunphy", "Eze", "Garrick"], 11);
   await aFileCanBeChosenAndOpened();
   await noSheetIsBlank(Array.from({ length: 40 }, (_, at) => at + 1));
   await printStartsPrinting();  // This is last, since its dialog stays open.
