@@ -171,24 +171,48 @@ function checkNames(where, sheet, names) {
   assert.ok(sheet.texts.length > printed.length + level.length, `${where} has only the names.`);
 }
 
-async function noSheetIsBlank(councilSizes) {
-  for (const size of councilSizes) {
-    const file = join(folder, `council-of-${size}.json`);
-    writeFileSync(file, JSON.stringify({
-      meeting: {
-        items: [[1, { title: "Bins", span: { from: 19 * 60, to: 20 * 60 }, words: 100 }]],
-        councillors: Array.from({ length: size }, (_, at) => [2 + at, { name: `Member ${at}` }]),
-        next_id: 2 + size,
-      },
-      checkers: [[1, { shared: 2 }]],
-    }));
+// `lengths` has the number of lines in each item's wording. Every third item has a pause after it.
+async function checkPrintOf(what, names, lengths, labels = names.map(it => it.split(" ")[1])) {
+  const items = lengths.map((lines, at) => [100 + at, {
+    title: "Bins",
+    span: { from: 19 * 60 + 2 * at, to: 19 * 60 + 2 * at + (at % 3 === 2 ? 1 : 2) },
+    words: 100,
+    summary: "Noted.\n".repeat(lines).trim(),
+  }]);
 
-    const field = await send("Runtime.evaluate", { expression: `window["book-file"]` });
-    await send("DOM.setFileInputFiles", { files: [file], objectId: field.result.objectId });
-    await waitFor(`a council of ${size}`, isFirstChecker, "Member 0");
-    await checkSheets(`A council of ${size}`, Array.from({ length: size }, (_, at) => `${at}`), 1);
-    await backToTheSample();
+  const file = join(folder, `${what}.json`);
+  writeFileSync(file, JSON.stringify({
+    meeting: { items, councillors: names.map((name, at) => [at, { name }]), next_id: 1000 },
+    checkers: items.map(([id]) => [id, { pinned: 0 }]),
+  }));
+
+  const field = await send("Runtime.evaluate", { expression: `window["book-file"]` });
+  await send("DOM.setFileInputFiles", { files: [file], objectId: field.result.objectId });
+  await waitFor(what, isFirstChecker, names[0]);
+  await checkSheets(what, labels, items.length);
+  await backToTheSample();
+}
+
+async function booksOfEveryShapePrint() {
+  const council = size => Array.from({ length: size }, (_, at) => `Member ${at}`);
+  const agenda = size => Array.from({ length: size }, (_, at) => at * 5 % 7);
+  for (let size = 1; size <= 40; size++) {
+    await checkPrintOf(`A council of ${size}`, council(size), [0]);
   }
+
+  // A sheet may end just before an item, a pause or the close.
+  for (let size = 2; size <= 12; size++) {
+    await checkPrintOf(`A meeting of ${size} items`, council(6), agenda(size));
+  }
+
+  await checkPrintOf("A large meeting", council(16), agenda(30));
+  await checkPrintOf("A first item that needs a sheet to itself", council(6), [34, 1]);
+  await checkPrintOf("Items that run over several sheets", council(6), [100, 1, 60]);
+
+  // Only the ends of these names tell their ribbons apart.
+  const twins = ["Christopher John Hale", "Christopher Jude Hale"];
+  const names = [...twins, "Alex Featherstonehaugh"];
+  await checkPrintOf("Long names", names, agenda(12), [...twins, "Featherstonehaugh"]);
 }
 
 try {
@@ -200,7 +224,7 @@ try {
   await ribbonsKeepTheirInk();
   await checkSheets("The sample", ["Ashby", "Batra", "Corrigan", "Dunphy", "Eze", "Garrick"], 11);
   await aFileCanBeChosenAndOpened();
-  await noSheetIsBlank(Array.from({ length: 40 }, (_, at) => at + 1));
+  await booksOfEveryShapePrint();
   await printStartsPrinting();  // This is last, since its dialog stays open.
 } finally {
   server.close();
