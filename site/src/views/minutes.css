@@ -12,6 +12,7 @@ p, h2, h3 { margin: 0 }
 .title .amend { top: 3.7rem }
 .occasion { font-style: italic }
 
+.lines, .running-head { display: contents }
 .line { display: grid; grid-template-columns: 11rem minmax(0, 1fr) auto; padding-right: 1.5rem }
 .margin { padding: 0.8rem 0.7rem 0.8rem 1rem; border-right: 3px double #c4645f; text-align: right }
 .body { position: relative; padding: 0.8rem 1rem 0.9rem 1.1rem; overflow-wrap: anywhere }
@@ -61,4 +62,8 @@ p, h2, h3 { margin: 0 }
 @media print {
   .line { break-inside: avoid }
   .heads { position: static }
+
+  /* A browser repeats a table's header on each sheet, and makes room for it. */
+  .lines { display: table; width: 100%; table-layout: fixed }
+  .running-head { display: table-header-group; break-inside: avoid }
 }

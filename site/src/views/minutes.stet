@@ -14,19 +14,23 @@ pub view Minutes() {
 
   <Title/>
   if not desk.seats.is_empty() and not @rows.is_empty() { <ribbons.Key/> }
-  <div class="line heads">
-    <p class="margin caption">"To check"</p>
-    <p class="body caption">"Minute"</p>
-    <ribbons.Heads/>
-  </div>
-  for row in @rows {
-    if row.entry is some(entry) {
-      <Minute entry={entry} notes={row.notes}/>
-    } else {
-      <Pause row={row}/>
+  <div class="lines">
+    <div class="running-head">
+      <div class="line heads">
+        <p class="margin caption">"To check"</p>
+        <p class="body caption">"Minute"</p>
+        <ribbons.Heads/>
+      </div>
+    </div>
+    for row in @rows {
+      if row.entry is some(entry) {
+        <Minute entry={entry} notes={row.notes}/>
+      } else {
+        <Pause row={row}/>
+      }
     }
-  }
-  <Close/>
+    <Close/>
+  </div>
 }
 
 view Title() {

@@ -91,3 +91,8 @@
 @container minutes (max-width: 38rem) {
   .lanes { grid-row: 1 / span 2 }
 }
+
+/* Paper has no tips, so names get more room. Above a quarter of a sheet, they wouldn't repeat. */
+@media print {
+  .head { max-height: 11rem }
+}
