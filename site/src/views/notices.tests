@@ -1,5 +1,6 @@
-import test_tabs { BrowserTab, css, open_tab }
-import ./steps { checker, choose, is_pinned, pin, retype }
+import random
+import test_tabs { BrowserTab, css, open_tab, wait }
+import ./steps { checker, choose, elsewhere, is_pinned, pin, retype }
 
 with test_tabs
 
@@ -35,4 +36,73 @@ test "it goes when a blank book is started" {
   choose(tab, "Start a blank book")
   tab.click("Replace")
   expect not tab.is_visible(lost_108)
+}
+
+test "it goes however the book is replaced, in either tab" {
+  tab = lose_the_pin_on_108()
+  replacer = if each(true, false) { tab } else { open_tab("/") }
+  choose(replacer, each("Start the next meeting", "Show the sample meeting"))
+  replacer.click("Replace")
+  expect notices(tab).is_empty()
+}
+
+test "it outlasts another tab's changes, until that tab pins the item" {
+  tab = lose_the_pin_on_108()
+  is_heard = each(true, false)
+  elsewhere(tab, is_heard, other => retype(other, "the heading", "Council", "Little Snoring"))
+  choose(tab, "Save to a file")
+  expect notices(tab) == [lost_108]
+  elsewhere(tab, is_heard, other => pin(other, 108, "Dev Batra"))
+  choose(tab, "Save to a file")
+  expect is_pinned(tab, 108) and notices(tab).is_empty()
+}
+
+test "it stays until it's dismissed, and then doesn't come back" {
+  tab = lose_the_pin_on_108()
+  wait(1h)
+  expect notices(tab) == [lost_108]
+  tab.click("Dismiss")
+  retype(tab, "the heading", "First minute number", "1")
+  expect notices(tab).is_empty()
+}
+
+test "it isn't left with a number that has passed to a pinned item" {
+  tab = lose_the_pin_on_108()
+  pin(tab, 110, "Dev Batra")
+  retype(tab, "the heading", "First minute number", "99")
+  expect is_pinned(tab, 108) and notices(tab) == [lost_108.replace("108", "106")]
+  tab.click("Edit minute 106")
+  tab.click("Remove")
+  expect notices(tab) == [lost_108.replace("minute 108", "“Geese on the mill pond”")]
+}
+
+fn notices(tab: BrowserTab) -> List<Text> {
+  tab.texts(css(".toast > :not(button)")).filter(text => text.contains("has come out"))
+}
+
+type Step = pin_eze | pin_batra | leave | undo | redo | reshare
+
+test "after any steps, the notices are those of the pins that came out and haven't gone back" {
+  set_time_limit(5m)
+  tab = open_tab("/")
+  var generator = random.new(each(1, 2, 3)), lost = List<Int>(), losses = 0
+  for _ in 0..40 {
+    (step, number) = (Step.all[generator.below(Step.all.size)], [108, 110][generator.below(2)])
+    were_pinned = [108, 110].filter(it => is_pinned(tab, it))
+    match step {
+      :pin_eze => pin(tab, number, "Ife Eze")
+      :pin_batra => tab.click(css("#minute-{number} .lane:nth-child(2) .target"))
+      :leave => for time in ["21:00", ""] { retype(tab, "Ife Eze", "Left early at", time) }
+      :undo => if tab.is_enabled("Undo") { tab.click("Undo") }
+      :redo => if tab.is_enabled("Redo") { tab.click("Redo") }
+      :reshare => tab.click(css(".reshare"))
+    }
+
+    if step == :leave { lost.extend(were_pinned) }
+    lost.retain(it => not is_pinned(tab, it))
+    expect notices(tab).sorted() == lost.sorted().map(it => lost_108.replace("108", "{it}"))
+    losses += lost.size
+  }
+
+  expect losses > 0
 }
