@@ -12,6 +12,7 @@ import ./rules/meeting { CouncillorId, ItemId, Meeting }
 import ./rules/sample
 import ./views/margin
 import ./views/minutes { Minutes }
+import ./views/notices { LostPins }
 import ./views/register { Register }
 import ./views/ribbons
 import ./views/toolbar { Toolbar }
@@ -70,7 +71,7 @@ claim before desk.replace_book(_) {
 
 // Nothing is saved, sent out or carried on to the next meeting without first taking in what other
 // tabs have saved.
-claim before desk.save(_) { desk.catch_up called }
+claim before desk.save(_, _) { desk.catch_up called }
 claim before Files.download(_) { desk.catch_up called }
 claim before Clipboard.write(_) { desk.catch_up called }
 claim before Window.print() { desk.catch_up called }
@@ -122,6 +123,7 @@ view Page() {
     </main>
     <OpenForm/>
     <dialog.ConfirmDialog/>
+    <LostPins/>
     <toasts.ToastList/>
     <tooltips.Tooltips/>
   </div>

@@ -8,15 +8,19 @@ import ./rules/book { Book }
 import ./rules/eligibility { Obstacle }
 import ./rules/meeting { Heading, ItemId, Meeting, Seat }
 import ./rules/sample { sample_meeting }
-import ./rules/tally
+import ./rules/tally { LostPin }
 import ./rules/wording
 
 live saved = storage.slot(
   "minute-book",
   Book(sample_meeting()),
   area: :unsent,
-  on.outside_change: forget_history(),
+  on.outside_change: follow_other_tab(),
 )
+
+// From the book alone, other tabs couldn't tell that it had been replaced, and not just corrected.
+live replacements =
+  storage.slot("books-replaced", 0, shows_notice: false, on.outside_change: @lost_pins.clear())
 
 task guard_unsaved_changes {
   run while @saved.has_failed
@@ -42,14 +46,29 @@ pub var refusal: Refusal? = none
 
 pub fn dismiss_refusal() { @refusal = none }
 
-// This runs when another tab changes the book, since Undo would then erase that tab's work.
-fn forget_history() {
-  @history.clear()
+// Each stays until it's dismissed, its item is pinned again, or the book is replaced.
+pub var lost_pins: List<LostPin> = []
+
+tested claim @lost_pins.all(lost => lost.is_still_out(@book))
+
+pub fn dismiss_lost_pin(item: ItemId) { @lost_pins.retain(lost => lost.item != item) }
+
+fn drop_stale_notices() {
   @refusal = none
+  @lost_pins.retain(lost => lost.is_still_out(@book))
+}
+
+// Once another tab has changed the book, Undo would erase that tab's work.
+fn follow_other_tab() {
+  @history.clear()
+  drop_stale_notices()
 }
 
 // A tab that was frozen in the background may have missed such a change.
-pub fn catch_up() { @saved.read_again() }
+pub fn catch_up() {
+  @saved.read_again()
+  @replacements.read_again()
+}
 
 // A press is aimed at the book that's drawn. In another, it could reach a different pin or item.
 fn is_press_in_time() -> Bool {
@@ -60,9 +79,13 @@ fn is_press_in_time() -> Bool {
   false
 }
 
-fn save(changed: Book) {
-  @refusal = none
+fn save(changed: Book, is_replacement: Bool = false) {
   @saved.set(changed)
+  drop_stale_notices()
+  if is_replacement {
+    @lost_pins.clear()
+    @replacements.set(@replacements.value + 1)
+  }
 }
 
 // Makes a change as one step of Undo, and returns the book as it was.
@@ -117,10 +140,7 @@ pub fn revise<E>(correct: fn(edit Meeting) fails E) {
     it.revise(corrected)
   })
 
-  for sentence in tally.lost_pins(before, @book) {
-    toasts.show(sentence, kind: :warning, duration: 0s)
-  }
-
+  @lost_pins.append(tally.lost_pins(before, @book))
   moved = tally.count_moved(before, @book)
   if moved > 0 { toasts.show(wording.moved(moved)) }
 }
@@ -158,5 +178,5 @@ fn replace_book(replacement: Replacement) {
   }
 
   if other != @book { @history.record(@book) }
-  save(other)
+  save(other, is_replacement: true)
 }

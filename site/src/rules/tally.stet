@@ -1,7 +1,7 @@
 // What each councillor has to read, and how one sharing differs from another.
 import ./book { Book }
 import ./eligibility { obstacle }
-import ./meeting { CouncillorId, Entry }
+import ./meeting { CouncillorId, Entry, ItemId }
 import ./wording
 
 pub data Share { entries: List<Entry>, words: Int }
@@ -24,9 +24,11 @@ pub fn count_moved(before: Book, after: Book) -> Int {
   })
 }
 
-// A sentence for each pin that a correction has taken out of an item that's still in the book.
-pub fn lost_pins(before: Book, after: Book) -> List<Text> {
-  var sentences = List<Text>()
+pub data LostPin { key item: ItemId, title: Text, why: Text }
+
+// Each pin that a correction has taken out of an item that's still in the book.
+pub fn lost_pins(before: Book, after: Book) -> List<LostPin> {
+  var lost = List<LostPin>()
   for entry in after.meeting.entries() {
     some(:pinned(who)) = before.checkers.get(entry.id) else continue
     found = obstacle(after.meeting, who, entry.id) else continue
@@ -35,8 +37,22 @@ pub fn lost_pins(before: Book, after: Book) -> List<Text> {
       none => "its checker has been removed"
     }
 
-    sentences.push("The pin on minute {entry.number} has come out, because {why}.")
+    lost.push(LostPin { item: entry.id, title: entry.item.title, why })
   }
 
-  sentences
+  lost
+}
+
+pub fn LostPin.is_still_out(self, book: Book) -> Bool {
+  book.checkers.get(@item) is not some(:pinned(_))
+}
+
+// The number is looked up afresh, since the old one may have passed to an item that's pinned.
+pub fn LostPin.notice(self, entries: [Entry]) -> Text {
+  what = match entries.first_where(entry => entry.id == @item) {
+    some(entry) => "minute {entry.number}"
+    none => "“{@title}”"
+  }
+
+  "The pin on {what} has come out, because {@why}."
 }

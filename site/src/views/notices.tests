@@ -61,7 +61,7 @@ test "it stays until it's dismissed, and then doesn't come back" {
   tab = lose_the_pin_on_108()
   wait(1h)
   expect notices(tab) == [lost_108]
-  tab.click("Dismiss")
+  tab.click(each("Dismiss", "OK"))
   retype(tab, "the heading", "First minute number", "1")
   expect notices(tab).is_empty()
 }
