@@ -18,8 +18,6 @@ header {
 h1 { margin: 0; color: var(--gilt); font-size: 1.9rem; font-weight: 400; letter-spacing: 0.01em }
 hgroup p { margin: 0; color: #c5d2c4; font-style: italic }
 
-.alert { margin-bottom: 1rem; background: var(--paper); color: var(--red-ink) }
-
 .book {
   display: grid;
   grid-template-columns: minmax(23rem, 35%) minmax(0, 1fr);

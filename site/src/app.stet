@@ -16,6 +16,7 @@ import ./views/notices { LostPins }
 import ./views/register { Register }
 import ./views/ribbons
 import ./views/toolbar { Toolbar }
+import ./views/unreadable { Unreadable }
 
 // Whichever button makes a change, a pin goes in only by being asked for and accepted. It comes out
 // only if its item is unpinned or pinned to someone else, or the record now rules it out.
@@ -112,11 +113,7 @@ view Page() {
       </hgroup>
       <Toolbar/>
     </header>
-    if desk.is_unreadable {
-      <p class="alert warning" role="alert">
-        "The meeting that was saved here can’t be read, so this is the sample."
-      </p>
-    }
+    if desk.is_unreadable { <Unreadable/> }
     <main class="book">
       <section class="leaf left" aria-label="Councillors"><Register/></section>
       <section class="leaf right" aria-label="Minutes"><Minutes/></section>

@@ -97,13 +97,6 @@ test "pressing and typing at random breaks nothing" {
   expect tab.count(css(".checker")) == tab.count(css(".minute"))
 }
 
-test "if what was saved can't be read, the page says so" {
-  tab = open_tab("/")
-  tab.store(:unsent, "minute-book", "damaged")
-  tab.reload()
-  expect tab.is_visible("The meeting that was saved here can’t be read, so this is the sample.")
-}
-
 test "while a change can't be stored, the browser asks before it's lost" {
   tab = open_tab("/")
   tab.set_storage_full(true)

@@ -11,8 +11,10 @@ import ./rules/sample { sample_meeting }
 import ./rules/tally { LostPin }
 import ./rules/wording
 
+const book_key = "minute-book"
+
 live saved = storage.slot(
-  "minute-book",
+  book_key,
   Book(sample_meeting()),
   area: :unsent,
   on.outside_change: follow_other_tab(),
@@ -70,11 +72,23 @@ pub fn catch_up() {
   @replacements.read_again()
 }
 
+// Catches up. If that brings up the warning of an unreadable meeting, she hasn't seen it yet.
+pub fn finds_unreadable() -> Bool {
+  was_warned = @is_unreadable
+  catch_up()
+  @is_unreadable and not was_warned
+}
+
+// This is none if another tab has replaced it meanwhile.
+pub fn unreadable_text() -> Text? {
+  if is_press_in_time() { Storage.get(:unsent, book_key) } else { none }
+}
+
 // A press is aimed at the book that's drawn. In another, it could reach a different pin or item.
 fn is_press_in_time() -> Bool {
-  drawn = copy @book
+  (drawn, was_unreadable) = (copy @book, @is_unreadable)
   catch_up()
-  if @book == drawn { return true }
+  if @book == drawn and @is_unreadable == was_unreadable { return true }
   toasts.show("Another tab has changed the book. Look at it, and try again.", kind: :warning)
   false
 }
@@ -151,6 +165,7 @@ pub type Replacement = next_meeting | other(Book)
 pub action open_instead(replacement: Replacement) {
   skip if running
 
+  if finds_unreadable() { return }
   detail = "This browser keeps one meeting at a time."
   if is_her_work()
       and not await dialog.confirm(

@@ -59,6 +59,10 @@ pub fn tie_to_this_meeting() { @opened_under = desk.meeting.heading }
 
 // Makes a correction, or returns the problem that stopped it.
 pub fn attempt(correct: fn(edit Meeting) fails Problem) -> Text? {
+  if desk.finds_unreadable() {
+    return "The meeting that was saved here can’t be read. Cancel, and see the warning."
+  }
+
   desk.revise(it => {
     corrections.check_heading(it, @opened_under)
     correct(edit it)
