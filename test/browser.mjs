@@ -4,7 +4,8 @@
 import assert from "node:assert/strict";
 import { spawn } from "node:child_process";
 import { EventEmitter, once } from "node:events";
-import { mkdtempSync, readFile, rmSync, writeFileSync } from "node:fs";
+import { mkdtempSync, readFile, writeFileSync } from "node:fs";
+import { rm } from "node:fs/promises";
 import { createServer } from "node:http";
 import { tmpdir } from "node:os";
 import { extname, join } from "node:path";
@@ -193,13 +194,16 @@ async function checkPrintOf(what, names, lengths, labels = names.map(it => it.sp
   await backToTheSample();
 }
 
-async function booksOfEveryShapePrint() {
-  const council = size => Array.from({ length: size }, (_, at) => `Member ${at}`);
-  const agenda = size => Array.from({ length: size }, (_, at) => at * 5 % 7);
+const council = size => Array.from({ length: size }, (_, at) => `Member ${at}`);
+const agenda = size => Array.from({ length: size }, (_, at) => at * 5 % 7);
+
+async function councilsOfEverySizePrint() {
   for (let size = 1; size <= 40; size++) {
     await checkPrintOf(`A council of ${size}`, council(size), [0]);
   }
+}
 
+async function longBooksPrint() {
   // A sheet may end just before an item, a pause or the close.
   for (let size = 2; size <= 12; size++) {
     await checkPrintOf(`A meeting of ${size} items`, council(6), agenda(size));
@@ -221,14 +225,18 @@ try {
   await send("Page.enable");
   await send("Page.navigate", { url: address });
   await waitFor("the book", () => document.querySelector(".checker") !== null);
-  await ribbonsKeepTheirInk();
-  await checkSheets("The sample", ["Ashby", "Batra", "Corrigan", "Dunphy", "Eze", "Garrick"], 11);
-  await aFileCanBeChosenAndOpened();
-  await booksOfEveryShapePrint();
-  await printStartsPrinting();  // This is last, since its dialog stays open.
+  if (process.argv.includes("long-books")) {
+    await longBooksPrint();
+  } else {
+    await ribbonsKeepTheirInk();
+    await checkSheets("The sample", ["Ashby", "Batra", "Corrigan", "Dunphy", "Eze", "Garrick"], 11);
+    await aFileCanBeChosenAndOpened();
+    await councilsOfEverySizePrint();
+    await printStartsPrinting();  // This is last, since its dialog stays open.
+  }
 } finally {
   server.close();
   chromium.kill();
   await once(chromium, "close");
-  rmSync(folder, { recursive: true, maxRetries: 10 });
+  await rm(folder, { recursive: true, maxRetries: 10 });
 }
