@@ -7,6 +7,7 @@ import ./drafts { CouncillorDraft, ItemDraft, Problem }
 pub fn add_item(edit meeting: Meeting, draft: ItemDraft) {
   spec is_in_doubt = (old meeting).is_in_the_evening() and draft.has_ambiguous_time()
   claim succeeds == (not is_in_doubt and draft.to_item() succeeds)
+  claim before Meeting.add_item(_, added) { added == draft.to_item() }
 
   if meeting.is_in_the_evening() { drafts.check_for_the_evening([draft.from, draft.to]) }
   meeting.add_item(draft.to_item())
