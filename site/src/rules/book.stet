@@ -1,9 +1,11 @@
 // The minute book: a meeting, and who checks each of its items.
 import json { Json }
+import time
 import ./balance
 import ./eligibility { Obstacle, eligible, is_true_reason, may_check, obstacle }
 import ./meeting { CouncillorId, ItemId, Meeting }
-import ./sharing { Checker, Checkers, count_choices, is_most_even, is_proper, keeps_pins }
+import ./post { Post }
+import ./sharing { Checker, Checkers, Held, count_choices, is_most_even, is_proper, keeps_pins }
 
 // Other files can't write these fields, and a book that's read from JSON is tested against these
 // claims. So the page can't hold a book that breaks them.
@@ -12,10 +14,17 @@ pub type Book {
   pub readonly checkers: Checkers,
   // Whether a pin has been set or taken out since the reading was last shared out.
   pub readonly awaits_sharing: Bool = false,
+  pub readonly post: Post = Post {},
 }
   claim every id, _ in @meeting.items { @checkers.has(id) }
   claim every id, checker in @checkers {
     @meeting.items.has(id) and is_proper(@meeting, id, checker)
+  }
+  // What has gone out is with the councillor it was sent to, and reads as it did or is Changed.
+  claim every id, sending in @post.sent {
+    @checkers.get(id)?.who() == sending.to
+      and @meeting.items.get(id) is some(item)
+      and (sending.stage == :changed or item.reads_like(sending.item))
   }
   claim every method {
     if (old self).is_as_even_as_it_says() { @is_as_even_as_it_says() }
@@ -26,13 +35,21 @@ pub Book is Json
 // This isn't among the claims that a saved book is tested against, since that would take a search.
 // book_file.stet does that search as a file is opened.
 pub spec fn Book.is_as_even_as_it_says(self) -> Bool {
-  @awaits_sharing or count_choices(@meeting, @checkers) > 14 or is_most_even(@meeting, @checkers)
+  @awaits_sharing
+    or count_choices(@meeting, @held()) > 14
+    or is_most_even(@meeting, @held(), @checkers)
+}
+
+fn Book.held(self) -> Held { held(@checkers, @post) }
+
+fn held(checkers: Checkers, post: Post) -> Held {
+  checkers.filter((id, checker) => checker is :pinned(_) or post.sent.has(id))
 }
 
 pub fn Book.new(take meeting: Meeting) -> Book {
   claim result.is_as_even_as_it_says() and not result.awaits_sharing
 
-  checkers = sharing.share_out(meeting, Map())
+  checkers = sharing.share_out(meeting, Map(), Map())
   Book { meeting, checkers }
 }
 
@@ -49,6 +66,7 @@ pub fn Book.pin(edit self, id: ItemId, who: CouncillorId) -> Obstacle? {
 
   if obstacle(@meeting, who, id) is some(reason) { return reason }
   @checkers[id] = :pinned(who)
+  @post.follow(@meeting, @checkers)
   @awaits_sharing = true
   none
 }
@@ -81,7 +99,7 @@ pub fn Book.reshare(edit self) {
   claim identical(@meeting, old @meeting)
   claim @is_as_even_as_it_says() and not @awaits_sharing
 
-  @checkers = sharing.share_out(@meeting, @checkers)
+  @checkers = sharing.share_out(@meeting, @checkers, @held())
   @awaits_sharing = false
 }
 
@@ -93,13 +111,19 @@ pub fn Book.revise(edit self, take meeting: Meeting) {
   claim keeps_pins(@meeting, old @checkers, @checkers)
 
   if not shares_alike(@meeting, meeting) {
-    @checkers = sharing.share_out(meeting, @checkers)
+    @checkers = sharing.share_out(meeting, @checkers, @held())
     @awaits_sharing = false
   } else {
-    proof sharing.stays_as_even(@meeting, meeting, @checkers)
+    proof sharing.stays_as_even(@meeting, meeting, @held(), @checkers)
   }
 
+  @post.follow(meeting, @checkers)
   @meeting = meeting
+}
+
+// Marks one councillor's items as sent, or with none for `only`, everyone's.
+pub fn Book.mark_sent(edit self, only: CouncillorId?, today: time.Date) {
+  @post.send(@meeting, @checkers, only, today)
 }
 
 fn shares_alike(before: Meeting, after: Meeting) -> Bool {
@@ -110,12 +134,12 @@ fn shares_alike(before: Meeting, after: Meeting) -> Bool {
   })
 }
 
-// Whether sharing out is sure to find the most even way that attendance and the pins permit.
+// Whether sharing out is sure to find the most even way that attendance and the held items permit.
 pub fn Book.is_shared_exactly(self) -> Bool {
-  claim result == (count_choices(@meeting, @checkers) <= 14)
+  claim result == (count_choices(@meeting, @held()) <= 14)
 
-  tasks = sharing.tasks_for(@meeting, @checkers)
-  proof sharing.counts_agree(@meeting, @checkers, tasks.keys(), tasks.values())
+  tasks = sharing.tasks_for(@meeting, @checkers, @held())
+  proof sharing.counts_agree(@meeting, @held(), tasks.keys(), tasks.values())
   balance.is_exact(tasks.values())
 }
 

@@ -1,12 +1,12 @@
 part of sharing
 
-// What "as even as attendance and the pins permit" means for a meeting.
+// What "as even as attendance and the held items permit" means for a meeting.
 
-// No other way of giving out the items, among those who may check them and around the same pins,
-// has a smaller sum of squares.
-pub spec fn is_most_even(meeting: Meeting, checkers: Checkers) -> Bool {
+// No other way of giving out the items, among those who may check them and around the same held
+// items, has a smaller sum of squares.
+pub spec fn is_most_even(meeting: Meeting, held: Held, checkers: Checkers) -> Bool {
   every other: Checkers {
-    if is_permitted(meeting, checkers, other) {
+    if is_permitted(meeting, held, other) {
       unevenness(meeting, checkers) <= unevenness(meeting, other)
     }
   }
@@ -26,31 +26,31 @@ spec fn words_for(meeting: Meeting, checkers: Checkers, who: CouncillorId, id: I
 
 spec fn holder(checkers: Checkers, id: ItemId) -> CouncillorId? { checkers.get(id)?.who() }
 
-spec fn is_permitted(meeting: Meeting, pins: Checkers, checkers: Checkers) -> Bool {
+spec fn is_permitted(meeting: Meeting, held: Held, checkers: Checkers) -> Bool {
   every id, _ in meeting.items {
     match holder(checkers, id) {
-      some(who) => may_take(meeting, pins, who, id)
+      some(who) => may_take(meeting, held, who, id)
       none => every who: CouncillorId { not may_check(meeting, who, id) }
     }
   }
 }
 
-spec fn may_take(meeting: Meeting, pins: Checkers, who: CouncillorId, id: ItemId) -> Bool {
-  may_check(meeting, who, id) and (if is_pinned(meeting, pins, id) { holder(pins, id) == who })
+spec fn may_take(meeting: Meeting, held: Held, who: CouncillorId, id: ItemId) -> Bool {
+  may_check(meeting, who, id) and (if is_held(meeting, held, id) { holder(held, id) == who })
 }
 
-spec fn is_pinned(meeting: Meeting, pins: Checkers, id: ItemId) -> Bool {
-  pins.get(id) is some(:pinned(who)) and may_check(meeting, who, id)
+spec fn is_held(meeting: Meeting, held: Held, id: ItemId) -> Bool {
+  holder(held, id) is some(who) and may_check(meeting, who, id)
 }
 
-pub spec fn count_choices(meeting: Meeting, pins: Checkers) -> Int {
-  meeting.items.keys().count(id => has_choice(meeting, pins, id))
+pub spec fn count_choices(meeting: Meeting, held: Held) -> Int {
+  meeting.items.keys().count(id => has_choice(meeting, held, id))
 }
 
-spec fn has_choice(meeting: Meeting, pins: Checkers, id: ItemId) -> Bool {
+spec fn has_choice(meeting: Meeting, held: Held, id: ItemId) -> Bool {
   any one: CouncillorId {
     any other: CouncillorId {
-      one != other and may_take(meeting, pins, one, id) and may_take(meeting, pins, other, id)
+      one != other and may_take(meeting, held, one, id) and may_take(meeting, held, other, id)
     }
   }
 }

@@ -2,13 +2,13 @@ part of sharing
 
 // Why the most even deal of a meeting's tasks is the most even sharing of its items.
 
-spec fn is_task_for(meeting: Meeting, pins: Checkers, id: ItemId, task: Task) -> Bool {
+spec fn is_task_for(meeting: Meeting, held: Held, id: ItemId, task: Task) -> Bool {
   meeting.items.get(id)?.words == task.words
-    and (task.readers.size > 1) == has_choice(meeting, pins, id)
+    and (task.readers.size > 1) == has_choice(meeting, held, id)
     and every reader: Int {
       task.readers.has(reader)
         == (meeting.councillors.keys().get(reader) is some(who)
-          and may_take(meeting, pins, who, id))
+          and may_take(meeting, held, who, id))
     }
 }
 
@@ -16,10 +16,10 @@ spec fn can_be_checked(meeting: Meeting, id: ItemId) -> Bool {
   any who: CouncillorId { may_check(meeting, who, id) }
 }
 
-spec fn are_tasks_for(meeting: Meeting, pins: Checkers, ids: [ItemId], tasks: [Task]) -> Bool {
+spec fn are_tasks_for(meeting: Meeting, held: Held, ids: [ItemId], tasks: [Task]) -> Bool {
   ids == meeting.items.keys().filter(id => can_be_checked(meeting, id))
     and tasks.size == ids.size
-    and every at, id in ids { is_task_for(meeting, pins, id, tasks[at]) }
+    and every at, id in ids { is_task_for(meeting, held, id, tasks[at]) }
 }
 
 // The deal and the checkers give each item to the same councillor.
@@ -29,28 +29,28 @@ spec fn agree(meeting: Meeting, ids: [ItemId], readers: [Int], checkers: Checker
   }
 }
 
-pub proof fn counts_agree(meeting: Meeting, pins: Checkers, ids: [ItemId], tasks: [Task]) {
-  require are_tasks_for(meeting, pins, ids, tasks)
-  claim balance.choices(tasks).size == count_choices(meeting, pins)
+pub proof fn counts_agree(meeting: Meeting, held: Held, ids: [ItemId], tasks: [Task]) {
+  require are_tasks_for(meeting, held, ids, tasks)
+  claim balance.choices(tasks).size == count_choices(meeting, held)
 
   prove every count in 0..=ids.size {
     range_list(0, count).count(at => tasks[at].readers.size > 1)
-      == ids[..count].count(id => has_choice(meeting, pins, id))
+      == ids[..count].count(id => has_choice(meeting, held, id))
   }
 
-  prove ids.count(id => has_choice(meeting, pins, id)) == count_choices(meeting, pins)
+  prove ids.count(id => has_choice(meeting, held, id)) == count_choices(meeting, held)
 }
 
 proof fn sums_agree(
   meeting: Meeting,
-  pins: Checkers,
+  held: Held,
   ids: [ItemId],
   tasks: [Task],
   readers: [Int],
   checkers: Checkers,
 ) {
-  require are_tasks_for(meeting, pins, ids, tasks) and agree(meeting, ids, readers, checkers)
-  require is_permitted(meeting, pins, checkers)
+  require are_tasks_for(meeting, held, ids, tasks) and agree(meeting, ids, readers, checkers)
+  require is_permitted(meeting, held, checkers)
 
   spec everyone = meeting.councillors.keys()
   claim unevenness(meeting, checkers) == balance.unevenness(tasks, everyone.size, readers)
@@ -58,13 +58,13 @@ proof fn sums_agree(
   prove every reader in 0..everyone.size {
     reading(meeting, checkers, everyone[reader]) == words_dealt(tasks, readers, reader)
   } by {
-    readings_agree(meeting, pins, ids, tasks, readers, checkers, reader, everyone[reader])
+    readings_agree(meeting, held, ids, tasks, readers, checkers, reader, everyone[reader])
   }
 }
 
 proof fn readings_agree(
   meeting: Meeting,
-  pins: Checkers,
+  held: Held,
   ids: [ItemId],
   tasks: [Task],
   readers: [Int],
@@ -72,8 +72,8 @@ proof fn readings_agree(
   reader: Int,
   who: CouncillorId,
 ) {
-  require are_tasks_for(meeting, pins, ids, tasks) and agree(meeting, ids, readers, checkers)
-  require is_permitted(meeting, pins, checkers) and meeting.councillors.keys().get(reader) == who
+  require are_tasks_for(meeting, held, ids, tasks) and agree(meeting, ids, readers, checkers)
+  require is_permitted(meeting, held, checkers) and meeting.councillors.keys().get(reader) == who
   claim reading(meeting, checkers, who) == words_dealt(tasks, readers, reader)
 
   prove every at, id in ids { (holder(checkers, id) == who) == (readers[at] == reader) }
@@ -92,7 +92,7 @@ proof fn sum_by_position<T: Exact>(all: [T], by_item: fn(T) -> Int, by_position:
 
 proof fn best_deal_is_best(
   meeting: Meeting,
-  pins: Checkers,
+  held: Held,
   ids: [ItemId],
   tasks: [Task],
   readers: [Int],
@@ -101,13 +101,13 @@ proof fn best_deal_is_best(
 ) {
   spec everyone = meeting.councillors.keys()
 
-  require are_tasks_for(meeting, pins, ids, tasks)
+  require are_tasks_for(meeting, held, ids, tasks)
     and balance.is_most_even(tasks, everyone.size, readers)
-  require is_permitted(meeting, pins, checkers) and is_permitted(meeting, pins, other)
+  require is_permitted(meeting, held, checkers) and is_permitted(meeting, held, other)
   require every at, id in ids {
     if readers.get(at) is some(reader)
         and everyone.get(reader) is some(who)
-        and may_take(meeting, pins, who, id) {
+        and may_take(meeting, held, who, id) {
       holder(checkers, id) == who
     }
   }
@@ -116,14 +116,14 @@ proof fn best_deal_is_best(
 
   rival = ids.map(id => place_of(meeting, holder(other, id)))
   prove every id in ids {
-    holder(other, id) is some(who) and may_take(meeting, pins, who, id) and everyone.has(who)
+    holder(other, id) is some(who) and may_take(meeting, held, who, id) and everyone.has(who)
   }
 
   // The other sharing is a deal of the same tasks, so the best deal is at least as even.
   prove is_deal(tasks, everyone.size, rival)
   prove balance.is_as_even(tasks, everyone.size, readers, rival)
-  sums_agree(meeting, pins, ids, tasks, rival, other)
-  sums_agree(meeting, pins, ids, tasks, readers, checkers)
+  sums_agree(meeting, held, ids, tasks, rival, other)
+  sums_agree(meeting, held, ids, tasks, readers, checkers)
 }
 
 spec fn place_of(meeting: Meeting, who: CouncillorId?) -> Int {
@@ -133,40 +133,40 @@ spec fn place_of(meeting: Meeting, who: CouncillorId?) -> Int {
 // Checkers who follow the proposal wherever they may are as even as can be.
 spec fn is_best_proposal(
   meeting: Meeting,
-  pins: Checkers,
+  held: Held,
   proposed: Map<ItemId, CouncillorId>,
 ) -> Bool {
   every checkers: Checkers {
-    every other: Checkers { does_no_worse(meeting, pins, proposed, checkers, other) }
+    every other: Checkers { does_no_worse(meeting, held, proposed, checkers, other) }
   }
 }
 
 spec fn does_no_worse(
   meeting: Meeting,
-  pins: Checkers,
+  held: Held,
   proposed: Map<ItemId, CouncillorId>,
   checkers: Checkers,
   other: Checkers,
 ) -> Bool {
-  not follows(meeting, pins, proposed, checkers)
-    or not is_permitted(meeting, pins, other)
+  not follows(meeting, held, proposed, checkers)
+    or not is_permitted(meeting, held, other)
     or unevenness(meeting, checkers) <= unevenness(meeting, other)
 }
 
 spec fn follows(
   meeting: Meeting,
-  pins: Checkers,
+  held: Held,
   proposed: Map<ItemId, CouncillorId>,
   checkers: Checkers,
 ) -> Bool {
-  is_permitted(meeting, pins, checkers) and every id, who in proposed {
-    if may_take(meeting, pins, who, id) { holder(checkers, id) == who }
+  is_permitted(meeting, held, checkers) and every id, who in proposed {
+    if may_take(meeting, held, who, id) { holder(checkers, id) == who }
   }
 }
 
 proof fn best_deal_is_best_proposal(
   meeting: Meeting,
-  pins: Checkers,
+  held: Held,
   ids: [ItemId],
   tasks: [Task],
   readers: [Int],
@@ -174,27 +174,36 @@ proof fn best_deal_is_best_proposal(
 ) {
   spec everyone = meeting.councillors.keys()
 
-  require are_tasks_for(meeting, pins, ids, tasks)
+  require are_tasks_for(meeting, held, ids, tasks)
     and balance.is_most_even(tasks, everyone.size, readers)
   require every at, id in ids {
     readers.get(at) is some(reader) and proposed.get(id) == everyone.get(reader)
   }
 
-  claim is_best_proposal(meeting, pins, proposed)
+  claim is_best_proposal(meeting, held, proposed)
 
   prove every checkers: Checkers {
-    every other: Checkers { does_no_worse(meeting, pins, proposed, checkers, other) }
+    every other: Checkers { does_no_worse(meeting, held, proposed, checkers, other) }
   } by {
-    if follows(meeting, pins, proposed, checkers) and is_permitted(meeting, pins, other) {
-      best_deal_is_best(meeting, pins, ids, tasks, readers, checkers, other)
+    if follows(meeting, held, proposed, checkers) and is_permitted(meeting, held, other) {
+      best_deal_is_best(meeting, held, ids, tasks, readers, checkers, other)
     }
   }
 }
 
-proof fn leaves_the_same_choices(meeting: Meeting, before: Checkers, after: Checkers) {
-  require keeps_pins(meeting, before, after)
+pub proof fn leaves_the_same_choices(meeting: Meeting, before: Held, after: Held) {
+  require every id: ItemId {
+    every who: CouncillorId {
+      if may_check(meeting, who, id) { (holder(before, id) == who) == (holder(after, id) == who) }
+    }
+  }
+
   claim count_choices(meeting, before) == count_choices(meeting, after)
-  claim every other: Checkers {
+  claim every checkers: Checkers {
+    is_most_even(meeting, before, checkers) == is_most_even(meeting, after, checkers)
+  }
+
+  prove every other: Checkers {
     is_permitted(meeting, before, other) == is_permitted(meeting, after, other)
   }
 }
@@ -208,14 +217,15 @@ pub spec fn are_alike(before: Meeting, after: Meeting) -> Bool {
 }
 
 // This is why some corrections need no new sharing.
-pub proof fn stays_as_even(before: Meeting, after: Meeting, checkers: Checkers) {
+pub proof fn stays_as_even(before: Meeting, after: Meeting, held: Held, checkers: Checkers) {
   require are_alike(before, after)
   require every id, _ in before.items {
     checkers.get(id) is some(checker) and is_proper(before, id, checker)
   }
 
-  claim count_choices(before, checkers) == count_choices(after, checkers)
-  claim if is_most_even(before, checkers) { is_most_even(after, checkers) }
+  require every id, checker in held { checkers.get(id) == checker }
+  claim count_choices(before, held) == count_choices(after, held)
+  claim if is_most_even(before, held, checkers) { is_most_even(after, held, checkers) }
 
   prove every id: ItemId { before.items.has(id) == after.items.has(id) }
   prove every id: ItemId {
@@ -228,29 +238,26 @@ pub proof fn stays_as_even(before: Meeting, after: Meeting, checkers: Checkers) 
   prove is_permutation(before.items.keys(), after.items.keys())
   prove every id: ItemId {
     every who: CouncillorId {
-      may_take(before, checkers, who, id) == may_take(after, checkers, who, id)
+      may_take(before, held, who, id) == may_take(after, held, who, id)
     }
   }
 
-  prove every id: ItemId {
-    has_choice(before, checkers, id) == has_choice(after, checkers, id)
-  }
+  prove every id: ItemId { has_choice(before, held, id) == has_choice(after, held, id) }
 
-  prove is_permitted(after, checkers, checkers)
+  prove is_permitted(after, held, checkers)
   prove every other: Checkers {
-    if is_permitted(after, checkers, other) {
-      is_permitted(before, checkers, other)
-        and unevenness(before, other) == unevenness(after, other)
+    if is_permitted(after, held, other) {
+      is_permitted(before, held, other) and unevenness(before, other) == unevenness(after, other)
     }
   } by {
-    prove is_permitted(before, checkers, other)
-    sums_stay(before, after, checkers, other)
+    prove is_permitted(before, held, other)
+    sums_stay(before, after, held, other)
   }
 }
 
-proof fn sums_stay(before: Meeting, after: Meeting, pins: Checkers, checkers: Checkers) {
+proof fn sums_stay(before: Meeting, after: Meeting, held: Held, checkers: Checkers) {
   require are_alike(before, after) and is_permutation(before.items.keys(), after.items.keys())
-  require is_permitted(before, pins, checkers)
+  require is_permitted(before, held, checkers)
   claim unevenness(before, checkers) == unevenness(after, checkers)
 
   prove every who: CouncillorId {

@@ -1,6 +1,9 @@
 import random
+import time
+import ./book { Book }
 import ./clock { Minute, Span }
-import ./meeting { Councillor, Item, Meeting, Words }
+import ./meeting { Councillor, CouncillorId, Item, ItemId, Meeting, Words }
+import ./sample { sample_meeting }
 
 pub fn minute(typed: Str) -> Minute { clock.parse(typed) else panic("that isn't a time") }
 
@@ -8,6 +11,42 @@ pub fn span(from: Str, to: Str) -> Span { Span { from: minute(from), to: minute(
 
 pub fn item(title: Str, from: Str, to: Str, words: Words = 100) -> Item {
   Item { title, span: span(from, to), words }
+}
+
+// These are the sample's ids.
+pub const ashby = CouncillorId(12)
+pub const batra = CouncillorId(13)
+pub const dunphy = CouncillorId(15)
+pub const eze = CouncillorId(16)
+pub const garrick = CouncillorId(17)
+
+pub fn numbered(minute_number: Int) -> ItemId { ItemId(minute_number - 100) }
+
+pub const monday = time.Date { year: 2027, month: 1, day: 11 }
+pub const tuesday = time.Date { year: 2027, month: 1, day: 12 }
+
+pub fn sent_sample() -> Book {
+  var book = Book(sample_meeting())
+  book.mark_sent(none, monday)
+  book
+}
+
+pub fn correct(edit book: Book, change: fn(edit Meeting)) {
+  var meeting = copy book.meeting
+  change(edit meeting)
+  book.revise(meeting)
+}
+
+pub fn correct_item(edit book: Book, id: ItemId, change: fn(edit Item)) {
+  var changed = copy book.meeting.items[id]
+  change(edit changed)
+  correct(edit book, it => it.amend_item(id, changed))
+}
+
+pub fn correct_councillor(edit book: Book, who: CouncillorId, change: fn(edit Councillor)) {
+  var changed = copy book.meeting.councillors[who]
+  change(edit changed)
+  correct(edit book, it => it.amend_councillor(who, changed))
 }
 
 // Each of these could be split up, or taken for another item, when an interest names it.

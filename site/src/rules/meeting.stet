@@ -24,6 +24,11 @@ pub data Heading {
 
 pub data Item { title: Text, span: Span, words: Words, summary: Text = "" }
 
+// Whether a checker would have the same to read in each. The times may differ.
+pub fn Item.reads_like(self, other: Item) -> Bool {
+  @title == other.title and @summary == other.summary and @words == other.words
+}
+
 pub data Councillor {
   name: Text,
   is_absent: Bool = false,
