@@ -23,7 +23,7 @@ fn even_out(take saved: Book) -> Book {
   claim identical(result.meeting, (old saved).meeting)
   claim keeps_pins(result.meeting, (old saved).checkers, result.checkers)
 
-  if not saved.awaits_sharing and saved.is_shared_exactly() { saved.reshare() }
+  if saved.is_settled() and saved.is_shared_exactly() { saved.reshare() }
   saved
 }
 

@@ -4,7 +4,7 @@ import time
 import ./balance
 import ./eligibility { Obstacle, eligible, is_true_reason, may_check, obstacle }
 import ./meeting { CouncillorId, ItemId, Meeting }
-import ./post { Post }
+import ./post { Post, Reply }
 import ./sharing { Checker, Checkers, Held, count_choices, is_most_even, is_proper, keeps_pins }
 
 // Other files can't write these fields, and a book that's read from JSON is tested against these
@@ -15,6 +15,8 @@ pub type Book {
   // Whether a pin has been set or taken out since the reading was last shared out.
   pub readonly awaits_sharing: Bool = false,
   pub readonly post: Post = Post {},
+  // Whether sending left few enough items to try every way, and one of those is more even.
+  pub readonly could_be_evener: Bool = false,
 }
   claim every id, _ in @meeting.items { @checkers.has(id) }
   claim every id, checker in @checkers {
@@ -35,9 +37,14 @@ pub Book is Json
 // This isn't among the claims that a saved book is tested against, since that would take a search.
 // book_file.stet does that search as a file is opened.
 pub spec fn Book.is_as_even_as_it_says(self) -> Bool {
-  @awaits_sharing
+  not @is_settled()
     or count_choices(@meeting, @held()) > 14
     or is_most_even(@meeting, @held(), @checkers)
+}
+
+// Whether the page calls the reading even. If not, it asks for it to be shared out again.
+pub fn Book.is_settled(self) -> Bool {
+  not @awaits_sharing and not @could_be_evener
 }
 
 fn Book.held(self) -> Held { held(@checkers, @post) }
@@ -47,7 +54,7 @@ fn held(checkers: Checkers, post: Post) -> Held {
 }
 
 pub fn Book.new(take meeting: Meeting) -> Book {
-  claim result.is_as_even_as_it_says() and not result.awaits_sharing
+  claim result.is_as_even_as_it_says() and result.is_settled()
 
   checkers = sharing.share_out(meeting, Map(), Map())
   Book { meeting, checkers }
@@ -97,10 +104,10 @@ pub fn Book.reshare(edit self) {
 
   claim keeps_pins(@meeting, old @checkers, @checkers)
   claim identical(@meeting, old @meeting)
-  claim @is_as_even_as_it_says() and not @awaits_sharing
+  claim @is_as_even_as_it_says() and @is_settled()
 
   @checkers = sharing.share_out(@meeting, @checkers, @held())
-  @awaits_sharing = false
+  (@awaits_sharing, @could_be_evener) = (false, false)
 }
 
 // Takes a corrected record of the meeting. If that alters who may check what, or how much there is
@@ -108,11 +115,12 @@ pub fn Book.reshare(edit self) {
 pub fn Book.revise(edit self, take meeting: Meeting) {
   claim identical(@meeting, old meeting)
   claim if @awaits_sharing { old @awaits_sharing }
+  claim if @could_be_evener { old @could_be_evener }
   claim keeps_pins(@meeting, old @checkers, @checkers)
 
   if not shares_alike(@meeting, meeting) {
     @checkers = sharing.share_out(meeting, @checkers, @held())
-    @awaits_sharing = false
+    (@awaits_sharing, @could_be_evener) = (false, false)
   } else {
     proof sharing.stays_as_even(@meeting, meeting, @held(), @checkers)
   }
@@ -124,6 +132,19 @@ pub fn Book.revise(edit self, take meeting: Meeting) {
 // Marks one councillor's items as sent, or with none for `only`, everyone's.
 pub fn Book.mark_sent(edit self, only: CouncillorId?, today: time.Date) {
   @post.send(@meeting, @checkers, only, today)
+
+  // A sharing that was only the best found doesn't become the best because fewer items can move.
+  @could_be_evener = not @awaits_sharing
+    and @is_shared_exactly()
+    and sharing.share_out(@meeting, @checkers, @held()) != @checkers
+}
+
+pub fn Book.record_reply(edit self, id: ItemId, reply: Reply) {
+  @post.record_reply(@meeting, id, reply)
+}
+
+pub fn Book.take_back_reply(edit self, id: ItemId) {
+  @post.take_back_reply(id)
 }
 
 fn shares_alike(before: Meeting, after: Meeting) -> Bool {

@@ -1,6 +1,7 @@
-// What has gone out to the councillors.
+// What has gone out to the councillors, and what has come back.
 import json { Json }
 import time
+import unicode
 import ./meeting { CouncillorId, Item, ItemId, Meeting }
 import ./sharing { Checkers }
 
@@ -17,11 +18,19 @@ pub Stage is Json
 // Whether an item at this stage is due to go out.
 pub fn Stage.is_due(self) -> Bool { self is :not_sent | :changed }
 
+pub fn Stage.takes_a_reply(self) -> Bool { not @is_due() }
+
 // An item that has gone out. `item` is as it stood when it was last sent.
 pub data Sending { to: CouncillorId, date: time.Date, item: Item, stage: Stage }
   where stage != :not_sent
 
-pub data Post { sent: Map<ItemId, Sending> = Map() }
+pub type Reply = agreed | queried(comment: Text)
+pub type ReplyError = not_asked | blank_comment
+
+// It has its own copy of the author's name, since it outlasts their removal.
+pub data Comment { author: CouncillorId, name: Text, text: Text }
+
+pub data Post { sent: Map<ItemId, Sending> = Map(), comments: Map<ItemId, Comment> = Map() }
 
 pub fn Post.stage(self, id: ItemId) -> Stage { @sent.get(id)?.stage else :not_sent }
 
@@ -40,10 +49,42 @@ pub fn Post.send(
   }
 }
 
+pub fn Post.record_reply(edit self, meeting: Meeting, id: ItemId, reply: Reply) {
+  if not @stage(id).takes_a_reply() { fail ReplyError.not_asked }
+  match reply {
+    :agreed => {
+      @sent[id].stage = :agreed
+      @comments.swap_remove(id)
+    }
+    :queried(comment) => {
+      (author, text) = (@sent[id].to, unicode.trim(comment))
+      if text.is_empty() { fail ReplyError.blank_comment }
+      @sent[id].stage = :queried
+      @comments[id] = Comment { author, name: meeting.councillors[author].name, text }
+    }
+  }
+}
+
+// An item that has been sent again may still have the comment from an earlier reply.
+pub fn Post.can_take_back(self, id: ItemId) -> Bool {
+  @stage(id) is :queried | :agreed or (@stage(id) == :sent and @comments.has(id))
+}
+
+pub fn Post.take_back_reply(edit self, id: ItemId) {
+  if not @can_take_back(id) { return }
+  @sent[id].stage = :sent
+  @comments.swap_remove(id)
+}
+
 // Takes in a pin or a correction, given the record and the checkers that it has led to.
 pub fn Post.follow(edit self, meeting: Meeting, checkers: Checkers) {
   @sent.retain((id, sending) => checkers.get(id)?.who() == sending.to)
   for id, edit sending in @sent {
     if not meeting.items[id].reads_like(sending.item) { sending.stage = :changed }
+  }
+
+  @comments.retain((id, _) => meeting.items.has(id))
+  for _, edit comment in @comments {
+    if meeting.councillors.get(comment.author) is some(author) { comment.name = author.name }
   }
 }

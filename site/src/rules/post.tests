@@ -1,7 +1,7 @@
 import ./book { Book }
 import ./helpers {
-  ashby, batra, correct_councillor, correct_item, dunphy, eze, garrick, minute, monday, numbered,
-  sent_sample, tuesday,
+  ashby, batra, correct, correct_councillor, correct_item, dunphy, eze, garrick, minute, monday,
+  numbered, sent_sample, tuesday,
 }
 import ./sample { sample_meeting }
 import ./tally { share_of }
@@ -66,4 +66,45 @@ test "only a pin to someone else takes an item back" {
   expect book.post == sent_sample().post
   expect book.pin(id, eze) is none and book.pin(id, batra) is none
   expect book.post.stage(id) == :not_sent
+}
+
+test "only an item that has been sent as it's now worded takes a reply" {
+  var book = sent_sample()
+  correct_item(edit book, numbered(110), it => it.words = 500)
+  expect book.pin(numbered(104), eze) is none
+  before = copy book
+  id = numbered(each(104, 109, 110))
+  expect book.record_reply(id, each(Reply.agreed, :queried("No."))) fails ReplyError.not_asked
+  book.take_back_reply(id)
+  expect book == before
+}
+
+test "a query needs a comment" {
+  var book = sent_sample()
+  blank = each("", " \n\t", "\u{A0}\u{FEFF}")
+  expect book.record_reply(numbered(110), :queried(blank)) fails ReplyError.blank_comment
+  expect book == sent_sample()
+}
+
+test "taking a reply back leaves the item as it was sent" {
+  var book = sent_sample()
+  book.record_reply(numbered(110), each(Reply.agreed, :queried("No.")))
+  expect book != sent_sample()
+  book.take_back_reply(numbered(110))
+  expect book == sent_sample()
+}
+
+test "a comment keeps its author's name through edits and changes of hands, until another reply" {
+  var book = sent_sample()
+  id = numbered(110)
+  book.record_reply(id, :queried(" Too much. "))
+  correct_item(edit book, id, it => it.words = 500)
+  correct_councillor(edit book, eze, it => it.name = "Ife Pike")
+  correct(edit book, it => it.remove_councillor(eze))
+  book.mark_sent(none, tuesday)
+  expect book.post.stage(id) == :sent
+  expect book.post.comments.values()
+    == [Comment { author: eze, name: "Ife Pike", text: "Too much." }]
+  if each(true, false) { book.record_reply(id, :agreed) } else { book.take_back_reply(id) }
+  expect book.post.comments.is_empty()
 }

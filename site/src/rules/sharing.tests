@@ -1,10 +1,13 @@
-// Evenness, from a meeting with its attendance and pins. The model here shares no code with the
-// rules, and searches in another way: it puts the items in piles, and then finds each pile a
-// reader.
+// Evenness, from a meeting with its attendance, its pins and what has gone out. The model here
+// shares no code with the rules, and searches in another way: it puts the items in piles, and then
+// finds each pile a reader.
+import json
 import random
+import ../book_file
 import ./book { Book }
 import ./clock { Span }
-import ./helpers { random_meeting }
+import ./helpers { monday, random_meeting }
+import ./tally
 import ./meeting { Councillor, Item, Words, max_words }
 
 // One or more items, and the councillors who could check all of them.
@@ -27,6 +30,7 @@ fn single_piles(book: Book) -> List<Pile> {
     words: item.words,
     readers: record.councillors.keys().filter(who => match book.checkers[id] {
       :pinned(pinned) => who == pinned
+      :shared(told) if book.post.sent.has(id) => who == told
       else => heard(record, record.councillors[who], id)
     }),
   })
@@ -100,6 +104,11 @@ fn can_beat(limit: Int, edit piles: List<Pile>, rest: [Pile], reader_count: Int)
 }
 
 fn expect_most_even(book: Book) {
+  expect book.is_shared_exactly() and book.is_settled()
+  expect not can_be_bettered(book)
+}
+
+fn can_be_bettered(book: Book) -> Bool {
   everyone = book.meeting.councillors.keys()
   found = everyone.sum(who => {
     held = book.checkers.keys().filter(id => book.checkers[id].who() == who)
@@ -109,11 +118,11 @@ fn expect_most_even(book: Book) {
   items = single_piles(book)
   reader_count = everyone.count(who => items.any(it => it.readers.has(who)))
   var piles = List<Pile>()
-  expect book.is_shared_exactly() and not book.awaits_sharing
-  expect not can_beat(found, edit piles, items, reader_count)
 
-  // The model has to match it, too, or one that found nothing would pass.
+  // The model has to match it, or one that found nothing would pass.
   expect can_beat(found + 1, edit piles, items, reader_count)
+  piles.clear()
+  can_beat(found, edit piles, items, reader_count)
 }
 
 // Pins items at random until just this many have a choice of checker, or fewer had to begin with.
@@ -150,8 +159,56 @@ test "with 14 items that have a choice, and others pinned, no sharing is more ev
   expect_most_even(book)
 }
 
+test "once sending leaves few enough to try every way, the book knows whether one is more even" {
+  set_time_limit(120s)
+
+  // This stands for a search that missed the best: every item is with the first who heard it.
+  record = random_meeting(u64(each(1, 2, 3)), 24, 6)
+  var missed = Book(record).checkers
+  for id, edit checker in missed {
+    if eligible(record, id).first() is some(who) { checker = :shared(who) }
+  }
+
+  var book = json.decode<Book>(
+    `{"meeting":` + json.encode(record) + `,"checkers":` + json.encode(missed) + "}"
+  )
+  expect book.is_settled() and not book.is_shared_exactly()
+  var was_ever_uneven = false
+  for who in record.councillors.keys() {
+    book.mark_sent(who, monday)
+    expect book.checkers == missed
+    expect book.could_be_evener == (book.is_shared_exactly() and can_be_bettered(book))
+    expect book_file.open(json.encode(book))?.book == book
+    if not book.is_shared_exactly() {
+      expect tally.verdict(book).starts_with("This is the most even sharing found")
+      expect tally.verdict(book).contains("what has gone out") == (book.post.sent.size > 0)
+    } else if book.could_be_evener {
+      was_ever_uneven = true
+      expect tally.verdict(book) == "What hasn’t gone out could be shared more evenly."
+      var reshared = copy book
+      reshared.reshare()
+      expect_most_even(reshared)
+    }
+  }
+
+  expect was_ever_uneven
+  expect_most_even(book)
+}
+
 type Few = Int where 1 <= it <= 9
-type Step = pin | unpin | reshare | recount | retime | drop_item | retitle | absent | join | resign
+
+type Step =
+  | pin
+  | unpin
+  | reshare
+  | recount
+  | retime
+  | drop_item
+  | retitle
+  | absent
+  | join
+  | resign
+  | send
 
 fn take_step(edit book: Book, step: Step, pick: u16) {
   var record = copy book.meeting
@@ -163,6 +220,7 @@ fn take_step(edit book: Book, step: Step, pick: u16) {
     :pin => _ = book.pin(id, who)
     :unpin => book.unpin(id)
     :reshare => book.reshare()
+    :send => book.mark_sent(who, monday)
     :recount => record.amend_item(id, Item { ..item, words: 1 + Int(pick) % 900 })
     :retime => record.amend_item(id, Item {
       ..item,
@@ -179,7 +237,7 @@ fn take_step(edit book: Book, step: Step, pick: u16) {
   if record != book.meeting { book.revise(record) }
 }
 
-test "after any pins and corrections, a book is as even as can be, or awaits sharing" (
+test "after any pins, sending and corrections, a book is as even as can be, or awaits sharing" (
   seed: u64,
   items: Few,
   councillors: Few,
@@ -190,7 +248,7 @@ test "after any pins and corrections, a book is as even as can be, or awaits sha
   for (step, pick) in steps {
     before = copy book
     take_step(edit book, step, pick)
-    if step == :retitle { expect book.checkers == before.checkers }
+    if step is :retitle | :send { expect book.checkers == before.checkers }
     if step == :reshare or not book.awaits_sharing { expect_most_even(book) }
     if book.awaits_sharing {
       expect before.awaits_sharing or step == :pin or step == :unpin

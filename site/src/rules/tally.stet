@@ -17,6 +17,23 @@ pub fn Share.numbers(self) -> List<Text> { @entries.map(entry => "{entry.number}
 
 pub fn count_pins(book: Book) -> Int { book.checkers.count((_, checker) => checker is :pinned(_)) }
 
+pub fn verdict(book: Book) -> Text {
+  if book.awaits_sharing { return "The pins have changed since this was shared out." }
+  if book.could_be_evener { return "What hasn’t gone out could be shared more evenly." }
+  any_sent = not book.post.sent.is_empty()
+  if not book.is_shared_exactly() {
+    around = if any_sent { " around what has gone out" } else { "" }
+    return "This is the most even sharing found{around}. There are too many to try them all."
+  }
+
+  match (count_pins(book) > 0, any_sent) {
+    (false, false) => "This is as even as attendance permits."
+    (true, false) => "This is as even as attendance and the pins permit."
+    (false, true) => "This is as even as attendance and what has gone out permit."
+    (true, true) => "This is as even as attendance, the pins and what has gone out permit."
+  }
+}
+
 // How many items have passed from one councillor to another.
 pub fn count_moved(before: Book, after: Book) -> Int {
   after.checkers.count((id, checker) => {

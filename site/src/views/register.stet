@@ -101,19 +101,9 @@ view Balance() {
   live unchecked = share_of(desk.book, none).numbers()
   live has_pins = tally.count_pins(desk.book) > 0
 
-  <div class="balance" class.awaiting={desk.book.awaits_sharing}>
-    <p class="verdict" role="status">
-      if desk.book.awaits_sharing {
-        "The pins have changed since this was shared out."
-      } else if not desk.book.is_shared_exactly() {
-        "This is the most even sharing found. There are too many to try them all."
-      } else if @has_pins {
-        "This is as even as attendance and the pins permit."
-      } else {
-        "This is as even as attendance permits."
-      }
-    </p>
-    <button class="reshare" class.primary={desk.book.awaits_sharing} on.click={desk.reshare()}>
+  <div class="balance" class.awaiting={not desk.book.is_settled()}>
+    <p class="verdict" role="status">{tally.verdict(desk.book)}</p>
+    <button class="reshare" class.primary={not desk.book.is_settled()} on.click={desk.reshare()}>
       <Icon name={icons.scale}/>
       if @has_pins { "Share out the rest" } else { "Share out again" }
     </button>

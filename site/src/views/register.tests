@@ -1,5 +1,6 @@
 import test_tabs { css, open_tab }
-import ./steps { checker, is_pinned, pin }
+import ../rules/helpers { sent_sample }
+import ./steps { checker, is_pinned, open_book, pin }
 
 with test_tabs
 
@@ -47,4 +48,13 @@ test "sharing out again moves only what needs to move" {
   tab.double_click(css("#minute-105 .lane:nth-child(1) .target"))
   tab.click("Share out again")
   expect tab.is_visible("1 item changed hands.") and tab.texts(css(".checker")) == before
+}
+
+test "the verdict says that what has gone out stays put" {
+  tab = open_book(sent_sample())
+  expect tab.is_visible("This is as even as attendance and what has gone out permit.")
+  pin(tab, 104, "Ife Eze")
+  tab.click("Share out the rest")
+  expect tab.texts(css(".words")) == ["630", "0", "760", "590", "1,350", "560"]
+  expect tab.is_visible("This is as even as attendance, the pins and what has gone out permit.")
 }
