@@ -129,7 +129,7 @@ pub fn Book.revise(edit self, take meeting: Meeting) {
   @meeting = meeting
 }
 
-// Marks one councillor's items as sent, or with none for `only`, everyone's.
+// Marks one councillor's letter as sent, or with none for `only`, every item that has a checker.
 pub fn Book.mark_sent(edit self, only: CouncillorId?, today: time.Date) {
   @post.send(@meeting, @checkers, only, today)
 

@@ -4,10 +4,8 @@ import ./tally { Share, share_of }
 import ./wording
 
 pub fn covering_note(book: Book) -> Text {
-  heading = book.meeting.heading
-  title: List<Text> = ["Draft minutes", heading.council, wording.occasion(heading)]
   var paragraphs: List<Text> = [
-    title.filter(line => not line.is_empty()).join("\n"),
+    wording.letterhead(book.meeting.heading),
     "Please read the items under your name closely. You heard all of each, and nobody else has been asked to check them.",
   ]
 

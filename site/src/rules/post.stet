@@ -30,7 +30,12 @@ pub type ReplyError = not_asked | blank_comment
 // It has its own copy of the author's name, since it outlasts their removal.
 pub data Comment { author: CouncillorId, name: Text, text: Text }
 
-pub data Post { sent: Map<ItemId, Sending> = Map(), comments: Map<ItemId, Comment> = Map() }
+pub data Post {
+  sent: Map<ItemId, Sending> = Map(),
+  comments: Map<ItemId, Comment> = Map(),
+  // Who hasn't yet been told that an item has left them, and the title that they know it by.
+  untold: Map<(CouncillorId, ItemId), Text> = Map(),
+}
 
 pub fn Post.stage(self, id: ItemId) -> Stage { @sent.get(id)?.stage else :not_sent }
 
@@ -47,6 +52,9 @@ pub fn Post.send(
       @sent[id] = Sending { to, date: today, item, stage: :sent }
     }
   }
+
+  // Only their own letter tells them. The covering note doesn't.
+  @untold.retain((told, _) => only != told.0)
 }
 
 pub fn Post.record_reply(edit self, meeting: Meeting, id: ItemId, reply: Reply) {
@@ -78,6 +86,11 @@ pub fn Post.take_back_reply(edit self, id: ItemId) {
 
 // Takes in a pin or a correction, given the record and the checkers that it has led to.
 pub fn Post.follow(edit self, meeting: Meeting, checkers: Checkers) {
+  for id, sending in @sent {
+    if checkers.get(id)?.who() != sending.to { @untold[(sending.to, id)] = sending.item.title }
+  }
+
+  @untold.retain((told, _) => meeting.councillors.has(told.0))
   @sent.retain((id, sending) => checkers.get(id)?.who() == sending.to)
   for id, edit sending in @sent {
     if not meeting.items[id].reads_like(sending.item) { sending.stage = :changed }

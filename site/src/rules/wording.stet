@@ -17,6 +17,11 @@ pub fn occasion(heading: Heading) -> Text {
   parts.filter(part => not part.is_empty()).join(", ")
 }
 
+pub fn letterhead(heading: Heading) -> Text {
+  lines: List<Text> = ["Draft minutes", heading.council, occasion(heading)]
+  lines.filter(line => not line.is_empty()).join("\n")
+}
+
 pub fn listed(parts: [Text]) -> Text {
   if parts.size < 2 { return parts.join("") }
   "{parts[..parts.size - 1].join(", ")} and {parts[parts.size - 1]}"

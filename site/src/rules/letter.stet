@@ -1,0 +1,77 @@
+// Each councillor's letter.
+import ./book { Book }
+import ./meeting { CouncillorId, Entry, Heading }
+import ./post { Stage }
+import ./wording
+
+// An item that the letter asks them to check.
+pub data Request { entry: Entry, stage: Stage }
+
+// An item that they no longer need to check. One that has been removed has no number.
+pub data Release { number: Int?, title: Text }
+
+pub data Letter {
+  heading: Heading,
+  to: CouncillorId,
+  name: Text,
+  requests: List<Request>,
+  releases: List<Release>,
+}
+
+// This is none if there's no such councillor.
+pub fn letter_to(book: Book, who: CouncillorId) -> Letter? {
+  name = try book.meeting.councillors.get(who)?.name
+  entries = book.meeting.entries()
+  requests = entries
+    .filter(entry => book.checkers[entry.id].who() == who)
+    .filter(entry => book.post.stage(entry.id) is :not_sent | :sent | :changed)
+    .map(entry => Request { entry, stage: book.post.stage(entry.id) })
+
+  releases = book.post.untold
+    .filter((told, _) => told.0 == who and book.checkers.get(told.1)?.who() != who)
+    .map((told, title) => match entries.first_where(entry => entry.id == told.1) {
+      some(entry) => Release { number: entry.number, title: entry.item.title }
+      none => Release { number: none, title }
+    })
+
+  Letter {
+    heading: book.meeting.heading,
+    to: who,
+    name,
+    requests,
+    releases: releases.sorted_by(it => it.number else Int.max_value()),
+  }
+}
+
+pub fn Letter.is_empty(self) -> Bool { @requests.is_empty() and @releases.is_empty() }
+
+pub fn Letter.is_due(self) -> Bool {
+  @requests.any(request => request.stage.is_due()) or not @releases.is_empty()
+}
+
+pub fn Letter.text(self) -> Text {
+  var paragraphs: List<Text> = [wording.letterhead(@heading), "Dear {@name},"]
+  if @is_empty() { paragraphs.push("There’s nothing for you to check.") }
+  if not @requests.is_empty() {
+    paragraphs.push("Please read what follows closely, and tell me whether you agree it.")
+  }
+
+  paragraphs.append(@requests.map(request => request.text()))
+  if not @releases.is_empty() { paragraphs.push(@releases.map(it => it.text()).join("\n")) }
+  paragraphs.join("\n\n")
+}
+
+fn Request.text(self) -> Text {
+  item = @entry.item
+  var lines: List<Text> = ["{@entry.number} {item.title} ({item.span.text()})"]
+  if @stage == :changed { lines.push("Changed since it was sent to you.") }
+  if not item.summary.is_empty() { lines.push(item.summary) }
+  lines.join("\n")
+}
+
+fn Release.text(self) -> Text {
+  match @number {
+    some(number) => "You no longer need to check {number} {@title}."
+    none => "You no longer need to check “{@title}”."
+  }
+}
