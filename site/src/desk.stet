@@ -1,12 +1,16 @@
 // The book that lies open, which is saved in the browser. Other files change it only through here.
+import locale
 import router
 import storage
+import time
 import extra/undo
 import widgets/dialog
 import widgets/toasts
 import ./rules/book { Book }
+import ./rules/covering_note { Circular }
 import ./rules/eligibility { Obstacle }
 import ./rules/meeting { Heading, ItemId, Meeting, Seat }
+import ./rules/post { Post }
 import ./rules/sample { sample_meeting }
 import ./rules/tally { LostPin }
 import ./rules/wording
@@ -159,6 +163,20 @@ pub fn revise<E>(correct: fn(edit Meeting) fails E) {
   if moved > 0 { toasts.show(wording.moved(moved)) }
 }
 
+// Returns the problem that stopped it, if any.
+pub fn mark_all_sent(seen: Circular) -> Text? {
+  mark("the note or its items", (edit it, today) => covering_note.mark_all_sent(edit it, seen, today))
+}
+
+fn mark(what: Str, send: fn(edit Book, time.Date) -> Bool) -> Text? {
+  if finds_unreadable() { return "The meeting that was saved here can’t be read. Close this, and see the warning." }
+  today = locale.local_date(Clock.now()) else panic("the browser doesn't know its own time zone")
+  var is_marked = false
+  change(it => is_marked = send(edit it, today))
+  if is_marked { return none }
+  "Another tab has changed {what}, so nothing is marked. Look at it again before you send it."
+}
+
 pub type Replacement = next_meeting | other(Book)
 
 // Undo doesn't outlast a reload, so this asks before it puts away any work of the clerk's own.
@@ -182,6 +200,7 @@ pub action open_instead(replacement: Replacement) {
 
 fn is_her_work() -> Bool {
   catch_up()
+  if @book.post != Post {} { return true }
   not @is_sample and (@entries.size + @seats.size > 0 or @meeting.heading != Heading {})
 }
 

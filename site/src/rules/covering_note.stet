@@ -1,9 +1,29 @@
 // The message that goes out with the draft, and tells each councillor what to read.
+import time
 import ./book { Book }
+import ./meeting { Entry }
 import ./tally { Share, share_of }
 import ./wording
 
-pub fn covering_note(book: Book) -> Text {
+// The note, and the items that marking it would record as sent. The note doesn't give their wording.
+pub data Circular { text: Text, due: List<Entry> }
+
+pub fn circular(book: Book) -> Circular {
+  due = book.meeting.entries().filter(entry => {
+    book.checkers[entry.id] != :nobody and book.post.stage(entry.id).is_due()
+  })
+
+  Circular { text: covering_note(book), due }
+}
+
+// Returns false if what she saw is out of date.
+pub fn mark_all_sent(edit book: Book, seen: Circular, today: time.Date) -> Bool {
+  if circular(book) != seen { return false }
+  book.mark_sent(none, today)
+  true
+}
+
+fn covering_note(book: Book) -> Text {
   var paragraphs: List<Text> = [
     wording.letterhead(book.meeting.heading),
     "Please read the items under your name closely. You heard all of each, and nobody else has been asked to check them.",

@@ -10,6 +10,10 @@ pub fn long_date(date: time.Date) -> Text {
   "{weekdays[date.weekday() - 1]} {date.day} {time.month_names[date.month - 1]} {date.year}"
 }
 
+pub fn short_date(date: time.Date) -> Text {
+  "{date.day} {time.month_names[date.month - 1][..3]} {date.year}"
+}
+
 pub fn words(count: Int) -> Text { count.with_noun("word", "words") }
 
 pub fn occasion(heading: Heading) -> Text {

@@ -1,4 +1,5 @@
-// The checker's name, in the margin beside an item. It opens a menu for pinning the item.
+// The checker's name, in the margin beside an item, and the item's stage. The name opens a menu for
+// pinning the item.
 import icons { Icon }
 import widgets/menus
 import ../desk
@@ -34,6 +35,21 @@ pub view Margin(entry: Entry) {
       </menus.MenuItem>
     }
   </menus.Menu>
+  if @holder is not none { <Standing entry={entry}/> }
+}
+
+view Standing(entry: Entry) {
+  live stage = desk.book.post.stage(entry.id)
+
+  <div class="standing">
+    <span class="stage caption stage-{@stage.name}">{@stage.label}</span>
+    if desk.book.post.sent.get(entry.id) is some(sending) {
+      <small class="sent-on">
+        if @stage != :sent { "sent " }
+        {wording.short_date(sending.date)}
+      </small>
+    }
+  </div>
 }
 
 // Someone who's barred can still be picked, so that the refusal is given in full.

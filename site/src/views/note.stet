@@ -1,30 +1,44 @@
-import widgets/dialog
 import widgets/toasts
 import ../desk
-import ../rules/covering_note { covering_note }
+import ../rules/covering_note { circular }
+import ./message { Message }
 
 pub view Note(on.close) {
-  live text = covering_note(desk.book)
+  live latest = circular(desk.book)
 
-  task catch_up { desk.catch_up() }
+  // What she opened or last copied, which is what she has sent.
+  var seen = circular(desk.book)
+  var problem: Text? = none
 
-  <dialog.Dialog class="note" aria-label="Covering note" on.close={on.close()}>
-    <h2>"Covering note"</h2>
-    <pre tabindex="0">{@text}</pre>
-    <footer>
-      <button on.click={on.close()}>"Close"</button>
-      <button class="primary" autofocus on.click={copy_out()}>"Copy for an email"</button>
-    </footer>
-  </dialog.Dialog>
-}
-
-action copy_out() {
-  skip if running
-
-  desk.catch_up()
-  if await Clipboard.write(covering_note(desk.book)) {
-    toasts.show("The note is copied.", kind: :success)
-  } else {
-    toasts.show("This browser wouldn’t copy it. Select the text instead.", kind: :error)
+  fn look_again() {
+    desk.catch_up()
+    @seen = @latest
   }
+
+  task catch_up { look_again() }
+
+  fn copy_out() {
+    look_again()
+    @problem = none
+    message.copy_out("note", @seen.text)
+  }
+
+  fn mark() {
+    @problem = desk.mark_all_sent(@seen)
+    if @problem is not none { return look_again() }
+    toasts.show("Every item with a checker has gone out.", kind: :success)
+    on.close()
+  }
+
+  <Message
+    title="Covering note"
+    text={@latest.text}
+    problem={@problem}
+    on.copy_out={copy_out()}
+    on.close={on.close()}
+  >
+    <button disabled={@latest.due.is_empty() and @seen.due.is_empty()} on.click={mark()}>
+      "Mark all as sent"
+    </button>
+  </Message>
 }

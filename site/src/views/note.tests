@@ -1,7 +1,9 @@
-import test_tabs { open_tab }
-import ./steps { pin }
+import test_tabs { css, open_tab }
+import ./steps { choose, elsewhere, mark_all, pin, retype, saved_text, stage }
 
-test "the note lists every item once, and leaves out anyone with nothing to read" with test_tabs {
+with test_tabs
+
+test "the note lists every item once, and leaves out anyone with nothing to read" {
   tab = open_tab("/")
   pin(tab, 105, "Dev Batra")
   tab.click("Covering note")
@@ -36,4 +38,42 @@ test "the note lists every item once, and leaves out anyone with nothing to read
     Nobody eligible (180 words)
       109 Parking permits for councillors
     """
+}
+
+test "Mark all as sent sends every item that has a checker, as one step of Undo" {
+  tab = open_tab("/")
+  expect tab.count(css(".stage", text: "Not sent")) == 10 and stage(tab, 109) == ""
+  mark_all(tab)
+  expect tab.texts(css(".stage")) == List.filled(10, Text("Sent"))
+  tab.click("Covering note")
+  expect tab.is_disabled("Mark all as sent")
+  tab.click("Close")
+  tab.click("Undo")
+  expect tab.count(css(".stage", text: "Not sent")) == 10 and tab.is_disabled("Undo")
+}
+
+test "it's refused if another tab has changed who has what, or wording that it would send" {
+  tab = open_tab("/")
+  tab.click("Covering note")
+  tab.click("Copy for an email")
+  is_moved = each(true, false)
+  elsewhere(tab, each(true, false), other => if is_moved {
+    pin(other, 104, "Ife Eze")
+  } else {
+    retype(other, "minute 104", "Summary or full wording (optional)", "No objection.")
+  })
+
+  before = saved_text(tab)
+  tab.click("Mark all as sent")
+  expect saved_text(tab) == before
+  expect tab.has_text(css(".problem"), "Another tab has changed the note or its items")
+  tab.click("Mark all as sent")
+  expect stage(tab, 104) == "Sent"
+}
+
+test "a sample that has gone out isn't replaced without asking" {
+  tab = open_tab("/")
+  mark_all(tab)
+  choose(tab, "Start a blank book")
+  expect tab.is_visible("Replace this meeting?")
 }

@@ -7,6 +7,15 @@ pub fn checker(tab: BrowserTab, number: Int) -> Text {
   tab.texts(css("#minute-{number} .checker")).join("")
 }
 
+pub fn stage(tab: BrowserTab, number: Int) -> Text {
+  tab.texts(css("#minute-{number} .stage")).join("")
+}
+
+pub fn mark_all(tab: BrowserTab) {
+  tab.click("Covering note")
+  tab.click("Mark all as sent")
+}
+
 pub fn is_pinned(tab: BrowserTab, number: Int) -> Bool {
   tab.count(css("#minute-{number} .pin")) == 1
 }

@@ -1,4 +1,4 @@
-.note { width: 38rem; background: var(--paper) }
+.message { width: 38rem; background: var(--paper) }
 
 h2 { margin: 0; font-size: 1.45rem; font-weight: 400 }
 
@@ -12,6 +12,9 @@ pre {
   font: inherit;
   line-height: 1.35;
   white-space: pre-wrap;
+  overflow-wrap: anywhere;
 }
 
-footer { display: flex; gap: 0.5rem; justify-content: end }
+.problem { margin: 0 0 0.8rem; color: var(--red-ink); font-weight: 700 }
+
+footer { display: flex; flex-wrap: wrap; gap: 0.5rem; justify-content: end }
