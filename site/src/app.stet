@@ -10,6 +10,7 @@ import ./rules/book { Book }
 import ./rules/eligibility { may_check }
 import ./rules/meeting { CouncillorId, ItemId, Meeting }
 import ./rules/sample
+import ./views/letters { OpenLetter }
 import ./views/margin
 import ./views/minutes { Minutes }
 import ./views/notices { LostPins }
@@ -119,6 +120,7 @@ view Page() {
       <section class="leaf right" aria-label="Minutes"><Minutes/></section>
     </main>
     <OpenForm/>
+    <OpenLetter/>
     <dialog.ConfirmDialog/>
     <LostPins/>
     <toasts.ToastList/>

@@ -9,6 +9,7 @@ import widgets/toasts
 import ./rules/book { Book }
 import ./rules/covering_note { Circular }
 import ./rules/eligibility { Obstacle }
+import ./rules/letter { Letter }
 import ./rules/meeting { Heading, ItemId, Meeting, Seat }
 import ./rules/post { Post }
 import ./rules/sample { sample_meeting }
@@ -163,7 +164,11 @@ pub fn revise<E>(correct: fn(edit Meeting) fails E) {
   if moved > 0 { toasts.show(wording.moved(moved)) }
 }
 
-// Returns the problem that stopped it, if any.
+// These two return the problem that stopped them, if any.
+pub fn mark_letter_sent(seen: Letter?) -> Text? {
+  mark("this letter", (edit it, today) => seen is some(sent) and letter.mark_sent(edit it, sent, today))
+}
+
 pub fn mark_all_sent(seen: Circular) -> Text? {
   mark("the note or its items", (edit it, today) => covering_note.mark_all_sent(edit it, seen, today))
 }

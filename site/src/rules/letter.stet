@@ -1,4 +1,5 @@
 // Each councillor's letter.
+import time
 import ./book { Book }
 import ./meeting { CouncillorId, Entry, Heading }
 import ./post { Stage }
@@ -41,6 +42,13 @@ pub fn letter_to(book: Book, who: CouncillorId) -> Letter? {
     requests,
     releases: releases.sorted_by(it => it.number else Int.max_value()),
   }
+}
+
+// Returns false if the letter that she saw is empty or out of date.
+pub fn mark_sent(edit book: Book, seen: Letter, today: time.Date) -> Bool {
+  if seen.is_empty() or letter_to(book, seen.to) != seen { return false }
+  book.mark_sent(seen.to, today)
+  true
 }
 
 pub fn Letter.is_empty(self) -> Bool { @requests.is_empty() and @releases.is_empty() }

@@ -79,6 +79,8 @@ small { color: var(--faded); font-size: 0.85rem }
 .load { display: grid; grid-template-columns: 1fr auto; gap: 0.15rem 0.5rem; align-items: baseline }
 .numbers { text-align: left }
 
+.letter { grid-column: 1 / -1; justify-self: end; font-size: 0.9rem }
+
 meter {
   grid-column: 1 / -1;
   width: 100%;

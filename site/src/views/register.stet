@@ -9,6 +9,7 @@ import ../rules/tally { share_of }
 import ../rules/timeline
 import ../rules/wording
 import ./ink { ink }
+import ./letters
 
 // A row of the table. `place` is the councillor's position among the seats.
 data Line { place: Int, name: Text, minutes: Text, words: Int }
@@ -94,6 +95,13 @@ view Load(seat: Seat, line: Line) {
     <small class="numbers">{line.minutes}</small>
     <span class="words">{line.words.with_commas()}</span>
     <meter aria-label="Reading for {line.name}" max={@most} value={line.words}></meter>
+    <button
+      class="link letter"
+      aria-label="Letter to {line.name}"
+      on.click={letters.open(seat.id)}
+    >
+      <Icon name={icons.mail}/>"Letter"
+    </button>
   </div>
 }
 

@@ -16,6 +16,11 @@ pub fn mark_all(tab: BrowserTab) {
   tab.click("Mark all as sent")
 }
 
+pub fn mark_letter(tab: BrowserTab, name: Str) {
+  tab.click("Letter to {name}")
+  tab.click("Mark as sent")
+}
+
 pub fn is_pinned(tab: BrowserTab, number: Int) -> Bool {
   tab.count(css("#minute-{number} .pin")) == 1
 }
