@@ -9,9 +9,10 @@ import widgets/toasts
 import ./rules/book { Book }
 import ./rules/covering_note { Circular }
 import ./rules/eligibility { Obstacle }
+import ./rules/enquiry { Enquiry }
 import ./rules/letter { Letter }
 import ./rules/meeting { Heading, ItemId, Meeting, Seat }
-import ./rules/post { Post }
+import ./rules/post { Post, Reply }
 import ./rules/sample { sample_meeting }
 import ./rules/tally { LostPin }
 import ./rules/wording
@@ -180,6 +181,14 @@ fn mark(what: Str, send: fn(edit Book, time.Date) -> Bool) -> Text? {
   change(it => is_marked = send(edit it, today))
   if is_marked { return none }
   "Another tab has changed {what}, so nothing is marked. Look at it again before you send it."
+}
+
+pub fn record_reply(seen: Enquiry, reply: Reply) {
+  change(it => enquiry.record_reply(edit it, seen, reply))
+}
+
+pub fn take_back_reply(seen: Enquiry) {
+  change(it => enquiry.take_back_reply(edit it, seen))
 }
 
 pub type Replacement = next_meeting | other(Book)

@@ -1,12 +1,14 @@
 // Which form is open.
+import ../rules/enquiry { Enquiry }
 import ../rules/meeting { Entry, Seat }
 import ./councillor_form { CouncillorForm }
 import ./frame
 import ./item_form { ItemForm }
 import ./heading_form { HeadingForm }
 import ./names_form { NamesForm }
+import ./reply_form { ReplyForm }
 
-pub type Choice = item(Entry?) | councillor(Seat) | names | heading
+pub type Choice = item(Entry?) | councillor(Seat) | names | heading | reply(Enquiry)
 
 var chosen: Choice? = none
 
@@ -21,6 +23,7 @@ pub view OpenForm() {
     some(:councillor(seat)) => <CouncillorForm key={seat.id} seat={seat} on.close={@chosen = none}/>
     some(:names) => <NamesForm on.close={@chosen = none}/>
     some(:heading) => <HeadingForm on.close={@chosen = none}/>
+    some(:reply(seen)) => <ReplyForm key={seen.entry.id} seen={seen} on.close={@chosen = none}/>
     none => {}
   }
 }

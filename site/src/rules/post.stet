@@ -25,7 +25,7 @@ pub data Sending { to: CouncillorId, date: time.Date, item: Item, stage: Stage }
   where stage != :not_sent
 
 pub type Reply = agreed | queried(comment: Text)
-pub type ReplyError = not_asked | blank_comment
+pub type ReplyError = not_asked | blank_comment | out_of_date
 
 // It has its own copy of the author's name, since it outlasts their removal.
 pub data Comment { author: CouncillorId, name: Text, text: Text }

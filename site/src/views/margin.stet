@@ -3,7 +3,9 @@
 import icons { Icon }
 import widgets/menus
 import ../desk
+import ../forms/forms
 import ../rules/eligibility { obstacle }
+import ../rules/enquiry { enquiry_about }
 import ../rules/meeting { Entry, Seat }
 import ../rules/wording
 import ./ink { ink }
@@ -41,6 +43,10 @@ pub view Margin(entry: Entry) {
 view Standing(entry: Entry) {
   live stage = desk.book.post.stage(entry.id)
 
+  fn open_reply() {
+    if enquiry_about(desk.book, entry.id) is some(seen) { forms.open(:reply(seen)) }
+  }
+
   <div class="standing">
     <span class="stage caption stage-{@stage.name}">{@stage.label}</span>
     if desk.book.post.sent.get(entry.id) is some(sending) {
@@ -48,6 +54,11 @@ view Standing(entry: Entry) {
         if @stage != :sent { "sent " }
         {wording.short_date(sending.date)}
       </small>
+    }
+    if @stage.takes_a_reply() {
+      <button class="link reply" aria-label="Reply to minute {entry.number}" on.click={open_reply()}>
+        <Icon name={icons.reply}/>"Reply"
+      </button>
     }
   </div>
 }

@@ -44,6 +44,18 @@ p, h2, h3 { margin: 0 }
   line-height: 1.35;
 }
 
+.comment {
+  margin-top: 0.45rem;
+  padding-left: 0.6rem;
+  border-left: 2px solid;
+  color: var(--red-ink);
+  font-style: italic;
+  line-height: 1.35;
+  white-space: pre-line;
+}
+
+.comment b { font-style: normal }
+
 .pause > div { padding-block: 0.35rem }
 .close { flex: 1; min-height: 8rem }
 .close p { margin-bottom: 0.8rem; font-style: italic }

@@ -74,6 +74,9 @@ view Minute(entry: Entry, notes: [Text]) {
       <p class="particulars">"{entry.item.span.text()} · {wording.words(entry.item.words)}"</p>
       if not entry.item.summary.is_empty() { <p class="summary">{entry.item.summary}</p> }
       <Notes notes={notes}/>
+      if desk.book.post.comments.get(entry.id) is some(comment) {
+        <p class="comment"><b>"{comment.name}: "</b>{comment.text}</p>
+      }
       if not @overlapping.is_empty() {
         <p class="query">"Its times overlap {wording.minute_numbers(@overlapping)}."</p>
       }

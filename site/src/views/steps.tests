@@ -21,6 +21,23 @@ pub fn mark_letter(tab: BrowserTab, name: Str) {
   tab.click("Mark as sent")
 }
 
+pub fn agree(tab: BrowserTab, number: Int) {
+  tab.click("Reply to minute {number}")
+  tab.click("Agreed")
+  tab.click("Save")
+}
+
+pub fn query(tab: BrowserTab, number: Int, text: Str) {
+  tab.click("Reply to minute {number}")
+  tab.click("Queried")
+  tab.type("Comment", text)
+  tab.click("Save")
+}
+
+pub fn comment(tab: BrowserTab, number: Int) -> Text {
+  tab.texts(css("#minute-{number} .comment")).join("")
+}
+
 pub fn is_pinned(tab: BrowserTab, number: Int) -> Bool {
   tab.count(css("#minute-{number} .pin")) == 1
 }
