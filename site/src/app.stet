@@ -13,7 +13,7 @@ import ./rules/sample
 import ./views/letters { OpenLetter }
 import ./views/margin
 import ./views/minutes { Minutes }
-import ./views/notices { LostPins }
+import ./views/notices { Losses }
 import ./views/register { Register }
 import ./views/ribbons
 import ./views/toolbar { Toolbar }
@@ -122,7 +122,7 @@ view Page() {
     <OpenForm/>
     <OpenLetter/>
     <dialog.ConfirmDialog/>
-    <LostPins/>
+    <Losses/>
     <toasts.ToastList/>
     <tooltips.Tooltips/>
   </div>

@@ -14,7 +14,7 @@ import ./rules/letter { Letter }
 import ./rules/meeting { Heading, ItemId, Meeting, Seat }
 import ./rules/post { Post, Reply }
 import ./rules/sample { sample_meeting }
-import ./rules/tally { LostPin }
+import ./rules/tally { Loss }
 import ./rules/wording
 
 const book_key = "minute-book"
@@ -28,7 +28,7 @@ live saved = storage.slot(
 
 // From the book alone, other tabs couldn't tell that it had been replaced, and not just corrected.
 live replacements =
-  storage.slot("books-replaced", 0, shows_notice: false, on.outside_change: @lost_pins.clear())
+  storage.slot("books-replaced", 0, shows_notice: false, on.outside_change: @losses.clear())
 
 task guard_unsaved_changes {
   run while @saved.has_failed
@@ -54,16 +54,17 @@ pub var refusal: Refusal? = none
 
 pub fn dismiss_refusal() { @refusal = none }
 
-// Each stays until it's dismissed, its item is pinned again, or the book is replaced.
-pub var lost_pins: List<LostPin> = []
+// Each stays until it's dismissed, its item has the pin or the checker again, or the book is
+// replaced.
+pub var losses: List<Loss> = []
 
-tested claim @lost_pins.all(lost => lost.is_still_out(@book))
+tested claim @losses.all(loss => loss.still_stands(@book))
 
-pub fn dismiss_lost_pin(item: ItemId) { @lost_pins.retain(lost => lost.item != item) }
+pub fn dismiss_loss(loss: Loss) { @losses.retain(other => other != loss) }
 
 fn drop_stale_notices() {
   @refusal = none
-  @lost_pins.retain(lost => lost.is_still_out(@book))
+  @losses.retain(loss => loss.still_stands(@book))
 }
 
 // Once another tab has changed the book, Undo would erase that tab's work.
@@ -103,7 +104,7 @@ fn save(changed: Book, is_replacement: Bool = false) {
   @saved.set(changed)
   drop_stale_notices()
   if is_replacement {
-    @lost_pins.clear()
+    @losses.clear()
     @replacements.set(@replacements.value + 1)
   }
 }
@@ -149,7 +150,7 @@ pub fn unpin(item: ItemId) {
 
 pub fn reshare() {
   before = change(it => it.reshare())
-  toasts.show(wording.moved(tally.count_moved(before, @book)))
+  toasts.show(wording.moved(tally.moved(before, @book).size))
 }
 
 // Corrects the record, and says what that did to the sharing. If `correct` fails, nothing is saved.
@@ -160,9 +161,11 @@ pub fn revise<E>(correct: fn(edit Meeting) fails E) {
     it.revise(corrected)
   })
 
-  @lost_pins.append(tally.lost_pins(before, @book))
-  moved = tally.count_moved(before, @book)
-  if moved > 0 { toasts.show(wording.moved(moved)) }
+  @losses.append(tally.losses(before, @book))
+
+  // An item that had gone out has a notice of its own, which Undo takes away.
+  moved = tally.moved(before, @book)
+  if moved.any(id => not before.post.sent.has(id)) { toasts.show(wording.moved(moved.size)) }
 }
 
 // These two return the problem that stopped them, if any.

@@ -44,7 +44,8 @@ test "new times leave the stage alone" {
 test "an item whose checker is ruled out moves alone, and is Not sent even if it comes back" {
   var book = sent_sample()
   correct_councillor(edit book, dunphy, it => it.left = minute("21:00"))
-  expect tally.count_moved(sent_sample(), book) == 1 and share_of(book, garrick).words == 1_030
+  expect tally.moved(sent_sample(), book) == [numbered(108)]
+    and share_of(book, garrick).words == 1_030
   correct_councillor(edit book, dunphy, it => it.left = none)
   expect book.checkers == sent_sample().checkers and book.post.stage(numbered(108)) == :not_sent
 }

@@ -34,42 +34,54 @@ pub fn verdict(book: Book) -> Text {
   }
 }
 
-// How many items have passed from one councillor to another.
-pub fn count_moved(before: Book, after: Book) -> Int {
-  after.checkers.count((id, checker) => {
-    before.checkers.get(id)?.who() is some(was) and checker.who() is some(now) and was != now
+// The items that have passed from one councillor to another.
+pub fn moved(before: Book, after: Book) -> List<ItemId> {
+  after.checkers.keys().filter(id => {
+    before.checkers.get(id)?.who() is some(was) and after.checkers[id].who() is some(now) and was != now
   })
 }
 
-pub data LostPin { key item: ItemId, title: Text, why: Text }
+// What a correction has taken from an item: its pin, or the checker that it had gone out to.
+pub type Lost = pin | checker(CouncillorId)
+pub data Loss { item: ItemId, what: Lost, title: Text, why: Text }
 
-// Each pin that a correction has taken out of an item that's still in the book.
-pub fn lost_pins(before: Book, after: Book) -> List<LostPin> {
-  var lost = List<LostPin>()
+// Each such loss, among the items that are still in the book.
+pub fn losses(before: Book, after: Book) -> List<Loss> {
+  var lost = List<Loss>()
   for entry in after.meeting.entries() {
-    some(:pinned(who)) = before.checkers.get(entry.id) else continue
+    who = before.checkers.get(entry.id)?.who() else continue
     found = obstacle(after.meeting, who, entry.id) else continue
-    why = match after.meeting.councillors.get(who) {
-      some(councillor) => "{councillor.name} {wording.reason(found)}"
-      none => "its checker has been removed"
+    why = after.meeting.councillors.get(who).map(it => "{it.name} {wording.reason(found)}")
+    (item, title) = (entry.id, entry.item.title)
+    if before.checkers[item] is :pinned(_) {
+      lost.push(Loss { item, what: :pin, title, why: why else "its checker has been removed" })
     }
 
-    lost.push(LostPin { item: entry.id, title: entry.item.title, why })
+    if before.post.sent.has(item) {
+      removal = "{before.meeting.councillors[who].name} has been removed"
+      lost.push(Loss { item, what: :checker(who), title, why: why else removal })
+    }
   }
 
   lost
 }
 
-pub fn LostPin.is_still_out(self, book: Book) -> Bool {
-  book.checkers.get(@item) is not some(:pinned(_))
+pub fn Loss.still_stands(self, book: Book) -> Bool {
+  match @what {
+    :pin => book.checkers.get(@item) is not some(:pinned(_))
+    :checker(who) => book.checkers.get(@item)?.who() != who
+  }
 }
 
-// The number is looked up afresh, since the old one may have passed to an item that's pinned.
-pub fn LostPin.notice(self, entries: [Entry]) -> Text {
-  what = match entries.first_where(entry => entry.id == @item) {
+// The number is looked up afresh, since the old one may have passed to another item.
+pub fn Loss.notice(self, entries: [Entry]) -> Text {
+  item = match entries.first_where(entry => entry.id == @item) {
     some(entry) => "minute {entry.number}"
     none => "“{@title}”"
   }
 
-  "The pin on {what} has come out, because {@why}."
+  match @what {
+    :pin => "The pin on {item} has come out, because {@why}."
+    :checker(_) => "The checker who was sent {item} no longer has it, because {@why}."
+  }
 }

@@ -1,10 +1,10 @@
-// The notices of pins that have come out.
+// The notices of pins that have come out, and of sent items that have left their checkers.
 import widgets/toasts
 import ../desk
 
-pub view LostPins() {
-  for lost in desk.lost_pins {
-    <Notice text={lost.notice(desk.entries)} on.dismiss={desk.dismiss_lost_pin(lost.item)}/>
+pub view Losses() {
+  for loss in desk.losses key (loss.item, loss.what) {
+    <Notice text={loss.notice(desk.entries)} on.dismiss={desk.dismiss_loss(loss)}/>
   }
 }
 

@@ -1,6 +1,6 @@
 import random
 import test_tabs { BrowserTab, css, open_tab, wait }
-import ./steps { checker, choose, elsewhere, is_pinned, pin, retype }
+import ./steps { checker, choose, elsewhere, is_pinned, mark_all, mark_letter, pin, toasts, retype }
 
 with test_tabs
 
@@ -77,7 +77,7 @@ test "it isn't left with a number that has passed to a pinned item" {
 }
 
 fn notices(tab: BrowserTab) -> List<Text> {
-  tab.texts(css(".toast > :not(button)")).filter(text => text.contains("has come out"))
+  toasts(tab).filter(text => text.contains("has come out"))
 }
 
 type Step = pin_eze | pin_batra | leave | undo | redo | reshare
@@ -105,4 +105,52 @@ test "after any steps, the notices are those of the pins that came out and haven
   }
 
   expect losses > 0
+}
+
+const taken_108 =
+  "The checker who was sent minute 108 no longer has it, because Tom Dunphy left at 21:00."
+
+fn open_sent() -> BrowserTab {
+  tab = open_tab("/")
+  mark_all(tab)
+  wait(1m)
+  tab
+}
+
+test "the notice of a sent item that has moved stays until it's theirs again" {
+  tab = open_sent()
+  retype(tab, "Tom Dunphy", "Left early at", "21:00")
+  pin(tab, 108, "Ife Eze")
+  wait(1h)
+  expect toasts(tab) == [taken_108]
+  retype(tab, "Tom Dunphy", "Left early at", "")
+  expect toasts(tab) == [taken_108]
+  elsewhere(tab, true, other => pin(other, 108, "Tom Dunphy"))
+  expect toasts(tab).is_empty()
+}
+
+test "an item that was both pinned and sent has both notices" {
+  tab = open_sent()
+  pin(tab, 108, "Tom Dunphy")
+  retype(tab, "Tom Dunphy", "Left early at", "21:00")
+  expect toasts(tab).sorted() == [taken_108, lost_108.replace("Ife Eze", "Tom Dunphy")]
+  pin(tab, 108, "Ife Eze")
+  expect toasts(tab) == [taken_108]
+}
+
+test "there's one if its checker is removed, or nobody is left who's eligible" {
+  tab = open_sent()
+  tab.click("Edit Dev Batra")
+  tab.click("Remove")
+  expect toasts(tab)
+    == ["The checker who was sent minute 104 no longer has it, because Dev Batra has been removed."]
+  tab.click("OK")
+  retype(tab, "Joan Corrigan", "Left early at", "")
+  mark_letter(tab, "Joan Corrigan")
+  wait(1m)
+  retype(tab, "Joan Corrigan", "Left early at", "21:00")
+  expect checker(tab, 109) == "Nobody eligible"
+  expect toasts(tab) == [
+    "The checker who was sent minute 109 no longer has it, because Joan Corrigan left at 21:00.",
+  ]
 }

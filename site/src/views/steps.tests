@@ -38,6 +38,8 @@ pub fn comment(tab: BrowserTab, number: Int) -> Text {
   tab.texts(css("#minute-{number} .comment")).join("")
 }
 
+pub fn toasts(tab: BrowserTab) -> List<Text> { tab.texts(css(".toast > :not(button)")) }
+
 pub fn is_pinned(tab: BrowserTab, number: Int) -> Bool {
   tab.count(css("#minute-{number} .pin")) == 1
 }
