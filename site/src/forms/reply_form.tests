@@ -23,7 +23,7 @@ test "saving the form as it opened changes nothing" {
   agree(tab, 107)
   before = saved_text(tab)
   for number in [110, 107, 104] {
-    tab.click("Reply to minute {number}")
+    tab.click("Record reply to minute {number}")
     expect tab.is_visible("Take the reply back") == (number != 104)
     tab.click("Save")
   }
@@ -37,7 +37,7 @@ test "a comment stays under its author's name when the item changes hands" {
   pin(tab, 104, "Ife Eze")
   expect stage(tab, 104) == "Not sent" and comment(tab, 104) == "Dev Batra: Twelve."
   mark_letter(tab, "Ife Eze")
-  tab.click("Reply to minute 104")
+  tab.click("Record reply to minute 104")
   tab.click("Take the reply back")
   expect stage(tab, 104) == "Sent" and comment(tab, 104) == ""
 }
@@ -64,7 +64,7 @@ const changed = "Another tab has changed this item or its reply. Cancel, and loo
 test "an agreement is refused if another tab has changed the wording, the checker or the reply" {
   set_time_limit(120s)
   tab = open_book(sent_sample())
-  tab.click("Reply to minute 104")
+  tab.click("Record reply to minute 104")
   tab.click("Agreed")
   change = each(Change.all)
   elsewhere(tab, each(true, false), other => make(change, other))
@@ -81,14 +81,14 @@ test "taking back one reply doesn't erase another that this tab hadn't shown" {
   tab = open_book(sent_sample())
   agree(tab, 104)
   elsewhere(tab, false, other => make(:query, other))
-  tab.click("Reply to minute 104")
+  tab.click("Record reply to minute 104")
   tab.click("Take the reply back")
   expect tab.is_visible(changed) and comment(tab, 104) == "Dev Batra: Twelve."
 }
 
 test "replies to different items, in two tabs, are both kept" {
   tab = open_book(sent_sample())
-  tab.click("Reply to minute 110")
+  tab.click("Record reply to minute 110")
   elsewhere(tab, each(true, false), other => make(:query, other))
   tab.click("Agreed")
   tab.click("Save")

@@ -14,7 +14,6 @@
 /* The stage is under the name, or on a narrow page, beside it. */
 .standing { display: grid; gap: 0.15rem; justify-items: end; margin: 0.3rem 0.2rem 0 }
 .sent-on { color: var(--faded); font-size: 0.8rem; line-height: 1.2 }
-.reply { font-size: 0.9rem }
 .stage { line-height: 1.3; white-space: nowrap }
 .stage:not(.stage-not_sent) { color: var(--text); font-weight: 700 }
 .stage.stage-changed { color: #7d5204; text-decoration: underline wavy 1px; text-underline-offset: 0.25em }

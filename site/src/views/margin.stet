@@ -56,8 +56,8 @@ view Standing(entry: Entry) {
       </small>
     }
     if @stage.takes_a_reply() {
-      <button class="link reply" aria-label="Reply to minute {entry.number}" on.click={open_reply()}>
-        <Icon name={icons.reply}/>"Reply"
+      <button class="link errand" aria-label="Record reply to minute {entry.number}" on.click={open_reply()}>
+        <Icon name={icons.reply}/>"Record reply"
       </button>
     }
   </div>

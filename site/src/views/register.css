@@ -21,6 +21,8 @@ p, h2 { margin: 0 }
 header { text-align: center }
 h2 { margin-top: 0.3rem; font-size: 1.6rem; font-weight: 400 }
 
+.agreed { margin-top: 0.2rem; font-weight: 700 }
+
 .reading {
   --row-background: transparent;
   overflow: visible;
@@ -79,7 +81,8 @@ small { color: var(--faded); font-size: 0.85rem }
 .load { display: grid; grid-template-columns: 1fr auto; gap: 0.15rem 0.5rem; align-items: baseline }
 .numbers { text-align: left }
 
-.letter { grid-column: 1 / -1; justify-self: end; font-size: 0.9rem }
+.letter { grid-column: 1 / -1; justify-self: end }
+.letter:not(.due) { color: var(--faded) }
 
 meter {
   grid-column: 1 / -1;

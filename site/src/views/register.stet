@@ -5,11 +5,13 @@ import extra/data_table
 import ../desk
 import ../forms/forms
 import ../rules/meeting { Seat }
+import ../rules/progress { progress_of }
 import ../rules/tally { share_of }
 import ../rules/timeline
 import ../rules/wording
 import ./ink { ink }
 import ./letters
+import ./replies { Replies }
 
 // A row of the table. `place` is the councillor's position among the seats.
 data Line { place: Int, name: Text, minutes: Text, words: Int }
@@ -25,11 +27,16 @@ live lines = desk.seats.map(seat => {
   }
 })
 
+live so_far = progress_of(desk.book)
+
 pub view Register() {
   <div class="register">
     <header>
       <p class="caption">"Attendance and reading"</p>
       <h2>"The councillors"</h2>
+      if not desk.seats.is_empty() {
+        <p class="agreed" role="status">"{@so_far.agreed} of {@so_far.with_a_checker} agreed"</p>
+      }
     </header>
     if not desk.seats.is_empty() and not desk.entries.is_empty() { <Balance/> }
     if desk.seats.is_empty() {
@@ -42,6 +49,7 @@ pub view Register() {
     <button class="small add" on.click={forms.open(:names)}>
       <Icon name={icons.plus}/>"Add councillors"
     </button>
+    if not desk.seats.is_empty() { <Replies now={@so_far}/> }
   </div>
 }
 
@@ -90,17 +98,20 @@ view Person(seat: Seat) {
 
 view Load(seat: Seat, line: Line) {
   live most = max(1, @lines.map(other => other.words).max() else 0)
+  live is_due = @so_far.letters_due.any(other => other.id == seat.id)
 
   <div class="load ink-{ink(seat)}">
     <small class="numbers">{line.minutes}</small>
     <span class="words">{line.words.with_commas()}</span>
     <meter aria-label="Reading for {line.name}" max={@most} value={line.words}></meter>
     <button
-      class="link letter"
+      class="link errand letter"
+      class.due={@is_due}
       aria-label="Letter to {line.name}"
       on.click={letters.open(seat.id)}
     >
-      <Icon name={icons.mail}/>"Letter"
+      <Icon name={icons.mail}/>
+      if @is_due { "Letter due" } else { "Letter" }
     </button>
   </div>
 }

@@ -22,13 +22,13 @@ pub fn mark_letter(tab: BrowserTab, name: Str) {
 }
 
 pub fn agree(tab: BrowserTab, number: Int) {
-  tab.click("Reply to minute {number}")
+  tab.click("Record reply to minute {number}")
   tab.click("Agreed")
   tab.click("Save")
 }
 
 pub fn query(tab: BrowserTab, number: Int, text: Str) {
-  tab.click("Reply to minute {number}")
+  tab.click("Record reply to minute {number}")
   tab.click("Queried")
   tab.type("Comment", text)
   tab.click("Save")
@@ -39,6 +39,10 @@ pub fn comment(tab: BrowserTab, number: Int) -> Text {
 }
 
 pub fn toasts(tab: BrowserTab) -> List<Text> { tab.texts(css(".toast > :not(button)")) }
+
+pub fn letters_due(tab: BrowserTab) -> Text { tab.texts(css("dd.due")).join("") }
+
+pub fn awaited(tab: BrowserTab) -> List<Text> { tab.texts(css(".awaited p")) }
 
 pub fn is_pinned(tab: BrowserTab, number: Int) -> Bool {
   tab.count(css("#minute-{number} .pin")) == 1
