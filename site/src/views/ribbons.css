@@ -47,22 +47,30 @@
 .mark { position: absolute; inset: 0 -1rem; z-index: 1; margin: auto; pointer-events: none }
 
 .seal {
+  --size: clamp(1rem, var(--lane) * 0.85, 1.7rem);
   display: grid;
   place-content: center;
-  width: clamp(1rem, var(--lane) * 0.85, 1.7rem);
-  height: clamp(1rem, var(--lane) * 0.85, 1.7rem);
+  width: var(--size);
+  height: var(--size);
   border: 2px solid;
   border-radius: 50%;
   background: var(--paper-light);
   box-shadow: 0 1px 3px #0006;
   color: var(--ink);
-  font-size: calc(var(--lane) * 0.42);
   print-color-adjust: exact;
 }
 
-.pinned { border-color: var(--gilt); background: var(--ink); color: white; rotate: 25deg }
-.pinned :global(svg) { fill: currentColor }
-.seal :global(svg) { stroke-width: 3 }
+.seal :global(svg) { width: calc(var(--size) * 0.7); height: calc(var(--size) * 0.7); stroke-width: 2.2 }
+
+/* A brass pin is stuck in the ribbon, with no disc to crowd its outline. */
+.pinned { border: 0; background: none; box-shadow: none; color: var(--text); rotate: 35deg }
+
+.pinned :global(svg) {
+  width: calc(var(--size) * 1.3);
+  height: calc(var(--size) * 1.3);
+  fill: #f0c95c;
+  stroke-width: 1.4;
+}
 
 .interest {
   width: calc(var(--lane) * 0.36);

@@ -44,7 +44,7 @@ pub view Key() {
     <li><span class="silk swatch"></span>"In the room"</li>
     <li><span class="gap swatch"></span>"Out"</li>
     <li><span class="interest"></span>"Interest"</li>
-    <li><span class="seal"><Icon name={icons.check}/></span>"Checks it"</li>
+    <li><span class="seal"><Icon name={icons.glasses}/></span>"Checks it"</li>
     <li><span class="seal pinned"><Icon name={icons.pin}/></span>"Press a ribbon to pin"</li>
   </ul>
 }
@@ -88,7 +88,7 @@ view Crossing(seat: Seat, entry: Entry) {
   if @is_pinned {
     <span class="mark seal pinned"><Icon name={icons.pin}/></span>
   } else if @checker == :shared(seat.id) {
-    <span class="mark seal"><Icon name={icons.check}/></span>
+    <span class="mark seal"><Icon name={icons.glasses}/></span>
   } else if seat.councillor.has_interest_in(entry.id) {
     <span class="mark interest"></span>
   }
