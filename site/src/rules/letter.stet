@@ -72,7 +72,7 @@ pub fn Letter.text(self) -> Text {
 fn Request.text(self) -> Text {
   item = @entry.item
   var lines: List<Text> = ["{@entry.number} {item.title} ({item.span.text()})"]
-  if @stage == :changed { lines.push("Changed since it was sent to you.") }
+  if @stage == :changed { lines.push("[Changed since it was sent to you]") }
   if not item.summary.is_empty() { lines.push(item.summary) }
   lines.join("\n")
 }

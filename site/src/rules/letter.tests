@@ -32,7 +32,7 @@ test "a letter has what's to be checked, what has changed, and what's no longer 
     Resolved: to seek three quotations. The clock remains right twice a day.
 
     110 Accounts for payment (21:18–21:26)
-    Changed since it was sent to you.
+    [Changed since it was sent to you]
     Paid.
 
     In full.

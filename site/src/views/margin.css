@@ -11,7 +11,7 @@
 
 .pin { display: inline-flex; gap: 0.25rem; align-items: center; color: var(--text) }
 
-/* The stage is under the name, or on a narrow page, beside it. */
+/* The stage, its date and the reply are stacked, or on a narrow page, run on. */
 .standing { display: grid; gap: 0.15rem; justify-items: end; margin: 0.3rem 0.2rem 0 }
 .sent-on { color: var(--faded); font-size: 0.8rem; line-height: 1.2 }
 .stage { line-height: 1.3; white-space: nowrap }
@@ -21,7 +21,7 @@
 .stage.stage-agreed { padding: 0.1rem 0.35rem; border: 2px solid; color: #24602f; rotate: -3deg }
 
 @container minutes (max-width: 38rem) {
-  .standing { display: flex; flex-wrap: wrap; gap: 0 0.5rem; align-items: center; margin-top: 0.15rem }
+  .standing { display: flex; flex-wrap: wrap; gap: 0.25rem 0.5rem; align-items: center; margin-top: 0.15rem }
 }
 
 p { margin: 0.4rem 0.6rem; text-align: left }

@@ -15,7 +15,7 @@ test "the left page has what's agreed, due, awaited and queried" {
   wait(24h)
   mark_letter(tab, "Ife Eze")
   pin(tab, 104, "Joan Corrigan")
-  expect tab.is_visible("2 of 10 agreed")
+  expect tab.is_visible("2 of 10 items agreed")
   expect letters_due(tab) == "Dev Batra, Joan Corrigan, Wilf Garrick"
   expect tab.count(css(".letter", text: "Letter due")) == 3
   expect awaited(tab) == [
@@ -32,5 +32,5 @@ test "a letter can still be due once every item has been removed" {
   correct(edit book, it => for id in it.items.keys() { it.remove_item(id) })
   for who in book.meeting.councillors.keys()[1..] { book.mark_sent(who, tuesday) }
   tab = open_book(book)
-  expect tab.is_visible("0 of 0 agreed") and letters_due(tab) == "Margaret Ashby"
+  expect tab.is_visible("0 of 0 items agreed") and letters_due(tab) == "Margaret Ashby"
 }
