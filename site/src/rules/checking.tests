@@ -1,0 +1,183 @@
+// A plain model of letters and replies, written from the clerk's words. It takes the checkers of
+// what hasn't gone out from the book, since sharing.tests has its own model of those.
+import json
+import time
+import ../book_file
+import ./book { Book }
+import ./eligibility { may_check }
+import ./helpers { correct, correct_councillor, correct_item, monday, random_meeting }
+import ./letter { letter_to }
+import ./meeting { CouncillorId, ItemId }
+import ./post { Stage }
+import ./progress { progress_of }
+
+data Row {
+  checker: CouncillorId?,
+  stage: Stage = :not_sent,
+  date: time.Date? = none,
+  comment: (CouncillorId, Text)? = none,
+}
+
+data Model { rows: Map<ItemId, Row>, released: Set<(CouncillorId, ItemId)> = Set() }
+
+fn Model.send(edit self, only: CouncillorId?, today: time.Date) {
+  for _, edit row in @rows {
+    if row.checker is not none
+        and (only is none or only == row.checker)
+        and row.stage is :not_sent | :changed {
+      (row.stage, row.date) = (:sent, today)
+    }
+  }
+}
+
+fn Model.take_away(edit self, id: ItemId) {
+  edit row = @rows[id]
+  if row.stage != :not_sent and row.checker is some(who) { @released.add((who, id)) }
+  (row.stage, row.date) = (:not_sent, none)
+}
+
+type Step =
+  | mark
+  | mark_all
+  | agree
+  | query
+  | take_back
+  | pin
+  | unpin
+  | reshare
+  | retitle
+  | reword
+  | recount
+  | retime
+  | absent
+  | drop_item
+  | resign
+
+fn take_step(
+  edit book: Book,
+  edit model: Model,
+  step: Step,
+  id: ItemId,
+  who: CouncillorId,
+  day: Int,
+) {
+  today = monday.plus_days(day) else panic("that's too far off")
+  was = copy model.rows[id]
+  is_asked = was.stage is :sent | :queried | :agreed
+  match step {
+    :mark => {
+      seen = letter_to(book, who) else panic("every councillor has a letter")
+      expect letter.mark_sent(edit book, seen, today) == not seen.is_empty()
+      model.send(who, today)
+      model.released = Set.of(model.released.keys().filter(it => it.0 != who))
+    }
+    :mark_all => {
+      book.mark_sent(none, today)
+      model.send(none, today)
+    }
+    :agree => {
+      book.record_reply(id, :agreed) catch _ { expect not is_asked }
+      if is_asked {
+        model.rows[id] = Row { ..was, stage: :agreed, comment: none }
+      }
+    }
+    :query => {
+      book.record_reply(id, :queried("Why {day}?")) catch _ { expect not is_asked }
+      if is_asked and was.checker is some(author) {
+        model.rows[id] = Row { ..was, stage: :queried, comment: (author, "Why {day}?") }
+      }
+    }
+    :take_back => {
+      book.take_back_reply(id)
+      if is_asked { model.rows[id] = Row { ..was, stage: :sent, comment: none } }
+    }
+    :pin => if book.pin(id, who) is none and was.checker != who {
+      model.take_away(id)
+      model.rows[id].checker = who
+    }
+    :unpin => book.unpin(id)
+    :reshare => book.reshare()
+    :retitle => correct_item(edit book, id, it => it.title += "!")
+    :reword => correct_item(edit book, id, it => it.summary += "!")
+    :recount => correct_item(edit book, id, it => it.words += 100)
+    :retime => correct_item(edit book, id, it => it.span.to += 1)
+    :absent => correct_councillor(edit book, who, it => it.is_absent = not it.is_absent)
+    :drop_item => correct(edit book, it => it.remove_item(id))
+    :resign => correct(edit book, it => it.remove_councillor(who))
+  }
+
+  if step is :retitle | :reword | :recount and is_asked { model.rows[id].stage = :changed }
+  for other in model.rows.keys() {
+    if model.rows[other].checker is some(checker) and not may_check(book.meeting, checker, other) {
+      model.take_away(other)
+    }
+  }
+
+  model.rows.retain((other, _) => book.meeting.items.has(other))
+  if step is :reshare | :recount | :retime | :absent | :drop_item | :resign {
+    for other, edit row in model.rows {
+      if row.stage == :not_sent { row.checker = book.checkers[other].who() }
+    }
+  }
+}
+
+fn expect_alike(book: Book, model: Model) {
+  for id, row in model.rows {
+    expect row == Row {
+      checker: book.checkers[id].who(),
+      stage: book.post.stage(id),
+      date: book.post.sent.get(id)?.date,
+      comment: book.post.comments.get(id).map(it => (it.author, copy it.text)),
+    }
+  }
+
+  var due = List<CouncillorId>()
+  for who, _ in book.meeting.councillors {
+    written = letter_to(book, who) else panic("every councillor has a letter")
+    theirs = model.rows.filter((_, row) => row.checker == who)
+    asked = theirs.filter((_, row) => row.stage is not :queried | :agreed)
+    released = model.released.keys().filter(it => it.0 == who and not theirs.has(it.1))
+    expect Set.of(written.requests.map(it => it.entry.id)) == Set.of(asked.keys())
+    expect written.releases.size == released.size
+    if released.size > 0 or asked.any((_, row) => row.stage != :sent) { due.push(who) }
+  }
+
+  so_far = progress_of(book)
+  expect so_far.letters_due.map(seat => seat.id) == due
+  expect so_far.agreed == model.rows.count((_, row) => row.stage == :agreed)
+  expect so_far.with_a_checker == model.rows.count((_, row) => row.checker is not none)
+  expect so_far.queried.size == model.rows.count((_, row) => row.stage == :queried)
+  expect so_far.awaited.sum(it => it.numbers.size)
+    == model.rows.count((_, row) => row.stage == :sent)
+}
+
+test "after any steps, the stages, letters and progress are the model's, and a file keeps them" (
+  seed: u64,
+  begins_sent: Bool,
+  steps: List<(Step, u8, u8)>,
+) {
+  var book = Book(random_meeting(seed, 3, 4))
+  var model = Model {
+    rows: Map.of(book.checkers.keys(), id => (id, Row { checker: book.checkers[id].who() })),
+  }
+
+  if begins_sent {
+    book.mark_sent(none, monday)
+    model.send(none, monday)
+  }
+
+  for day, (step, item, councillor) in steps {
+    (ids, everyone) = (book.meeting.items.keys(), book.meeting.councillors.keys())
+    if ids.is_empty() or everyone.is_empty() { return }
+    take_step(
+      edit book,
+      edit model,
+      step,
+      ids[item % ids.size],
+      everyone[councillor % everyone.size],
+      day,
+    )
+    expect_alike(book, model)
+    expect book_file.open(json.encode(book))?.book == book
+  }
+}
