@@ -7,7 +7,10 @@ import ./desk
 import ./forms/corrections
 import ./forms/forms { OpenForm }
 import ./rules/book { Book }
+import ./rules/covering_note
 import ./rules/eligibility { may_check }
+import ./rules/enquiry
+import ./rules/letter
 import ./rules/meeting { CouncillorId, ItemId, Meeting }
 import ./rules/sample
 import ./views/letters { OpenLetter }
@@ -32,6 +35,25 @@ claim before desk.save_change(before, after) {
         else => true
       }
     }
+  }
+}
+
+// An item that has gone out stays with its checker, unless it's pinned or the record rules them
+// out.
+claim before desk.save_change(before, after) {
+  every id, sending in before.post.sent {
+    after.checkers.get(id)?.who() == sending.to
+      or Book.pin(_, id, _) returned none
+      or not may_check(after.meeting, sending.to, id)
+  }
+}
+
+// An item becomes Agreed only by its agreement being recorded.
+claim before desk.save_change(before, after) {
+  every id, sending in after.post.sent {
+    sending.stage != :agreed
+      or before.post.sent.get(id) == sending
+      or Book.record_reply(_, id, :agreed) returned _
   }
 }
 
@@ -84,6 +106,11 @@ claim never uses Meeting.amend_item except [corrections.save_item]
 claim never uses Meeting.remove_item except [corrections.remove_item]
 claim never uses Meeting.amend_councillor except [corrections.save_councillor]
 claim never uses Meeting.remove_councillor except [corrections.remove_councillor]
+
+// Nor does anything mark or reply without asking that.
+claim never uses Book.mark_sent except [letter.mark_sent, covering_note.mark_all_sent]
+claim never uses Book.record_reply except [enquiry.record_reply]
+claim never uses Book.take_back_reply except [enquiry.take_back_reply]
 
 // Nor can a typed time reach a new record without the checks in corrections.stet.
 claim never uses Meeting.add_item except [corrections.add_item, sample.sample_meeting]

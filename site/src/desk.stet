@@ -170,15 +170,24 @@ pub fn revise<E>(correct: fn(edit Meeting) fails E) {
 
 // These two return the problem that stopped them, if any.
 pub fn mark_letter_sent(seen: Letter?) -> Text? {
-  mark("this letter", (edit it, today) => seen is some(sent) and letter.mark_sent(edit it, sent, today))
+  mark(
+    "this letter",
+    (edit it, today) => seen is some(sent) and letter.mark_sent(edit it, sent, today),
+  )
 }
 
 pub fn mark_all_sent(seen: Circular) -> Text? {
-  mark("the note or its items", (edit it, today) => covering_note.mark_all_sent(edit it, seen, today))
+  mark(
+    "the note or its items",
+    (edit it, today) => covering_note.mark_all_sent(edit it, seen, today),
+  )
 }
 
 fn mark(what: Str, send: fn(edit Book, time.Date) -> Bool) -> Text? {
-  if finds_unreadable() { return "The meeting that was saved here can’t be read. Close this, and see the warning." }
+  if finds_unreadable() {
+    return "The meeting that was saved here can’t be read. Close this, and see the warning."
+  }
+
   today = locale.local_date(Clock.now()) else panic("the browser doesn't know its own time zone")
   var is_marked = false
   change(it => is_marked = send(edit it, today))
@@ -190,9 +199,7 @@ pub fn record_reply(seen: Enquiry, reply: Reply) {
   change(it => enquiry.record_reply(edit it, seen, reply))
 }
 
-pub fn take_back_reply(seen: Enquiry) {
-  change(it => enquiry.take_back_reply(edit it, seen))
-}
+pub fn take_back_reply(seen: Enquiry) { change(it => enquiry.take_back_reply(edit it, seen)) }
 
 pub type Replacement = next_meeting | other(Book)
 

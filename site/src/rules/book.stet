@@ -1,10 +1,11 @@
 // The minute book: a meeting, and who checks each of its items.
 import json { Json }
 import time
+import unicode
 import ./balance
 import ./eligibility { Obstacle, eligible, is_true_reason, may_check, obstacle }
 import ./meeting { CouncillorId, ItemId, Meeting }
-import ./post { Post, Reply }
+import ./post { Post, Reply, Sending, Stage }
 import ./sharing { Checker, Checkers, Held, count_choices, is_most_even, is_proper, keeps_pins }
 
 // Other files can't write these fields, and a book that's read from JSON is tested against these
@@ -28,6 +29,33 @@ pub type Book {
       and @meeting.items.get(id) is some(item)
       and (sending.stage == :changed or item.reads_like(sending.item))
   }
+  // It stays with them until they're ruled out or removed, unless it's pinned to someone else.
+  claim every method except [pin] {
+    every id, sending in (old self).post.sent {
+      if may_check(@meeting, sending.to, id) { @post.sent.get(id)?.to == sending.to }
+    }
+  }
+  // Only marking sends an item, or ends its being Changed, and only a reply makes it Agreed.
+  claim every method except [mark_sent] {
+    every id, sending in @post.sent {
+      (old self).post.sent.get(id) is some(was)
+        and sending == Sending { ..was, stage: sending.stage }
+        and (if was.stage == :changed { sending.stage == :changed })
+    }
+  }
+  claim every method except [record_reply] {
+    every id, sending in @post.sent {
+      if sending.stage == :agreed { (old self).post.sent.get(id) == sending }
+    }
+  }
+  // Whoever loses an item that they were sent is due to be told.
+  claim every method {
+    every id, sending in (old self).post.sent {
+      if not @post.sent.has(id) and @meeting.councillors.has(sending.to) {
+        @post.untold.has((sending.to, id))
+      }
+    }
+  }
   claim every method {
     if (old self).is_as_even_as_it_says() { @is_as_even_as_it_says() }
   }
@@ -43,18 +71,26 @@ pub spec fn Book.is_as_even_as_it_says(self) -> Bool {
 }
 
 // Whether the page calls the reading even. If not, it asks for it to be shared out again.
-pub fn Book.is_settled(self) -> Bool {
-  not @awaits_sharing and not @could_be_evener
-}
+pub fn Book.is_settled(self) -> Bool { not @awaits_sharing and not @could_be_evener }
 
 fn Book.held(self) -> Held { held(@checkers, @post) }
 
 fn held(checkers: Checkers, post: Post) -> Held {
+  claim every id: ItemId {
+    result.get(id)
+      == if checkers.get(id) is some(:pinned(_)) or post.sent.has(id) {
+        checkers.get(id)
+      } else {
+        none
+      }
+  }
+
   checkers.filter((id, checker) => checker is :pinned(_) or post.sent.has(id))
 }
 
 pub fn Book.new(take meeting: Meeting) -> Book {
   claim result.is_as_even_as_it_says() and result.is_settled()
+  claim result.post == Post {}
 
   checkers = sharing.share_out(meeting, Map(), Map())
   Book { meeting, checkers }
@@ -70,6 +106,10 @@ pub fn Book.pin(edit self, id: ItemId, who: CouncillorId) -> Obstacle? {
   }
 
   claim identical(@meeting, old @meeting)
+  claim every other: ItemId {
+    is_taken = other == id and result is none and (old @checkers).get(id)?.who() != who
+    @post.sent.get(other) == if is_taken { none } else { (old @post).sent.get(other) }
+  }
 
   if obstacle(@meeting, who, id) is some(reason) { return reason }
   @checkers[id] = :pinned(who)
@@ -90,7 +130,7 @@ pub fn Book.unpin(edit self, id: ItemId) {
     other == id or @checkers.get(other) == (old @checkers).get(other)
   }
 
-  claim identical(@meeting, old @meeting)
+  claim identical(@meeting, old @meeting) and identical(@post, old @post)
 
   some(:pinned(who)) = @checkers.get(id) else return
   @checkers[id] = :shared(who)
@@ -103,11 +143,12 @@ pub fn Book.reshare(edit self) {
   }
 
   claim keeps_pins(@meeting, old @checkers, @checkers)
-  claim identical(@meeting, old @meeting)
+  claim identical(@meeting, old @meeting) and identical(@post, old @post)
   claim @is_as_even_as_it_says() and @is_settled()
 
   @checkers = sharing.share_out(@meeting, @checkers, @held())
   (@awaits_sharing, @could_be_evener) = (false, false)
+  proof sharing.leaves_the_same_choices(@meeting, (old self).held(), held(@checkers, @post))
 }
 
 // Takes a corrected record of the meeting. If that alters who may check what, or how much there is
@@ -117,6 +158,16 @@ pub fn Book.revise(edit self, take meeting: Meeting) {
   claim if @awaits_sharing { old @awaits_sharing }
   claim if @could_be_evener { old @could_be_evener }
   claim keeps_pins(@meeting, old @checkers, @checkers)
+  claim every id, was in (old @post).sent {
+    @post.stage(id)
+      == if not may_check(@meeting, was.to, id) {
+        Stage.not_sent
+      } else if @meeting.items[id].reads_like((old @meeting).items[id]) {
+        was.stage
+      } else {
+        Stage.changed
+      }
+  }
 
   if not shares_alike(@meeting, meeting) {
     @checkers = sharing.share_out(meeting, @checkers, @held())
@@ -125,26 +176,80 @@ pub fn Book.revise(edit self, take meeting: Meeting) {
     proof sharing.stays_as_even(@meeting, meeting, @held(), @checkers)
   }
 
+  prove every id, was in @post.sent {
+    (@checkers.get(id)?.who() == was.to) == may_check(meeting, was.to, id)
+  }
+
   @post.follow(meeting, @checkers)
   @meeting = meeting
+  proof sharing.leaves_the_same_choices(@meeting, (old self).held(), held(@checkers, @post))
 }
 
 // Marks one councillor's letter as sent, or with none for `only`, every item that has a checker.
 pub fn Book.mark_sent(edit self, only: CouncillorId?, today: time.Date) {
+  claim identical(@meeting, old @meeting) and identical(@checkers, old @checkers)
+  claim every id, item in @meeting.items {
+    if @checkers[id].who() is some(to)
+        and (only is none or only == to)
+        and (old @post).stage(id) is :not_sent | :changed {
+      @post.sent.get(id) == Sending { to, date: today, item, stage: :sent }
+    } else {
+      @post.sent.get(id) == (old @post).sent.get(id)
+    }
+  }
+
   @post.send(@meeting, @checkers, only, today)
 
   // A sharing that was only the best found doesn't become the best because fewer items can move.
   @could_be_evener = not @awaits_sharing
     and @is_shared_exactly()
     and sharing.share_out(@meeting, @checkers, @held()) != @checkers
+  proof if @is_settled() and count_choices(@meeting, @held()) <= 14 {
+    sharing.ignores_order(
+      @meeting,
+      @held(),
+      sharing.share_out(@meeting, @checkers, @held()),
+      @checkers,
+    )
+  }
 }
 
 pub fn Book.record_reply(edit self, id: ItemId, reply: Reply) {
+  spec is_blank = reply is :queried(comment) and unicode.trim(comment).is_empty()
+  claim succeeds == ((old @post).stage(id) is :sent | :queried | :agreed and not is_blank)
+  claim if succeeds {
+    @post.stage(id) == if reply == :agreed { Stage.agreed } else { Stage.queried }
+  } else {
+    identical(self, old self)
+  }
+
+  claim keeps_all_but_reply(old self, self, id)
+
   @post.record_reply(@meeting, id, reply)
+  proof sharing.leaves_the_same_choices(@meeting, (old self).held(), held(@checkers, @post))
 }
 
 pub fn Book.take_back_reply(edit self, id: ItemId) {
+  claim if (old @post).stage(id) is :sent | :queried | :agreed {
+    @post.stage(id) == :sent and not @post.comments.has(id)
+  } else {
+    identical(self, old self)
+  }
+
+  claim keeps_all_but_reply(old self, self, id)
+
   @post.take_back_reply(id)
+  proof sharing.leaves_the_same_choices(@meeting, (old self).held(), held(@checkers, @post))
+}
+
+spec fn keeps_all_but_reply(before: Book, after: Book, id: ItemId) -> Bool {
+  identical(after.meeting, before.meeting)
+    and identical(after.checkers, before.checkers)
+    and every other: ItemId {
+      other == id
+        or (after.post.sent.get(other) == before.post.sent.get(other)
+          and after.post.comments.get(other) == before.post.comments.get(other))
+    }
 }
 
 fn shares_alike(before: Meeting, after: Meeting) -> Bool {
@@ -164,7 +269,7 @@ pub fn Book.is_shared_exactly(self) -> Bool {
   balance.is_exact(tasks.values())
 }
 
-// The two harms are stated straight from the clerk's record, with none of the helpers that the rule
+// These harms are stated straight from the clerk's record, with none of the helpers that the rule
 // is written in.
 spec fn is_clear(record: Meeting, who: CouncillorId, id: ItemId) -> Bool {
   span = record.items.get(id)?.span else return false
@@ -203,7 +308,23 @@ pub proof fn no_checker_missed_anything(book: Book, id: ItemId, who: CouncillorI
   }
 }
 
-// A rule that barred everyone would satisfy the claim above.
+pub proof fn nothing_stays_out_with_someone_who_missed_it(book: Book, id: ItemId) {
+  claim if book.post.sent.get(id) is some(sending) { is_clear(book.meeting, sending.to, id) }
+
+  if book.post.sent.get(id) is some(sending) { no_checker_missed_anything(book, id, sending.to) }
+}
+
+pub proof fn nothing_is_agreed_unseen(book: Book, id: ItemId) {
+  require book.post.stage(id) == :agreed
+  claim book.post.sent.get(id) is some(sent)
+    and book.meeting.items.get(id) is some(now)
+    and (book.checkers.get(id) == :shared(sent.to) or book.checkers.get(id) == :pinned(sent.to))
+    and now.title == sent.item.title
+    and now.summary == sent.item.summary
+    and now.words == sent.item.words
+}
+
+// A rule that barred everyone would satisfy the claims above.
 pub proof fn no_item_goes_unchecked_needlessly(book: Book, id: ItemId, who: CouncillorId) {
   claim if is_clear(book.meeting, who, id) {
     book.checkers.get(id) is some(:shared(_) | :pinned(_)) and may_check(book.meeting, who, id)

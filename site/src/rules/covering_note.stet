@@ -5,7 +5,8 @@ import ./meeting { Entry }
 import ./tally { Share, share_of }
 import ./wording
 
-// The note, and the items that marking it would record as sent. The note doesn't give their wording.
+// The note, and the items that marking it would record as sent. The note doesn't give their
+// wording.
 pub data Circular { text: Text, due: List<Entry> }
 
 pub fn circular(book: Book) -> Circular {
@@ -18,6 +19,13 @@ pub fn circular(book: Book) -> Circular {
 
 // Returns false if what she saw is out of date.
 pub fn mark_all_sent(edit book: Book, seen: Circular, today: time.Date) -> Bool {
+  claim result == (circular(old book) == seen)
+  claim if not result { identical(book, old book) }
+  claim every id, sending in book.post.sent {
+    (old book).post.sent.get(id) == sending
+      or seen.due.any(it => it.id == id and it.item == sending.item)
+  }
+
   if circular(book) != seen { return false }
   book.mark_sent(none, today)
   true

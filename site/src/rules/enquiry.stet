@@ -19,6 +19,12 @@ pub fn enquiry_about(book: Book, id: ItemId) -> Enquiry? {
 }
 
 pub fn record_reply(edit book: Book, seen: Enquiry, reply: Reply) {
+  claim if succeeds {
+    (old book).post.sent.get(seen.entry.id) == seen.sending
+      and book.checkers.get(seen.entry.id)?.who() == seen.sending.to
+      and book.meeting.items.get(seen.entry.id) == seen.entry.item
+  }
+
   check(book, seen)
   book.record_reply(seen.entry.id, reply)
 }

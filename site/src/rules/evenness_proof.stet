@@ -208,6 +208,19 @@ pub proof fn leaves_the_same_choices(meeting: Meeting, before: Held, after: Held
   }
 }
 
+pub proof fn ignores_order(meeting: Meeting, held: Held, one: Checkers, other: Checkers) {
+  require one == other
+  claim is_most_even(meeting, held, one) == is_most_even(meeting, held, other)
+
+  prove every who: CouncillorId { reading(meeting, one, who) == reading(meeting, other, who) } by {
+    prove every id: ItemId {
+      words_for(meeting, one, who, id) == words_for(meeting, other, who, id)
+    }
+  }
+
+  prove unevenness(meeting, one) == unevenness(meeting, other)
+}
+
 // The two have the same reading to do, and the same people may do it.
 pub spec fn are_alike(before: Meeting, after: Meeting) -> Bool {
   every id: ItemId {

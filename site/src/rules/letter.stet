@@ -21,6 +21,15 @@ pub data Letter {
 
 // This is none if there's no such councillor.
 pub fn letter_to(book: Book, who: CouncillorId) -> Letter? {
+  claim (result is none) == not book.meeting.councillors.has(who)
+  claim if result is some(letter) {
+    every id, item in book.meeting.items {
+      letter.requests.any(
+        it => it.entry.id == id and it.entry.item == item and it.stage == book.post.stage(id)
+      ) == (book.checkers[id].who() == who and book.post.stage(id) is not :queried | :agreed)
+    }
+  }
+
   name = try book.meeting.councillors.get(who)?.name
   entries = book.meeting.entries()
   requests = entries
@@ -46,6 +55,16 @@ pub fn letter_to(book: Book, who: CouncillorId) -> Letter? {
 
 // Returns false if the letter that she saw is empty or out of date.
 pub fn mark_sent(edit book: Book, seen: Letter, today: time.Date) -> Bool {
+  claim result == (not seen.is_empty() and letter_to(old book, seen.to) == seen)
+  claim if not result { identical(book, old book) }
+
+  // Nothing is recorded as sent unless it was in that letter, as it's now worded.
+  claim every id, sending in book.post.sent {
+    (old book).post.sent.get(id) == sending
+      or (sending.to == seen.to
+        and seen.requests.any(it => it.entry.id == id and it.entry.item == sending.item))
+  }
+
   if seen.is_empty() or letter_to(book, seen.to) != seen { return false }
   book.mark_sent(seen.to, today)
   true

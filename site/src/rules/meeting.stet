@@ -26,6 +26,8 @@ pub data Item { title: Text, span: Span, words: Words, summary: Text = "" }
 
 // Whether a checker would have the same to read in each. The times may differ.
 pub fn Item.reads_like(self, other: Item) -> Bool {
+  claim result == (self == Item { ..other, span: @span })
+
   @title == other.title and @summary == other.summary and @words == other.words
 }
 

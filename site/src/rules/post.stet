@@ -46,7 +46,20 @@ pub fn Post.send(
   only: CouncillorId?,
   today: time.Date,
 ) {
+  claim every id: ItemId {
+    @sent.get(id) == once_sent(old self, meeting, checkers, only, today, id)
+  }
+
   for id, item in meeting.items {
+    invariant every other: ItemId {
+      @sent.get(other)
+        == if _rest.has(other) {
+          (old @sent).get(other)
+        } else {
+          once_sent(old self, meeting, checkers, only, today, other)
+        }
+    }
+
     to = checkers[id].who() else continue
     if (only is none or only == to) and @stage(id).is_due() {
       @sent[id] = Sending { to, date: today, item, stage: :sent }
@@ -55,6 +68,24 @@ pub fn Post.send(
 
   // Only their own letter tells them. The covering note doesn't.
   @untold.retain((told, _) => only != told.0)
+}
+
+spec fn once_sent(
+  before: Post,
+  meeting: Meeting,
+  checkers: Checkers,
+  only: CouncillorId?,
+  today: time.Date,
+  id: ItemId,
+) -> Sending? {
+  if meeting.items.get(id) is some(item)
+      and checkers.get(id)?.who() is some(to)
+      and (only is none or only == to)
+      and before.stage(id).is_due() {
+    return Sending { to, date: today, item, stage: :sent }
+  }
+
+  before.sent.get(id)
 }
 
 pub fn Post.record_reply(edit self, meeting: Meeting, id: ItemId, reply: Reply) {
@@ -86,7 +117,22 @@ pub fn Post.take_back_reply(edit self, id: ItemId) {
 
 // Takes in a pin or a correction, given the record and the checkers that it has led to.
 pub fn Post.follow(edit self, meeting: Meeting, checkers: Checkers) {
+  claim every id, _ in @sent { (old @sent).has(id) }
+  claim every id, was in old @sent {
+    if checkers.get(id)?.who() != was.to {
+      not @sent.has(id) and (if meeting.councillors.has(was.to) { @untold.has((was.to, id)) })
+    } else if meeting.items.get(id) is some(item) and item.reads_like(was.item) {
+      @sent.get(id) == was
+    } else {
+      @sent.get(id) == Sending { ..was, stage: :changed }
+    }
+  }
+
   for id, sending in @sent {
+    invariant every done, was in @sent {
+      _rest.has(done) or checkers.get(done)?.who() == was.to or @untold.has((was.to, done))
+    }
+
     if checkers.get(id)?.who() != sending.to { @untold[(sending.to, id)] = sending.item.title }
   }
 

@@ -37,7 +37,9 @@ pub fn verdict(book: Book) -> Text {
 // The items that have passed from one councillor to another.
 pub fn moved(before: Book, after: Book) -> List<ItemId> {
   after.checkers.keys().filter(id => {
-    before.checkers.get(id)?.who() is some(was) and after.checkers[id].who() is some(now) and was != now
+    before.checkers.get(id)?.who() is some(was)
+      and after.checkers[id].who() is some(now)
+      and was != now
   })
 }
 
@@ -51,7 +53,11 @@ pub fn losses(before: Book, after: Book) -> List<Loss> {
   for entry in after.meeting.entries() {
     who = before.checkers.get(entry.id)?.who() else continue
     found = obstacle(after.meeting, who, entry.id) else continue
-    why = after.meeting.councillors.get(who).map(it => "{it.name} {wording.reason(found)}")
+    why = match after.meeting.councillors.get(who) {
+      some(councillor) => some("{councillor.name} {wording.reason(found)}")
+      none => none
+    }
+
     (item, title) = (entry.id, entry.item.title)
     if before.checkers[item] is :pinned(_) {
       lost.push(Loss { item, what: :pin, title, why: why else "its checker has been removed" })

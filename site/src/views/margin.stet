@@ -56,7 +56,11 @@ view Standing(entry: Entry) {
       </small>
     }
     if @stage.takes_a_reply() {
-      <button class="link errand" aria-label="Record reply to minute {entry.number}" on.click={open_reply()}>
+      <button
+        class="link errand"
+        aria-label="Record reply to minute {entry.number}"
+        on.click={open_reply()}
+      >
         <Icon name={icons.reply}/>"Record reply"
       </button>
     }

@@ -35,7 +35,9 @@ pub view Register() {
       <p class="caption">"Attendance and reading"</p>
       <h2>"The councillors"</h2>
       if not desk.seats.is_empty() {
-        <p class="agreed" role="status">"{@so_far.agreed} of {@so_far.with_a_checker.with_noun("item", "items")} agreed"</p>
+        <p class="agreed" role="status">
+          "{@so_far.agreed} of {@so_far.with_a_checker.with_noun("item", "items")} agreed"
+        </p>
       }
     </header>
     if not desk.seats.is_empty() and not desk.entries.is_empty() { <Balance/> }
