@@ -76,8 +76,6 @@ proof fn readings_agree(
   require is_permitted(meeting, held, checkers) and meeting.councillors.keys().get(reader) == who
   claim reading(meeting, checkers, who) == words_dealt(tasks, readers, reader)
 
-  prove every at, id in ids { (holder(checkers, id) == who) == (readers[at] == reader) }
-
   sum_by_position(
     ids,
     id => words_for(meeting, checkers, who, id),
@@ -202,10 +200,6 @@ pub proof fn leaves_the_same_choices(meeting: Meeting, before: Held, after: Held
   claim every checkers: Checkers {
     is_most_even(meeting, before, checkers) == is_most_even(meeting, after, checkers)
   }
-
-  prove every other: Checkers {
-    is_permitted(meeting, before, other) == is_permitted(meeting, after, other)
-  }
 }
 
 pub proof fn ignores_order(meeting: Meeting, held: Held, one: Checkers, other: Checkers) {
@@ -217,8 +211,6 @@ pub proof fn ignores_order(meeting: Meeting, held: Held, one: Checkers, other: C
       words_for(meeting, one, who, id) == words_for(meeting, other, who, id)
     }
   }
-
-  prove unevenness(meeting, one) == unevenness(meeting, other)
 }
 
 // The two have the same reading to do, and the same people may do it.
