@@ -102,11 +102,22 @@ async function ribbonsKeepTheirInk() {
   await send("Emulation.setEmulatedMedia", { media: "" });
 }
 
+const surnames = ["Ashby", "Batra", "Corrigan", "Dunphy", "Eze", "Garrick"];
 const isFirstChecker = name => document.querySelector(".checker").textContent === name;
 
 async function backToTheSample() {
   await inPage(() => document.querySelector("[aria-label=Undo]").click());
   await waitFor("the sample", isFirstChecker, "Tom Dunphy");
+}
+
+async function stagesReachThePaper() {
+  await press("Covering note");
+  await press("Mark all as sent");
+  await waitFor("the stages", () => document.querySelectorAll(".stage-sent").length === 10);
+  const texts = (await checkSheets("The sample, once sent", surnames, 11)).flatMap(it => it.texts);
+  assert.equal(texts.filter(it => it.text === "SENT").length, 10);
+  assert.equal(texts.filter(it => /^\d+ [A-Z][a-z]{2} \d{4}$/.test(it.text)).length, 10);
+  await backToTheSample();
 }
 
 // It's chosen twice, since a field says nothing if it's given the file that it already has.
@@ -145,6 +156,8 @@ async function checkSheets(what, names, itemCount) {
     assert.ok(sheet.texts.length > 0, `${where} is blank.`);
     if (itemsOn(sheet).length + silksOn(sheet).length > 0) checkNames(where, sheet, names);
   }
+
+  return sheets;
 }
 
 const itemsOn = sheet => sheet.texts.filter(it => /^\d\d:\d\d–\d\d:\d\d · /.test(it.text));
@@ -229,7 +242,8 @@ try {
     await longBooksPrint();
   } else {
     await ribbonsKeepTheirInk();
-    await checkSheets("The sample", ["Ashby", "Batra", "Corrigan", "Dunphy", "Eze", "Garrick"], 11);
+    await checkSheets("The sample", surnames, 11);
+    await stagesReachThePaper();
     await aFileCanBeChosenAndOpened();
     await councilsOfEverySizePrint();
     await printStartsPrinting();  // This is last, since its dialog stays open.
