@@ -63,7 +63,13 @@ body {
 .query { color: var(--red-ink); font-size: 0.9rem }
 
 /* A small link with an icon, written into the book. */
-.errand { display: inline-flex; gap: 0.3rem; align-items: center; min-height: 1.5rem; font-size: 0.9rem }
+.errand {
+  display: inline-flex;
+  gap: 0.3rem;
+  align-items: center;
+  min-height: 1.5rem;
+  font-size: 0.9rem;
+}
 
 /* A row of short fields in a form. */
 .side-by-side { display: flex; gap: 0.75rem; align-items: end }

@@ -1,4 +1,4 @@
-// The minute book: a meeting, and who checks each of its items.
+// The minute book: a meeting, who checks each of its items, and what has gone out to them.
 import json { Json }
 import time
 import unicode
@@ -118,7 +118,7 @@ pub fn Book.pin(edit self, id: ItemId, who: CouncillorId) -> Obstacle? {
   none
 }
 
-// The item stays with its checker, but is free to move at the next sharing.
+// The item stays with its checker, but is free to move at the next sharing unless it has gone out.
 pub fn Book.unpin(edit self, id: ItemId) {
   claim @checkers.get(id) is not some(:pinned(_))
   claim @checkers.get(id) == match (old @checkers).get(id) {

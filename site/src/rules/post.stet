@@ -30,6 +30,7 @@ pub type ReplyError = not_asked | blank_comment | out_of_date
 // It has its own copy of the author's name, since it outlasts their removal.
 pub data Comment { author: CouncillorId, name: Text, text: Text }
 
+// A book's post is changed only through the book's methods, which keep it in step with the record.
 pub data Post {
   sent: Map<ItemId, Sending> = Map(),
   comments: Map<ItemId, Comment> = Map(),

@@ -14,14 +14,14 @@
 /* The stage, its date and the reply are stacked, or on a narrow page, run on. */
 .standing { display: grid; gap: 0.15rem; justify-items: end; margin: 0.3rem 0.2rem 0 }
 .sent-on { color: var(--faded); font-size: 0.8rem; line-height: 1.2 }
-.stage { line-height: 1.3; white-space: nowrap }
+.stage { line-height: 1.3; white-space: nowrap; text-underline-offset: 0.25em }
 .stage:not(.stage-not_sent) { color: var(--text); font-weight: 700 }
-.stage.stage-changed { color: #7d5204; text-decoration: underline wavy 1px; text-underline-offset: 0.25em }
+.stage.stage-changed { color: #7d5204; text-decoration: underline wavy 1px }
 .stage.stage-queried { color: var(--red-ink) }
 .stage.stage-agreed { padding: 0.1rem 0.35rem; border: 2px solid; color: #24602f; rotate: -3deg }
 
 @container minutes (max-width: 38rem) {
-  .standing { display: flex; flex-wrap: wrap; gap: 0.25rem 0.5rem; align-items: center; margin-top: 0.15rem }
+  .standing { display: flex; flex-wrap: wrap; gap: 0.25rem 0.5rem; align-items: center }
 }
 
 p { margin: 0.4rem 0.6rem; text-align: left }

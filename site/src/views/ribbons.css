@@ -60,7 +60,7 @@
   print-color-adjust: exact;
 }
 
-.seal :global(svg) { width: calc(var(--size) * 0.7); height: calc(var(--size) * 0.7); stroke-width: 2.2 }
+.seal :global(svg) { width: calc(var(--size) * 0.7); height: calc(var(--size) * 0.7) }
 
 /* A brass pin is stuck in the ribbon, with no disc to crowd its outline. */
 .pinned { border: 0; background: none; box-shadow: none; color: var(--text); rotate: 35deg }
