@@ -7,7 +7,7 @@ import ./book { Book }
 import ./eligibility { may_check }
 import ./helpers { correct, correct_councillor, correct_item, monday, random_meeting }
 import ./letter { letter_to }
-import ./meeting { CouncillorId, ItemId }
+import ./meeting { CouncillorId, Cut, ItemId }
 import ./post { Stage }
 import ./progress { progress_of }
 
@@ -52,6 +52,29 @@ type Step =
   | absent
   | drop_item
   | resign
+  | split
+
+// Returns false if the item is too short. A split takes nothing from a checker, so this looks for
+// that before `take_step` lets the model follow who's eligible.
+fn split(edit book: Book, edit model: Model, id: ItemId, day: Int) -> Bool {
+  whole = copy book.meeting.items[id]
+  if whole.span.minutes() == 1 or whole.words == 1 { return false }
+  at = whole.span.from + 1 + day % (whole.span.minutes() - 1)
+  pins = book.checkers.filter((_, checker) => checker is :pinned(_))
+  var second = id
+  correct(edit book, it => {
+    second = it.split_item(id, Cut { at, title: "The rest", words: whole.words / 2 })
+  })
+
+  expect book.checkers.filter((_, checker) => checker is :pinned(_)) == pins
+  expect model.rows.all((other, row) => {
+    row.stage == :not_sent or book.checkers[other].who() == row.checker
+  })
+
+  if model.rows[id].stage != :not_sent { model.rows[id].stage = :changed }
+  model.rows[second] = Row { checker: none }
+  true
+}
 
 fn take_step(
   edit book: Book,
@@ -104,6 +127,7 @@ fn take_step(
     :absent => correct_councillor(edit book, who, it => it.is_absent = not it.is_absent)
     :drop_item => correct(edit book, it => it.remove_item(id))
     :resign => correct(edit book, it => it.remove_councillor(who))
+    :split => if not split(edit book, edit model, id, day) { return }
   }
 
   if step is :retitle | :reword | :recount and is_asked { model.rows[id].stage = :changed }
@@ -114,7 +138,7 @@ fn take_step(
   }
 
   model.rows.retain((other, _) => book.meeting.items.has(other))
-  if step is :reshare | :recount | :retime | :absent | :drop_item | :resign {
+  if step is :reshare | :recount | :retime | :absent | :drop_item | :resign | :split {
     for other, edit row in model.rows {
       if row.stage == :not_sent { row.checker = book.checkers[other].who() }
     }

@@ -31,6 +31,20 @@ pub fn Item.reads_like(self, other: Item) -> Bool {
   @title == other.title and @summary == other.summary and @words == other.words
 }
 
+// Where an item is split. The time, the title and the word count are the second part's.
+pub data Cut {
+  at: Minute,
+  title: Text,
+  words: Words,
+  first_summary: Text = "",
+  second_summary: Text = "",
+}
+
+// Whether it leaves each part at least a minute and a word.
+pub fn Cut.fits(self, item: Item) -> Bool {
+  item.span.from < @at < item.span.to and @words < item.words
+}
+
 pub data Councillor {
   name: Text,
   is_absent: Bool = false,
@@ -95,6 +109,39 @@ pub fn Meeting.amend_item(edit self, id: ItemId, take item: Item) {
   proved require @items.has(id)
 
   @items[id] = item
+}
+
+// Returns the second part's id. The first keeps the old one, and so any pin, letter or comment.
+pub fn Meeting.split_item(edit self, id: ItemId, cut: Cut) -> ignorable ItemId {
+  proved require @items.has(id) and cut.fits(@items[id])
+
+  whole = copy @items[id]
+  @items[id] = Item {
+    title: whole.title,
+    span: Span { from: whole.span.from, to: cut.at },
+    words: whole.words - cut.words,
+    summary: cut.first_summary,
+  }
+
+  second = @add_item(Item {
+    title: cut.title,
+    span: Span { from: cut.at, to: whole.span.to },
+    words: cut.words,
+    summary: cut.second_summary,
+  })
+
+  // Nothing says which part an interest was about, so it bars both.
+  for _, edit councillor in @councillors {
+    councillor.withdrew_from = with_both_parts(councillor.withdrew_from, id, second)
+    councillor.stayed_for = with_both_parts(councillor.stayed_for, id, second)
+  }
+
+  second
+}
+
+fn with_both_parts(interests: [ItemId], first: ItemId, second: ItemId) -> List<ItemId> {
+  at = interests.find(first) else return interests
+  interests[..at + 1] + [second] + interests[at + 1..]
 }
 
 pub fn Meeting.amend_councillor(edit self, id: CouncillorId, take councillor: Councillor) {
