@@ -2,7 +2,7 @@
 // so it's refused if another tab has changed that since. Otherwise it could erase an absence or an
 // interest, or put back an old time.
 import ../rules/meeting { Councillor, CouncillorId, Entry, Heading, ItemId, Meeting, Seat }
-import ./drafts { CouncillorDraft, ItemDraft, Problem }
+import ./drafts { CouncillorDraft, ItemDraft, Problem, SplitDraft }
 
 pub fn add_item(edit meeting: Meeting, draft: ItemDraft) {
   spec is_in_doubt = (old meeting).is_in_the_evening() and draft.has_ambiguous_time()
@@ -40,6 +40,12 @@ pub fn remove_item(edit meeting: Meeting, opened: Entry) {
 
   check_item(meeting, opened)
   meeting.remove_item(opened.id)
+}
+
+pub fn split_item(edit meeting: Meeting, opened: Entry, draft: SplitDraft) {
+  check_item(meeting, opened)
+  if meeting.is_in_the_evening() { drafts.check_for_the_evening([draft.at]) }
+  meeting.split_item(opened.id, draft.to_cut(opened.item))
 }
 
 fn check_item(meeting: Meeting, opened: Entry) {

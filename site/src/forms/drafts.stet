@@ -2,7 +2,7 @@
 import text_search
 import unicode
 import ../rules/clock { Minute, Span, show }
-import ../rules/meeting { Councillor, Entry, Item, ItemId, Words, max_words }
+import ../rules/meeting { Councillor, Cut, Entry, Item, ItemId, Words, max_words }
 
 part read_back
 
@@ -71,11 +71,10 @@ pub spec fn ItemDraft.has_ambiguous_time(self) -> Bool {
 // Takes out the spaces at the ends, and any doubled ones.
 pub fn tidy(typed: Str) -> Text { unicode.trim(typed).words().list().join(" ") }
 
-fn read_words(typed: Str) -> Words {
-  if typed.trim().replace(",", "").to_int() is some(count) and Words.of(count) is some(words) {
-    return words
-  }
+fn parse_words(typed: Str) -> Words? { Words.of(try typed.trim().replace(",", "").to_int()) }
 
+fn read_words(typed: Str) -> Words {
+  if parse_words(typed) is some(words) { return words }
   fail Problem {
     text: "The word count has to be a whole number from 1 to {max_words.with_commas()}.",
   }
@@ -93,6 +92,43 @@ fn read_span(typed_from: TimeDraft, typed_to: TimeDraft, what: Str) -> Span {
 fn read_time(typed: TimeDraft, when: Str) -> Minute {
   clock.parse(typed.text)
     else fail Problem { text: "Give the time {when}, such as 19:30 or 7.30pm." }
+}
+
+// The time, the title and the word count are the second part's.
+pub data SplitDraft {
+  at: TimeDraft = TimeDraft {},
+  title: Text = "",
+  words: Text = "",
+  first_summary: Text = "",
+  second_summary: Text = "",
+}
+
+pub fn SplitDraft.to_cut(self, whole: Item) -> Cut {
+  if why_too_short(whole) is some(text) { fail Problem { text } }
+  (from, at, to) = (whole.span.from, read_time(@at, "the second part began"), whole.span.to)
+  if at <= from or at >= to {
+    fail Problem { text: "The second part has to begin after {show(from)} and before {show(to)}." }
+  }
+
+  title = tidy(@title)
+  if title.is_empty() { fail Problem { text: "Give the second part a title." } }
+  if parse_words(@words) is some(words) and words < whole.words {
+    (first_summary, second_summary) = (unicode.trim(@first_summary), unicode.trim(@second_summary))
+    return Cut { at, title, words, first_summary, second_summary }
+  }
+
+  most = (whole.words - 1).with_commas()
+  fail Problem { text: "Each part needs at least one word. Give a whole number from 1 to {most}." }
+}
+
+// Why an item can't be split, whatever is typed.
+pub fn why_too_short(item: Item) -> Text? {
+  if item.span.minutes() == 1 {
+    return "This item lasts only a minute, so it can’t be split."
+  }
+
+  if item.words == 1 { return "This item has only one word, so it can’t be split." }
+  none
 }
 
 pub data SpanDraft { from: TimeDraft = TimeDraft {}, to: TimeDraft = TimeDraft {} }
