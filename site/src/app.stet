@@ -101,8 +101,9 @@ claim before Clipboard.write(_) { desk.catch_up called }
 claim before Window.print() { desk.catch_up called }
 claim before Meeting.following(_) { desk.catch_up called }
 
-// Nothing amends or removes a record without first asking whether another tab has changed it.
+// Nothing amends, splits or removes a record without first asking if another tab has changed it.
 claim never uses Meeting.amend_item except [corrections.save_item]
+claim never uses Meeting.split_item except [corrections.split_item]
 claim never uses Meeting.remove_item except [corrections.remove_item]
 claim never uses Meeting.amend_councillor except [corrections.save_councillor]
 claim never uses Meeting.remove_councillor except [corrections.remove_councillor]

@@ -110,14 +110,16 @@ pub fn SplitDraft.to_cut(self, whole: Item) -> Cut {
     fail Problem { text: "The second part has to begin after {show(from)} and before {show(to)}." }
   }
 
+  words = read_part_of(whole.words, @words)
   title = tidy(@title)
   if title.is_empty() { fail Problem { text: "Give the second part a title." } }
-  if parse_words(@words) is some(words) and words < whole.words {
-    (first_summary, second_summary) = (unicode.trim(@first_summary), unicode.trim(@second_summary))
-    return Cut { at, title, words, first_summary, second_summary }
-  }
+  (first_summary, second_summary) = (unicode.trim(@first_summary), unicode.trim(@second_summary))
+  Cut { at, title, words, first_summary, second_summary }
+}
 
-  most = (whole.words - 1).with_commas()
+fn read_part_of(all: Words, typed: Str) -> Words {
+  if parse_words(typed) is some(words) and words < all { return words }
+  most = (all - 1).with_commas()
   fail Problem { text: "Each part needs at least one word. Give a whole number from 1 to {most}." }
 }
 

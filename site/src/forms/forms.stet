@@ -7,8 +7,9 @@ import ./item_form { ItemForm }
 import ./heading_form { HeadingForm }
 import ./names_form { NamesForm }
 import ./reply_form { ReplyForm }
+import ./split_form { SplitForm }
 
-pub type Choice = item(Entry?) | councillor(Seat) | names | heading | reply(Enquiry)
+pub type Choice = item(Entry?) | split(Entry) | councillor(Seat) | names | heading | reply(Enquiry)
 
 var chosen: Choice? = none
 
@@ -20,6 +21,7 @@ pub fn open(choice: Choice) {
 pub view OpenForm() {
   match @chosen {
     some(:item(entry)) => <ItemForm key={entry?.id} entry={entry} on.close={@chosen = none}/>
+    some(:split(entry)) => <SplitForm key={entry.id} entry={entry} on.close={@chosen = none}/>
     some(:councillor(seat)) => <CouncillorForm key={seat.id} seat={seat} on.close={@chosen = none}/>
     some(:names) => <NamesForm on.close={@chosen = none}/>
     some(:heading) => <HeadingForm on.close={@chosen = none}/>

@@ -37,6 +37,7 @@ test "every form asks before Escape or a reload loses a change, and only if it h
   (opener, field) = each(
     ("Add an item", "Summary or full wording (optional)"),
     ("Edit minute 104", "Title"),
+    ("Split in two, minute 104", "Wording of the second part"),
     ("Add councillors", "Names"),
     ("Edit Ife Eze", "Declared an interest, and withdrew"),
     ("Edit the heading", "Council"),

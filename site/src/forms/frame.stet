@@ -42,7 +42,7 @@ pub view Frame(
     <form autocomplete="off" on.submit={on.save()}>
       <h2>{title}</h2>
       children()
-      if problem is some(text) { <p class="problem" role="alert">{text}</p> }
+      if problem is some(text) { <p class="problem" id="problem" role="alert">{text}</p> }
       <footer>
         <div class="other">buttons()</div>
         <button type="button" on.click={on.close()}>"Cancel"</button>

@@ -123,12 +123,14 @@ pub fn Meeting.split_item(edit self, id: ItemId, cut: Cut) -> ignorable ItemId {
     summary: cut.first_summary,
   }
 
-  second = @add_item(Item {
+  second = ItemId(@next_id)
+  @next_id += 1
+  @items[second] = Item {
     title: cut.title,
     span: Span { from: cut.at, to: whole.span.to },
     words: cut.words,
     summary: cut.second_summary,
-  })
+  }
 
   // Nothing says which part an interest was about, so it bars both.
   for _, edit councillor in @councillors {

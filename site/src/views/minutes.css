@@ -33,6 +33,7 @@ p, h2, h3 { margin: 0 }
 .amend { position: absolute; top: 0.6rem; right: 0.5rem; color: var(--faded) }
 .amend :global(svg) { width: 0.85rem; height: 0.85rem }
 .minute-number { margin-right: 0.3rem; color: var(--red-ink); font-weight: 400 }
+.measure { display: flex; flex-wrap: wrap; column-gap: 0.9rem; align-items: center }
 .particulars { color: var(--faded); font-size: 0.9rem }
 .summary { margin-top: 0.25rem; line-height: 1.4; white-space: pre-line }
 

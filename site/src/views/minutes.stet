@@ -71,7 +71,16 @@ view Minute(entry: Entry, notes: [Text]) {
       >
         <Icon name={icons.pencil}/>
       </button>
-      <p class="particulars">"{entry.item.span.text()} · {wording.words(entry.item.words)}"</p>
+      <div class="measure">
+        <p class="particulars">"{entry.item.span.text()} · {wording.words(entry.item.words)}"</p>
+        <button
+          class="link errand"
+          aria-label="Split in two, minute {entry.number}"
+          on.click={forms.open(:split(entry))}
+        >
+          <Icon name={icons.scissors}/>"Split in two"
+        </button>
+      </div>
       if not entry.item.summary.is_empty() { <p class="summary">{entry.item.summary}</p> }
       <Notes notes={notes}/>
       if desk.book.post.comments.get(entry.id) is some(comment) {

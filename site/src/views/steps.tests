@@ -65,6 +65,14 @@ pub fn retype(tab: BrowserTab, what: Str, field: Str, text: Str) {
   tab.click("Save")
 }
 
+// Opens an item's form for a split and fills it in, without saving it.
+pub fn begin_split(tab: BrowserTab, number: Int, at: Str, title: Str, words: Str) {
+  tab.click("Split in two, minute {number}")
+  tab.type("Second part began", at)
+  tab.type("Its title", title)
+  tab.type("Words in it", words)
+}
+
 pub fn open_book(book: Book) -> BrowserTab {
   tab = open_tab("/")
   tab.store(:unsent, "minute-book", json.encode(book))

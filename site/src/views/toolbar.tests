@@ -154,13 +154,12 @@ test "the printed book has the checkers, the mark for nobody, and the breaks in 
   tab = open_tab("/")
   pin(tab, 105, "Ife Eze")
   pin(tab, 103, "Dev Batra")
-  for screen_only in ["Print", "Add an item", "Not pinned."] { expect tab.is_visible(screen_only) }
+  screen_only = ["Print", "Add an item", "Split in two", "Not pinned."]
+  for text in screen_only { expect tab.is_visible(text) }
 
   tab.resize(each(718, 484), 1000)  // These are the widths of A4 and A5, inside their margins.
   tab.set_printing(true)
-  for screen_only in ["Print", "Add an item", "Not pinned."] {
-    expect not tab.is_visible(screen_only)
-  }
+  for text in screen_only { expect not tab.is_visible(text) }
 
   expect tab.texts(css(".checker")) == [
     "Tom Dunphy", "Margaret Ashby", "Margaret Ashby", "Dev Batra", "Ife Eze", "Wilf Garrick",
