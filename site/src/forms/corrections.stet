@@ -1,7 +1,9 @@
 // What each form's Save and Remove do to the record. A form holds a copy from when it was opened,
 // so it's refused if another tab has changed that since. Otherwise it could erase an absence or an
 // interest, or put back an old time.
-import ../rules/meeting { Councillor, CouncillorId, Entry, Heading, ItemId, Meeting, Seat }
+import ../rules/meeting {
+  Councillor, CouncillorId, Entry, Heading, ItemId, Meeting, Seat, is_split,
+}
 import ./drafts { CouncillorDraft, ItemDraft, Problem, SplitDraft }
 
 pub fn add_item(edit meeting: Meeting, draft: ItemDraft) {
@@ -43,6 +45,16 @@ pub fn remove_item(edit meeting: Meeting, opened: Entry) {
 }
 
 pub fn split_item(edit meeting: Meeting, opened: Entry, draft: SplitDraft) {
+  spec is_fresh = (old meeting).items.get(opened.id) == opened.item
+  spec is_in_doubt = (old meeting).is_in_the_evening() and draft.at.is_ambiguous()
+  claim succeeds == (is_fresh and not is_in_doubt and draft.is_sound_for(opened.item))
+  claim if fails { identical(meeting, old meeting) }
+  claim if succeeds {
+    any second: ItemId { is_split(old meeting, meeting, opened.id, second) }
+  }
+
+  claim before Meeting.split_item(_, _, cut) { cut == draft.to_cut(opened.item) }
+
   check_item(meeting, opened)
   if meeting.is_in_the_evening() { drafts.check_for_the_evening([draft.at]) }
   meeting.split_item(opened.id, draft.to_cut(opened.item))

@@ -16,7 +16,7 @@ pub fn draft_of_time(shown: Minute?) -> TimeDraft {
 }
 
 // Whether it's newly typed, and one such as 10:15, which could be meant for either half of the day.
-fn TimeDraft.is_ambiguous(self) -> Bool {
+pub fn TimeDraft.is_ambiguous(self) -> Bool {
   minute = clock.parse(@text) else return false
   minute != @shown
     and clock.at(10, 0) <= minute <= clock.at(12, 59)
@@ -104,6 +104,13 @@ pub data SplitDraft {
 }
 
 pub fn SplitDraft.to_cut(self, whole: Item) -> Cut {
+  claim succeeds == @is_sound_for(whole)
+  claim if succeeds {
+    clock.parse(@at.text) == result.at
+      and parse_words(@words) == result.words
+      and result.fits(whole)
+  }
+
   if why_too_short(whole) is some(text) { fail Problem { text } }
   (from, at, to) = (whole.span.from, read_time(@at, "the second part began"), whole.span.to)
   if at <= from or at >= to {
@@ -115,6 +122,14 @@ pub fn SplitDraft.to_cut(self, whole: Item) -> Cut {
   if title.is_empty() { fail Problem { text: "Give the second part a title." } }
   (first_summary, second_summary) = (unicode.trim(@first_summary), unicode.trim(@second_summary))
   Cut { at, title, words, first_summary, second_summary }
+}
+
+pub spec fn SplitDraft.is_sound_for(self, whole: Item) -> Bool {
+  clock.parse(@at.text) is some(at)
+    and whole.span.from < at < whole.span.to
+    and parse_words(@words) is some(words)
+    and 0 < words < whole.words
+    and not tidy(@title).is_empty()
 }
 
 fn read_part_of(all: Words, typed: Str) -> Words {

@@ -158,6 +158,10 @@ pub fn Book.revise(edit self, take meeting: Meeting) {
   claim if @awaits_sharing { old @awaits_sharing }
   claim if @could_be_evener { old @could_be_evener }
   claim keeps_pins(@meeting, old @checkers, @checkers)
+  claim every id, _ in @post.sent {
+    (old @post).sent.has(id) and @checkers.get(id) == (old @checkers).get(id)
+  }
+
   claim every id, was in (old @post).sent {
     @post.stage(id)
       == if not may_check(@meeting, was.to, id) {

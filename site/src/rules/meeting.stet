@@ -114,6 +114,15 @@ pub fn Meeting.amend_item(edit self, id: ItemId, take item: Item) {
 // Returns the second part's id. The first keeps the old one, and so any pin, letter or comment.
 pub fn Meeting.split_item(edit self, id: ItemId, cut: Cut) -> ignorable ItemId {
   proved require @items.has(id) and cut.fits(@items[id])
+  claim is_split(old self, self, id, result)
+  claim @items[result] == Item {
+    title: cut.title,
+    span: @items[result].span,
+    words: cut.words,
+    summary: cut.second_summary,
+  }
+
+  claim @items[result].span.from == cut.at and @items[id].summary == cut.first_summary
 
   whole = copy @items[id]
   @items[id] = Item {
@@ -142,8 +151,42 @@ pub fn Meeting.split_item(edit self, id: ItemId, cut: Cut) -> ignorable ItemId {
 }
 
 fn with_both_parts(interests: [ItemId], first: ItemId, second: ItemId) -> List<ItemId> {
+  claim has_both_parts(interests, result, first, second)
+
   at = interests.find(first) else return interests
   interests[..at + 1] + [second] + interests[at + 1..]
+}
+
+// The item `first` is now two, which share its time, its words and its interests. Nothing else
+// differs.
+pub spec fn is_split(before: Meeting, after: Meeting, first: ItemId, second: ItemId) -> Bool {
+  whole = before.items.get(first) else return false
+  one = after.items.get(first) else return false
+  two = after.items.get(second) else return false
+  not before.items.has(second)
+    and one.title == whole.title
+    and one.span.from == whole.span.from
+    and one.span.to == two.span.from
+    and two.span.to == whole.span.to
+    and one.words + two.words == whole.words
+    and after.heading == before.heading
+    and (every other: ItemId {
+      other == first or other == second or after.items.get(other) == before.items.get(other)
+    })
+    and (every who, _ in after.councillors { before.councillors.has(who) })
+    and every who, was in before.councillors {
+      after.councillors.get(who) is some(now)
+        and now
+          == Councillor { ..was, withdrew_from: now.withdrew_from, stayed_for: now.stayed_for }
+        and has_both_parts(was.withdrew_from, now.withdrew_from, first, second)
+        and has_both_parts(was.stayed_for, now.stayed_for, first, second)
+    }
+}
+
+spec fn has_both_parts(before: [ItemId], after: [ItemId], first: ItemId, second: ItemId) -> Bool {
+  every id: ItemId {
+    after.has(id) == (before.has(id) or (id == second and before.has(first)))
+  }
 }
 
 pub fn Meeting.amend_councillor(edit self, id: CouncillorId, take councillor: Councillor) {
