@@ -117,8 +117,10 @@ proof fn best_deal_is_best(
     holder(other, id) is some(who) and may_take(meeting, held, who, id) and everyone.has(who)
   }
 
-  // The other sharing is a deal of the same tasks, so the best deal is at least as even.
+  // The other sharing is a deal of the same tasks.
   prove is_deal(tasks, everyone.size, rival)
+
+  // So the best deal is at least as even.
   prove balance.is_as_even(tasks, everyone.size, readers, rival)
   sums_agree(meeting, held, ids, tasks, rival, other)
   sums_agree(meeting, held, ids, tasks, readers, checkers)

@@ -191,6 +191,8 @@ proof fn no_deal_costs_less(
     no_deal_costs_less(tasks, loads, tables, shares, deal, reader)
     taken = held_below(deal, reader, tasks.size)
     share = held & ~taken
+
+    // This reader's share is what the earlier readers left.
     prove every at in 0..16 { has(share, at) == (has(held, at) and not has(taken, at)) }
     prove taken | share == held and taken & share == 0
     prove held.count_ones() == taken.count_ones() + share.count_ones()
