@@ -6,7 +6,7 @@ import ../rules/meeting { Councillor, Item, Meeting }
 import ../rules/sample { sample_meeting }
 import ../views/steps {
   agree, begin_split, checker, comment, elsewhere, is_pinned, letters_due, mark_all, open_book, pin,
-  query, retype, saved_book, saved_text, stage,
+  query, retype, saved_book, saved_text, split, stage,
 }
 
 with test_tabs
@@ -14,12 +14,6 @@ with test_tabs
 const first_wording = "Resolved: to set a precept of £184,200,"
 const second_wording = "a rise of 3.1% for a Band D household."
 const even_totals: List<Text> = ["590", "610", "630", "660", "690", "710"]
-
-fn split(tab: BrowserTab, number: Int, at: Str, title: Str, words: Str) {
-  begin_split(tab, number, at, title, words)
-  tab.click("Save")
-  expect not tab.is_visible("Save")
-}
 
 fn split_the_budget(tab: BrowserTab) {
   begin_split(tab, 105, "20:11", "The precept", "300")

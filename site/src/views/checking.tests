@@ -2,21 +2,11 @@
 // forms/reply_form.tests.
 import test_tabs { BrowserTab, css, open_tab, wait }
 import ./steps {
-  agree, awaited, checker, choose, comment, is_pinned, letters_due, mark_all, mark_letter, pin,
+  agree, awaited, checker, choose, comment, is_pinned, letter, letters_due, mark_all, mark_letter, pin,
   query, retype, stage, toasts,
 }
 
 with test_tabs
-
-// The paragraphs of a letter that follow its heading and greeting.
-fn letter(tab: BrowserTab, name: Str) -> List<Text> {
-  tab.click("Letter to {name}")
-  tab.click("Copy for an email")
-  tab.click("Close")
-  paragraphs = (tab.copied() else panic("nothing was copied")).split_text("\n\n").list()
-  expect paragraphs[0].contains("Much Haddling Town Council") and paragraphs[1] == "Dear {name},"
-  paragraphs[2..].filter(it => not it.starts_with("Please read")).map(it => Text(it))
-}
 
 fn checkers(tab: BrowserTab) -> List<Text> { tab.texts(css(".checker")) }
 

@@ -1,5 +1,8 @@
-import test_tabs { css, open_tab }
-import ./steps { choose, elsewhere, mark_all, pin, retype, saved_text, stage }
+import test_tabs { css, open_tab, wait }
+import ./steps {
+  checker, choose, elsewhere, letter, letters_due, mark_all, mark_letter, pin, retype, reword,
+  saved_text, split, stage, toasts,
+}
 
 with test_tabs
 
@@ -50,6 +53,53 @@ test "Mark all as sent sends every item that has a checker, as one step of Undo"
   tab.click("Close")
   tab.click("Undo")
   expect tab.count(css(".stage", text: "Not sent")) == 10 and tab.is_disabled("Undo")
+}
+
+test "changed wording isn't sent by the note, but by its checker's letter" {
+  tab = open_tab("/")
+  mark_all(tab)
+  reword(tab, 105, "The precept rises by 3.2%.")
+  tab.click("Covering note")
+  expect tab.is_disabled("Mark all as sent")
+  tab.click("Close")
+  expect stage(tab, 105) == "Changed" and not tab.is_visible("Record reply to minute 105")
+  expect letters_due(tab) == "Joan Corrigan"
+  expect letter(tab, "Joan Corrigan") == [
+    "105 Budget and precept (19:52–20:25)\n[Changed since it was sent to you]\nThe precept rises by 3.2%.",
+  ]
+  mark_letter(tab, "Joan Corrigan")
+  expect stage(tab, 105) == "Sent" and tab.is_visible("Record reply to minute 105")
+}
+
+test "after a split it sends just the second part, and says whose letter still has to go" {
+  tab = open_tab("/")
+  mark_all(tab)
+  expect toasts(tab) == ["Every item with a checker has gone out."]
+  split(tab, 105, "20:11", "The precept", "100")
+  wait(1m)
+  mark_all(tab)
+  expect checker(tab, 106) == "Wilf Garrick" and stage(tab, 106) == "Sent"
+  expect stage(tab, 105) == "Changed" and letters_due(tab) == "Joan Corrigan"
+  expect toasts(tab) == ["Marked as sent. Joan Corrigan’s letter still has to go."]
+}
+
+test "a letter that only takes an item back still has to go too" {
+  tab = open_tab("/")
+  mark_all(tab)
+  reword(tab, 105, "The precept rises by 3.2%.")
+  pin(tab, 104, "Ife Eze")
+  wait(1m)
+  mark_all(tab)
+  expect toasts(tab)
+    == ["Marked as sent. Dev Batra’s and Joan Corrigan’s letters still have to go."]
+}
+
+test "it's unavailable once another tab has sent everything" {
+  tab = open_tab("/")
+  tab.click("Covering note")
+  expect tab.is_enabled("Mark all as sent")
+  elsewhere(tab, true, other => mark_all(other))
+  expect tab.is_disabled("Mark all as sent")
 }
 
 test "it's refused if another tab has changed who has what, or wording that it would send" {

@@ -21,6 +21,16 @@ pub fn mark_letter(tab: BrowserTab, name: Str) {
   tab.click("Mark as sent")
 }
 
+// The paragraphs of a letter that follow its heading and greeting.
+pub fn letter(tab: BrowserTab, name: Str) -> List<Text> {
+  tab.click("Letter to {name}")
+  tab.click("Copy for an email")
+  tab.click("Close")
+  paragraphs = (tab.copied() else panic("nothing was copied")).split_text("\n\n").list()
+  expect paragraphs[0].contains("Much Haddling Town Council") and paragraphs[1] == "Dear {name},"
+  paragraphs[2..].filter(it => not it.starts_with("Please read")).map(it => Text(it))
+}
+
 pub fn agree(tab: BrowserTab, number: Int) {
   tab.click("Record reply to minute {number}")
   tab.click("Agreed")
@@ -65,12 +75,22 @@ pub fn retype(tab: BrowserTab, what: Str, field: Str, text: Str) {
   tab.click("Save")
 }
 
+pub fn reword(tab: BrowserTab, number: Int, wording: Str) {
+  retype(tab, "minute {number}", "Summary or full wording (optional)", wording)
+}
+
 // Opens an item's form for a split and fills it in, without saving it.
 pub fn begin_split(tab: BrowserTab, number: Int, at: Str, title: Str, words: Str) {
   tab.click("Split in two, minute {number}")
   tab.type("Second part began", at)
   tab.type("Its title", title)
   tab.type("Words in it", words)
+}
+
+pub fn split(tab: BrowserTab, number: Int, at: Str, title: Str, words: Str) {
+  begin_split(tab, number, at, title, words)
+  tab.click("Save")
+  expect not tab.is_visible("Save")
 }
 
 pub fn open_book(book: Book) -> BrowserTab {
