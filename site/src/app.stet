@@ -10,7 +10,7 @@ import ./rules/book { Book }
 import ./rules/covering_note
 import ./rules/eligibility { may_check }
 import ./rules/enquiry
-import ./rules/letter
+import ./rules/letter { Letter }
 import ./rules/meeting { CouncillorId, ItemId, Meeting }
 import ./rules/sample
 import ./views/letters { OpenLetter }
@@ -54,6 +54,16 @@ claim before desk.save_change(before, after) {
     sending.stage != :agreed
       or before.post.sent.get(id) == sending
       or Book.record_reply(_, id, :agreed) returned _
+  }
+}
+
+// Only its checker's own letter can mark a Changed item as sent, since nothing else shows them the
+// change.
+claim before desk.save_change(before, after) {
+  every id, was in before.post.sent {
+    was.stage != :changed or after.post.stage(id) is :changed | :not_sent or any seen: Letter {
+      seen.to == was.to and letter.mark_sent(_, seen, _) returned true
+    }
   }
 }
 

@@ -202,6 +202,9 @@ pub fn Book.mark_sent(edit self, only: CouncillorId?, today: time.Date) {
     }
   }
 
+  // The harm would be to count a change as sent to someone who wasn't shown it.
+  claim every id, was in (old @post).sent { only == was.to or @post.sent.get(id) == was }
+
   @post.send(@meeting, @checkers, only, today)
 
   // A sharing that was only the best found doesn't become the best because fewer items can move.

@@ -2,8 +2,8 @@
 // forms/reply_form.tests.
 import test_tabs { BrowserTab, css, open_tab, wait }
 import ./steps {
-  agree, awaited, checker, choose, comment, is_pinned, letter, letters_due, mark_all, mark_letter, pin,
-  query, retype, stage, toasts,
+  agree, awaited, checker, choose, comment, is_pinned, letter, letters_due, mark_all, mark_letter,
+  pin, query, retype, stage, toasts,
 }
 
 with test_tabs
