@@ -189,13 +189,14 @@ pub fn Book.revise(edit self, take meeting: Meeting) {
   proof sharing.leaves_the_same_choices(@meeting, (old self).held(), held(@checkers, @post))
 }
 
-// Marks one councillor's letter as sent, or with none for `only`, every item that has a checker.
+// Marks one councillor's letter as sent, or with none for `only`, the covering note. That doesn't
+// say what has changed, so it sends only what's Not sent.
 pub fn Book.mark_sent(edit self, only: CouncillorId?, today: time.Date) {
   claim identical(@meeting, old @meeting) and identical(@checkers, old @checkers)
   claim every id, item in @meeting.items {
     if @checkers[id].who() is some(to)
         and (only is none or only == to)
-        and (old @post).stage(id) is :not_sent | :changed {
+        and ((old @post).stage(id) == :not_sent or ((old @post).stage(id) == :changed and only == to)) {
       @post.sent.get(id) == Sending { to, date: today, item, stage: :sent }
     } else {
       @post.sent.get(id) == (old @post).sent.get(id)

@@ -22,11 +22,12 @@ data Model { rows: Map<ItemId, Row>, released: Set<(CouncillorId, ItemId)> = Set
 
 fn Model.send(edit self, only: CouncillorId?, today: time.Date) {
   for _, edit row in @rows {
-    if row.checker is not none
-        and (only is none or only == row.checker)
-        and row.stage is :not_sent | :changed {
-      (row.stage, row.date) = (:sent, today)
+    is_marked = match only {
+      none => row.checker is not none and row.stage == :not_sent
+      some(who) => row.checker == who and row.stage is :not_sent | :changed
     }
+
+    if is_marked { (row.stage, row.date) = (:sent, today) }
   }
 }
 

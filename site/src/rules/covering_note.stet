@@ -11,7 +11,7 @@ pub data Circular { text: Text, due: List<Entry> }
 
 pub fn circular(book: Book) -> Circular {
   due = book.meeting.entries().filter(entry => {
-    book.checkers[entry.id] != :nobody and book.post.stage(entry.id).is_due()
+    book.checkers[entry.id] != :nobody and book.post.stage(entry.id) == :not_sent
   })
 
   Circular { text: covering_note(book), due }

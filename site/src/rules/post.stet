@@ -62,7 +62,7 @@ pub fn Post.send(
     }
 
     to = checkers[id].who() else continue
-    if (only is none or only == to) and @stage(id).is_due() {
+    if (only == to and @stage(id).is_due()) or (only is none and not @sent.has(id)) {
       @sent[id] = Sending { to, date: today, item, stage: :sent }
     }
   }
@@ -82,7 +82,7 @@ spec fn once_sent(
   if meeting.items.get(id) is some(item)
       and checkers.get(id)?.who() is some(to)
       and (only is none or only == to)
-      and before.stage(id).is_due() {
+      and (before.stage(id) == :not_sent or (before.stage(id) == :changed and only == to)) {
     return Sending { to, date: today, item, stage: :sent }
   }
 

@@ -2,7 +2,7 @@
 import time
 import ./clock { show }
 import ./eligibility { Obstacle }
-import ./meeting { Councillor, Entry, Heading }
+import ./meeting { Councillor, Entry, Heading, Seat }
 
 const weekdays = ["Monday", "Tuesday", "Wednesday", "Thursday", "Friday", "Saturday", "Sunday"]
 
@@ -57,6 +57,15 @@ pub fn moved(count: Int) -> Text {
     "Nothing needed to move."
   } else {
     "{count.with_noun("item", "items")} changed hands."
+  }
+}
+
+pub fn note_marked(letters_due: [Seat]) -> Text {
+  owners = listed(letters_due.map(seat => "{seat.councillor.name}’s"))
+  match letters_due.size {
+    0 => "Every item with a checker has gone out."
+    1 => "Marked as sent. {owners} letter still has to go."
+    else => "Marked as sent. {owners} letters still have to go."
   }
 }
 

@@ -1,6 +1,8 @@
 import widgets/toasts
 import ../desk
 import ../rules/covering_note { circular }
+import ../rules/progress { progress_of }
+import ../rules/wording
 import ./message { Message }
 
 pub view Note(on.close) {
@@ -26,7 +28,8 @@ pub view Note(on.close) {
   fn mark() {
     @problem = desk.mark_all_sent(@seen)
     if @problem is not none { return look_again() }
-    toasts.show("Every item with a checker has gone out.", kind: :success)
+    due = progress_of(desk.book).letters_due
+    toasts.show(wording.note_marked(due), kind: if due.is_empty() { :success } else { :warning })
     on.close()
   }
 
@@ -37,8 +40,6 @@ pub view Note(on.close) {
     on.copy_out={copy_out()}
     on.close={on.close()}
   >
-    <button disabled={@latest.due.is_empty() and @seen.due.is_empty()} on.click={mark()}>
-      "Mark all as sent"
-    </button>
+    <button disabled={@latest.due.is_empty()} on.click={mark()}>"Mark all as sent"</button>
   </Message>
 }
