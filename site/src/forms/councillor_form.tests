@@ -2,7 +2,7 @@ import test_tabs { css, open_tab, role }
 import ../rules/book { Book }
 import ../rules/clock { Span, at }
 import ../rules/meeting { Councillor, Item, Meeting }
-import ../views/steps { checker, is_pinned, open_book, pin, retype }
+import ../views/steps { agree, checker, is_pinned, mark_all, open_book, pin, retype, stage }
 
 with test_tabs
 
@@ -81,6 +81,33 @@ test "a comma in a typed interest separates two entries" {
   tab = open_tab("/")
   retype(tab, "Joan Corrigan", "Declared an interest, but stayed", "103, 105")
   expect tab.texts(css(".ink-2 .attendance")) == ["Left 20:52 · Interest in 103 and 105"]
+}
+
+test "Enter after a comma adds no other interest" {
+  tab = open_tab("/")
+  mark_all(tab)
+  agree(tab, 101)
+  tab.click("Edit Tom Dunphy")
+  tab.type("Declared an interest, and withdrew", each("105,", "105"))
+  for _ in 0..2 { tab.press("enter") }
+  if tab.is_visible("Save") { tab.click("Save") }
+  expect tab.texts(css(".ink-3 .attendance")) == ["Interest in 104, 105 and 109"]
+  expect tab.texts(css("#minute-105 .notes"))[0]
+    .contains("Tom Dunphy declared an interest and withdrew")
+  expect checker(tab, 101) == "Tom Dunphy" and stage(tab, 101) == "Agreed"
+}
+
+test "Enter in an empty field for interests adds nothing, even if there's only one item" {
+  var record = Meeting()
+  record.add_item(Item { title: "Grants", span: Span { from: at(19, 0), to: at(19, 5) }, words: 9 })
+  record.add_councillor(Councillor { name: "Tom Dunphy" })
+  tab = if each(true, false) { open_tab("/") } else { open_book(Book(record)) }
+  before = tab.texts(css(".attendance"))
+  tab.click("Edit Tom Dunphy")
+  tab.click(each("Declared an interest, and withdrew", "Declared an interest, but stayed"))
+  tab.press("enter")
+  if tab.is_visible("Save") { tab.click("Save") }
+  expect tab.texts(css(".attendance")) == before and not tab.is_visible("Save")
 }
 
 test "an interest that names no item, or several, is refused" {
