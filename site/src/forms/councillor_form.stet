@@ -1,4 +1,5 @@
 import icons { Icon }
+import unicode
 import widgets/combobox
 import ../desk
 import ../rules/meeting { Entry, Seat }
@@ -96,7 +97,6 @@ view TimesOut(edit spans: List<SpanDraft>) {
 // refuse. Otherwise an interest could be dropped without the clerk noticing.
 view Interests(id: HtmlName, label: Str, entries: [Entry], edit items: List<Text>) {
   var search = ""
-  live offered = drafts.items_meant(@search, entries).map(drafts.label_of)
 
   <div class="labelled">
     <label for={id}>{label}</label>
@@ -104,10 +104,24 @@ view Interests(id: HtmlName, label: Str, entries: [Entry], edit items: List<Text
       id={id}
       allows_custom={true}
       chosen={as_options(@items)}
-      options={as_options(@offered)}
+      options={rows_for(unicode.trim(@search), entries)}
       placeholder="A minute’s number or title"
       on.search={@search = value}
-      on.change={@items = value.map(option => copy option.value)}
+      on.change={@items = chips_of(value)}
     />
   </div>
+}
+
+const no_minute = combobox.Option { value: "", label: "None of these" }
+
+// Enter picks the list's first row, so that's a minute only if the text names it alone. Otherwise
+// it's just what was typed, under a value that no chip has, since a chip hides its own row.
+fn rows_for(typed: Str, entries: [Entry]) -> List<combobox.Option> {
+  meant = as_options(drafts.items_meant(typed, entries).map(drafts.label_of))
+  if typed.is_empty() { return [no_minute] + meant }
+  if meant.size > 1 { [combobox.Option { value: "", label: typed }] + meant } else { meant }
+}
+
+fn chips_of(chosen: [combobox.Option]) -> List<Text> {
+  Set.of(chosen.filter(it => it != no_minute).map(it => copy it.label)).keys()
 }

@@ -262,7 +262,7 @@ fn labels_of(ids: [ItemId], entries: [Entry]) -> List<Text> {
 }
 
 // An item is named by its label or its number, or else by a part of its label. The form's list and
-// its Save both go by this, since Enter picks whatever is first in the list.
+// its Save both go by this, so that Enter picks the item that Save would have taken it for.
 pub fn items_meant(typed: Str, entries: [Entry]) -> List<Entry> {
   claim every entry in result { says_item(typed, entries, entry.id) }
 
