@@ -1,4 +1,7 @@
 import test_tabs { BrowserTab, css, open_tab }
+import ./steps {
+  agree, checker, elsewhere, is_pinned, letter, mark_all, pin, press_ribbon, saved_text, stage,
+}
 
 with test_tabs
 
@@ -50,4 +53,73 @@ test "comings and goings are noted under the item that they interrupted" {
   expect tab.texts(css("#minute-107 .notes")) == ["Joan Corrigan left at 20:52."]
   expect tab.is_visible("Between items, 20:25–20:35")
     and tab.is_visible("The meeting closed at 21:30.")
+}
+
+fn open_agreed() -> BrowserTab {
+  tab = open_tab("/")
+  mark_all(tab)
+  agree(tab, 104)
+  tab
+}
+
+const question = "Take minute 104 from Dev Batra?"
+
+test "a press that would take an agreed item asks first, and declining changes nothing" {
+  tab = open_agreed()
+  before = saved_text(tab)
+  press_ribbon(tab, 104, "Ife Eze")
+  expect saved_text(tab) == before and tab.is_visible(question)
+  expect tab.is_visible("It’s Agreed. Pinning it to Ife Eze makes it Not sent.")
+  if each(true, false) { tab.click("Cancel") } else { tab.press("escape") }
+  expect saved_text(tab) == before and not tab.is_visible(question)
+  expect checker(tab, 104) == "Dev Batra"
+    and stage(tab, 104) == "Agreed"
+    and not is_pinned(tab, 104)
+  tab.click("Undo")
+  expect stage(tab, 104) == "Sent"
+}
+
+test "accepting pins it, and its old checker is due to be told" {
+  tab = open_agreed()
+  press_ribbon(tab, 104, "Ife Eze")
+  tab.click("Pin it")
+  expect checker(tab, 104) == "Ife Eze" and stage(tab, 104) == "Not sent" and is_pinned(tab, 104)
+  expect letter(tab, "Dev Batra")
+    == ["You no longer need to check 104 Eleven houses at Tanner’s Field."]
+  tab.click("Undo")
+  expect checker(tab, 104) == "Dev Batra" and stage(tab, 104) == "Agreed"
+}
+
+test "no pin is made if another tab changes the book while the question is open" {
+  tab = open_agreed()
+  press_ribbon(tab, 104, "Ife Eze")
+  elsewhere(tab, each(true, false), other => agree(other, 101))
+  before = saved_text(tab)
+  tab.click("Pin it")
+  expect saved_text(tab) == before and checker(tab, 104) == "Dev Batra"
+  expect tab.is_visible("Another tab has changed the book. Look at it, and try again.")
+}
+
+test "a press doesn't take an item that this tab hadn't heard was sent" {
+  tab = open_tab("/")
+  elsewhere(tab, false, other => mark_all(other))
+  before = saved_text(tab)
+  press_ribbon(tab, 104, "Ife Eze")
+  expect saved_text(tab) == before and stage(tab, 104) == "Sent" and not tab.is_visible(question)
+}
+
+test "a refused pin, a pin to its own checker, unpinning and the margin's menu don't ask" {
+  tab = open_agreed()
+  press_ribbon(tab, 104, "Tom Dunphy")
+  expect tab.texts(css(".refusal p")) == ["Not pinned. Tom Dunphy declared an interest in it."]
+  for is_pinning in [true, false] {
+    expect not tab.is_visible(question)
+    press_ribbon(tab, 104, "Dev Batra")
+    expect is_pinned(tab, 104) == is_pinning and stage(tab, 104) == "Agreed"
+  }
+
+  pin(tab, 104, "Ife Eze")
+  expect checker(tab, 104) == "Ife Eze" and not tab.is_visible(question)
+  press_ribbon(tab, 104, "Joan Corrigan")
+  expect checker(tab, 104) == "Joan Corrigan"
 }

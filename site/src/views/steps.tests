@@ -2,6 +2,7 @@
 import json
 import test_tabs { BrowserTab, css, open_tab }
 import ../rules/book { Book }
+import ../rules/sample { sample_meeting }
 
 pub fn checker(tab: BrowserTab, number: Int) -> Text {
   tab.texts(css("#minute-{number} .checker")).join("")
@@ -61,6 +62,14 @@ pub fn is_pinned(tab: BrowserTab, number: Int) -> Bool {
 pub fn pin(tab: BrowserTab, number: Int, name: Str) {
   tab.click(css("#minute-{number} .chooser"))
   tab.click(css(".choice b", text: name))
+}
+
+// Presses the ribbon of one of the sample's councillors, beside an item.
+pub fn press_ribbon(tab: BrowserTab, number: Int, name: Str) { tab.click(ribbon(number, name)) }
+
+pub fn ribbon(number: Int, name: Str) -> Text {
+  seat = sample_meeting().seats().first_where(it => it.councillor.name == name) else panic("who's that?")
+  css("#minute-{number} .lane:nth-child({seat.place + 1}) .target")
 }
 
 pub fn choose(tab: BrowserTab, command: Str) {
