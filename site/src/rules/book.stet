@@ -196,7 +196,8 @@ pub fn Book.mark_sent(edit self, only: CouncillorId?, today: time.Date) {
   claim every id, item in @meeting.items {
     if @checkers[id].who() is some(to)
         and (only is none or only == to)
-        and ((old @post).stage(id) == :not_sent or ((old @post).stage(id) == :changed and only == to)) {
+        and ((old @post).stage(id) == :not_sent
+          or ((old @post).stage(id) == :changed and only == to)) {
       @post.sent.get(id) == Sending { to, date: today, item, stage: :sent }
     } else {
       @post.sent.get(id) == (old @post).sent.get(id)

@@ -21,6 +21,9 @@ pub fn circular(book: Book) -> Circular {
 pub fn mark_all_sent(edit book: Book, seen: Circular, today: time.Date) -> Bool {
   claim result == (circular(old book) == seen)
   claim if not result { identical(book, old book) }
+  claim identical(book.meeting, (old book).meeting)
+    and identical(book.checkers, (old book).checkers)
+  claim every id, was in (old book).post.sent { book.post.sent.get(id) == was }
   claim every id, sending in book.post.sent {
     (old book).post.sent.get(id) == sending
       or seen.due.any(it => it.id == id and it.item == sending.item)

@@ -68,7 +68,8 @@ pub fn pin(tab: BrowserTab, number: Int, name: Str) {
 pub fn press_ribbon(tab: BrowserTab, number: Int, name: Str) { tab.click(ribbon(number, name)) }
 
 pub fn ribbon(number: Int, name: Str) -> Text {
-  seat = sample_meeting().seats().first_where(it => it.councillor.name == name) else panic("who's that?")
+  seat =
+    sample_meeting().seats().first_where(it => it.councillor.name == name) else panic("who's that?")
   css("#minute-{number} .lane:nth-child({seat.place + 1}) .target")
 }
 
