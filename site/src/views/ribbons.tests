@@ -1,6 +1,10 @@
 import test_tabs { BrowserTab, css, open_tab }
+import ../rules/eligibility { may_check }
+import ../rules/helpers { correct_item, numbered, sent_sample }
+import ../rules/post { Stage }
 import ./steps {
-  agree, checker, elsewhere, is_pinned, letter, mark_all, pin, press_ribbon, saved_text, stage,
+  agree, checker, elsewhere, is_pinned, letter, mark_all, open_book, pin, press_ribbon, saved_book,
+  saved_text, stage,
 }
 
 with test_tabs
@@ -122,4 +126,35 @@ test "a refused pin, a pin to its own checker, unpinning and the margin's menu d
   expect checker(tab, 104) == "Ife Eze" and not tab.is_visible(question)
   press_ribbon(tab, 104, "Joan Corrigan")
   expect checker(tab, 104) == "Joan Corrigan"
+}
+
+test "no single press on a ribbon takes an item that has gone out, at any stage" {
+  set_time_limit(5m)
+  var book = sent_sample()
+  book.record_reply(numbered(103), :agreed)
+  book.record_reply(numbered(105), :queried("Too much."))
+  correct_item(edit book, numbered(106), it => it.words += 1)
+  _ = book.pin(numbered(110), helpers.ashby)
+  numbers = [101, 103, 105, 106, 110]
+  expect Set.of(numbers.map(it => book.post.stage(numbered(it)))) == Set.of(Stage.all)
+  number = each(numbers)
+  id = numbered(number)
+  holder = book.checkers[id].who() else panic("it has a checker")
+  if each(true, false) { _ = book.pin(id, holder) } else { book.unpin(id) }
+  tab = open_book(book)
+  for seat in book.meeting.seats() {
+    press_ribbon(tab, number, seat.councillor.name)
+    expect saved_book(tab).post.sent == book.post.sent
+    would_take =
+      book.post.sent.has(id) and seat.id != holder and may_check(book.meeting, seat.id, id)
+    expect tab.is_visible("Pin it") == would_take
+    if would_take {
+      expect tab.is_visible("Take minute {number} from {book.meeting.councillors[holder].name}?")
+      expect tab.has_text(css("dialog[open]"), "It’s {book.post.stage(id).label}.")
+      tab.click("Cancel")
+      expect saved_book(tab) == book and tab.is_disabled("Undo")
+    } else if tab.is_enabled("Undo") {
+      tab.click("Undo")
+    }
+  }
 }
