@@ -84,6 +84,17 @@ claim before Book.revise(_, _) { corrections.check_heading returned _ }
 claim never uses Book.pin except [margin.Margin, ribbons.BesideItem]
 claim never uses Book.unpin except [margin.Margin, ribbons.BesideItem]
 
+// Only the margins pin an item away from the checker that it has gone out to without asking first.
+claim never uses Book.pin except [margin.Margin, desk.pin_if_unchanged]
+
+claim before desk.pin_if_unchanged(seen, id, seat) {
+  if seen.post.sent.get(id) is some(sending)
+      and sending.to != seat.id
+      and may_check(seen.meeting, seat.id, id) {
+    dialog.confirm returned true
+  }
+}
+
 // The only other ways to save are Undo, Redo and replacing the whole book, which are the toolbar's.
 claim never uses Storage.set except [desk.save]
 

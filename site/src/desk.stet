@@ -8,10 +8,10 @@ import widgets/dialog
 import widgets/toasts
 import ./rules/book { Book }
 import ./rules/covering_note { Circular }
-import ./rules/eligibility { Obstacle }
+import ./rules/eligibility { Obstacle, may_check }
 import ./rules/enquiry { Enquiry }
 import ./rules/letter { Letter }
-import ./rules/meeting { Heading, ItemId, Meeting, Seat }
+import ./rules/meeting { Entry, Heading, ItemId, Meeting, Seat }
 import ./rules/post { Post, Reply }
 import ./rules/sample { sample_meeting }
 import ./rules/tally { Loss }
@@ -96,8 +96,12 @@ fn is_press_in_time() -> Bool {
   (drawn, was_unreadable) = (copy @book, @is_unreadable)
   catch_up()
   if @book == drawn and @is_unreadable == was_unreadable { return true }
-  toasts.show("Another tab has changed the book. Look at it, and try again.", kind: :warning)
+  warn_of_other_tab()
   false
+}
+
+fn warn_of_other_tab() {
+  toasts.show("Another tab has changed the book. Look at it, and try again.", kind: :warning)
 }
 
 fn save(changed: Book, is_replacement: Bool = false) {
@@ -142,6 +146,32 @@ pub fn pin(item: ItemId, seat: Seat) {
   var obstacle: Obstacle? = none
   change(it => obstacle = it.pin(item, seat.id))
   @refusal = obstacle.map(found => Refusal { item, name: seat.councillor.name, obstacle: found })
+}
+
+// A ribbon is easily touched by mistake, so this asks before it takes an item that has gone out.
+pub action pin_by_ribbon(entry: Entry, seat: Seat) {
+  skip if running
+
+  if not is_press_in_time() { return }
+  seen = copy @book
+  if seen.post.sent.get(entry.id) is some(sending)
+      and sending.to != seat.id
+      and may_check(seen.meeting, seat.id, entry.id)
+      and not await dialog.confirm(
+        "Take minute {entry.number} from {seen.meeting.councillors[sending.to].name}?",
+        detail: "It’s {sending.stage.label}. Pinning it to {seat.councillor.name} makes it Not sent.",
+        accept: "Pin it",
+        is_destructive: true,
+      ) {
+    return
+  }
+
+  pin_if_unchanged(seen, entry.id, seat)
+}
+
+// Her answer was about the book that she saw, and another tab may have changed it since.
+fn pin_if_unchanged(seen: Book, item: ItemId, seat: Seat) {
+  if @book == seen { pin(item, seat) } else { warn_of_other_tab() }
 }
 
 pub fn unpin(item: ItemId) {

@@ -83,7 +83,7 @@ view Crossing(seat: Seat, entry: Entry) {
     tabindex="-1"
     aria-label={@tip}
     data-tip={@tip}
-    on.click={if @is_pinned { desk.unpin(entry.id) } else { desk.pin(entry.id, seat) }}
+    on.click={if @is_pinned { desk.unpin(entry.id) } else { desk.pin_by_ribbon(entry, seat) }}
   ></button>
   if @is_pinned {
     <span class="mark seal pinned"><Icon name={icons.pin}/></span>
