@@ -5,9 +5,9 @@ import time
 import ../book_file
 import ./book { Book }
 import ./eligibility { may_check }
-import ./helpers { correct, correct_councillor, correct_item, monday, random_meeting }
+import ./helpers { correct, correct_councillor, correct_item, monday, random_meeting, span }
 import ./letter { letter_to }
-import ./meeting { CouncillorId, Cut, ItemId }
+import ./meeting { CouncillorId, Cut, Entry, ItemId }
 import ./post { Stage }
 import ./progress { progress_of }
 
@@ -18,16 +18,25 @@ data Row {
   comment: (CouncillorId, Text)? = none,
 }
 
-data Model { rows: Map<ItemId, Row>, released: Set<(CouncillorId, ItemId)> = Set() }
+data Model {
+  rows: Map<ItemId, Row>,
+  released: Set<(CouncillorId, ItemId)> = Set(),
+  // The number that each item had when it was last given a date.
+  numbers: Map<ItemId, Int> = Map(),
+}
 
-fn Model.send(edit self, only: CouncillorId?, today: time.Date) {
-  for _, edit row in @rows {
+fn Model.send(edit self, entries: [Entry], only: CouncillorId?, today: time.Date) {
+  for entry in entries {
+    edit row = @rows[entry.id]
     is_marked = match only {
       none => row.checker is not none and row.stage == :not_sent
       some(who) => row.checker == who and row.stage is :not_sent | :changed
     }
 
-    if is_marked { (row.stage, row.date) = (:sent, today) }
+    if is_marked {
+      (row.stage, row.date) = (:sent, today)
+      @numbers[entry.id] = entry.number
+    }
   }
 }
 
@@ -50,6 +59,8 @@ type Step =
   | reword
   | recount
   | retime
+  | take_first
+  | renumber
   | absent
   | drop_item
   | resign
@@ -92,12 +103,12 @@ fn take_step(
     :mark => {
       seen = letter_to(book, who) else panic("every councillor has a letter")
       expect letter.mark_sent(edit book, seen, today) == not seen.is_empty()
-      model.send(who, today)
+      model.send(book.meeting.entries(), who, today)
       model.released = Set.of(model.released.keys().filter(it => it.0 != who))
     }
     :mark_all => {
       book.mark_sent(none, today)
-      model.send(none, today)
+      model.send(book.meeting.entries(), none, today)
     }
     :agree => {
       book.record_reply(id, :agreed) catch _ { expect not is_asked }
@@ -125,6 +136,8 @@ fn take_step(
     :reword => correct_item(edit book, id, it => it.summary += "!")
     :recount => correct_item(edit book, id, it => it.words += 100)
     :retime => correct_item(edit book, id, it => it.span.to += 1)
+    :take_first => correct_item(edit book, id, it => it.span = span("23:00", "23:05"))
+    :renumber => correct(edit book, it => it.heading.first_number = 1 + day % 3)
     :absent => correct_councillor(edit book, who, it => it.is_absent = not it.is_absent)
     :drop_item => correct(edit book, it => it.remove_item(id))
     :resign => correct(edit book, it => it.remove_councillor(who))
@@ -139,10 +152,21 @@ fn take_step(
   }
 
   model.rows.retain((other, _) => book.meeting.items.has(other))
-  if step is :reshare | :recount | :retime | :absent | :drop_item | :resign | :split {
+  if step is :reshare | :recount | :retime | :take_first | :absent | :drop_item | :resign | :split {
     for other, edit row in model.rows {
       if row.stage == :not_sent { row.checker = book.checkers[other].who() }
     }
+  }
+}
+
+// Whoever was sent an item under another number is told which, just under its title.
+fn expect_the_number(text: Str, entry: Entry, model: Model) {
+  title = "\n{entry.number} {entry.item.title} ({entry.item.span.text()})"
+  below = text.cut_text(title).1 else panic("the letter doesn't have that item")
+  if model.rows[entry.id].date is not none and model.numbers[entry.id] != entry.number {
+    expect below.starts_with("\n[Sent to you as {model.numbers[entry.id]}]")
+  } else {
+    expect not below.starts_with("\n[Sent to you as")
   }
 }
 
@@ -163,6 +187,7 @@ fn expect_alike(book: Book, model: Model) {
     asked = theirs.filter((_, row) => row.stage is not :queried | :agreed)
     released = model.released.keys().filter(it => it.0 == who and not theirs.has(it.1))
     expect Set.of(written.requests.map(it => it.entry.id)) == Set.of(asked.keys())
+    for request in written.requests { expect_the_number(written.text(), request.entry, model) }
     expect written.releases.size == released.size
     if released.size > 0 or asked.any((_, row) => row.stage != :sent) { due.push(who) }
   }
@@ -188,7 +213,7 @@ test "after any steps, the stages, letters and progress are the model's, and a f
 
   if begins_sent {
     book.mark_sent(none, monday)
-    model.send(none, monday)
+    model.send(book.meeting.entries(), none, monday)
   }
 
   for day, (step, item, councillor) in steps {
