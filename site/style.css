@@ -62,6 +62,9 @@ body {
 /* Something in the record that may be a slip of the pen. */
 .query { color: var(--red-ink); font-size: 0.9rem }
 
+/* The number that an item went out under, which a reply may go by. */
+.sent-as { color: var(--red-ink); font-size: 0.9rem; font-weight: 700; line-height: 1.2 }
+
 /* A small link with an icon, written into the book. */
 .errand {
   display: inline-flex;

@@ -46,6 +46,10 @@ pub view ReplyForm(seen: Enquiry, on.close) {
       <strong>"{seen.entry.number} {seen.entry.item.title}"</strong>
       <br/>
       <small class="muted">"Sent on {wording.long_date(seen.sending.date)}"</small>
+      if seen.sending.former_number(seen.entry.number) is some(number) {
+        <br/>
+        <small class="sent-as">"Sent as {number}"</small>
+      }
     </p>
     <fieldset class="side-by-side" aria-label="Reply">
       <label>

@@ -198,7 +198,8 @@ pub fn Book.mark_sent(edit self, only: CouncillorId?, today: time.Date) {
         and (only is none or only == to)
         and ((old @post).stage(id) == :not_sent
           or ((old @post).stage(id) == :changed and only == to)) {
-      @post.sent.get(id) == Sending { to, date: today, item, stage: :sent }
+      @post.sent.get(id)
+        == Sending { to, date: today, item, stage: :sent, number: @meeting.numbers().get(id) }
     } else {
       @post.sent.get(id) == (old @post).sent.get(id)
     }

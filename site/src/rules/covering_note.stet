@@ -26,7 +26,7 @@ pub fn mark_all_sent(edit book: Book, seen: Circular, today: time.Date) -> Bool 
   claim every id, was in (old book).post.sent { book.post.sent.get(id) == was }
   claim every id, sending in book.post.sent {
     (old book).post.sent.get(id) == sending
-      or seen.due.any(it => it.id == id and it.item == sending.item)
+      or seen.due.any(it => it.id == id and it.item == sending.item and it.number == sending.number)
   }
 
   if circular(book) != seen { return false }

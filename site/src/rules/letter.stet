@@ -6,7 +6,7 @@ import ./post { Stage }
 import ./wording
 
 // An item that the letter asks them to check.
-pub data Request { entry: Entry, stage: Stage }
+pub data Request { entry: Entry, stage: Stage, former_number: Int? }
 
 // An item that they no longer need to check. One that has been removed has no number.
 pub data Release { number: Int?, title: Text }
@@ -35,7 +35,11 @@ pub fn letter_to(book: Book, who: CouncillorId) -> Letter? {
   requests = entries
     .filter(entry => book.checkers[entry.id].who() == who)
     .filter(entry => book.post.stage(entry.id) is :not_sent | :sent | :changed)
-    .map(entry => Request { entry, stage: book.post.stage(entry.id) })
+    .map(entry => Request {
+      entry,
+      stage: book.post.stage(entry.id),
+      former_number: book.post.sent.get(entry.id)?.former_number(entry.number),
+    })
 
   releases = book.post.untold
     .filter((told, _) => told.0 == who and book.checkers.get(told.1)?.who() != who)
@@ -58,11 +62,15 @@ pub fn mark_sent(edit book: Book, seen: Letter, today: time.Date) -> Bool {
   claim result == (not seen.is_empty() and letter_to(old book, seen.to) == seen)
   claim if not result { identical(book, old book) }
 
-  // Nothing is recorded as sent unless it was in that letter, as it's now worded.
+  // Nothing is recorded as sent unless it was in that letter, as it's now worded and numbered.
   claim every id, sending in book.post.sent {
     (old book).post.sent.get(id) == sending
       or (sending.to == seen.to
-        and seen.requests.any(it => it.entry.id == id and it.entry.item == sending.item))
+        and seen.requests.any(
+          it => it.entry.id == id
+            and it.entry.item == sending.item
+            and it.entry.number == sending.number
+        ))
   }
 
   if seen.is_empty() or letter_to(book, seen.to) != seen { return false }
@@ -91,6 +99,7 @@ pub fn Letter.text(self) -> Text {
 fn Request.text(self) -> Text {
   item = @entry.item
   var lines: List<Text> = ["{@entry.number} {item.title} ({item.span.text()})"]
+  if @former_number is some(number) { lines.push("[Sent to you as {number}]") }
   if @stage == :changed { lines.push("[Changed since it was sent to you]") }
   if not item.summary.is_empty() { lines.push(item.summary) }
   lines.join("\n")

@@ -247,6 +247,12 @@ pub fn Meeting.entries(self) -> List<Entry> {
   })
 }
 
+pub fn Meeting.numbers(self) -> Map<ItemId, Int> {
+  claim every entry in @entries() { result.get(entry.id) == entry.number }
+
+  Map.of(@entries(), entry => (entry.id, entry.number))
+}
+
 pub spec fn are_distinct(entries: [Entry]) -> Bool {
   every later in 0..entries.size {
     every earlier in 0..later {

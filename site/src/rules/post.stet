@@ -20,9 +20,20 @@ pub fn Stage.is_due(self) -> Bool { self is :not_sent | :changed }
 
 pub fn Stage.takes_a_reply(self) -> Bool { not @is_due() }
 
-// An item that has gone out. `item` is as it stood when it was last sent.
-pub data Sending { to: CouncillorId, date: time.Date, item: Item, stage: Stage }
-  where stage != :not_sent
+// An item that has gone out. `item` and `number` are as they stood when it was last sent, though
+// older books didn't keep the number.
+pub data Sending {
+  to: CouncillorId,
+  date: time.Date,
+  item: Item,
+  stage: Stage,
+  number: Int? = none,
+} where stage != :not_sent
+
+// The number that it was sent under, if that isn't the one that it has now.
+pub fn Sending.former_number(self, now: Int) -> Int? {
+  if @number == now { none } else { @number }
+}
 
 pub type Reply = agreed | queried(comment: Text)
 pub type ReplyError = not_asked | blank_comment | out_of_date
@@ -51,6 +62,7 @@ pub fn Post.send(
     @sent.get(id) == once_sent(old self, meeting, checkers, only, today, id)
   }
 
+  numbers = meeting.numbers()
   for id, item in meeting.items {
     invariant every other: ItemId {
       @sent.get(other)
@@ -63,7 +75,7 @@ pub fn Post.send(
 
     to = checkers[id].who() else continue
     if (only == to and @stage(id).is_due()) or (only is none and not @sent.has(id)) {
-      @sent[id] = Sending { to, date: today, item, stage: :sent }
+      @sent[id] = Sending { to, date: today, item, stage: :sent, number: numbers.get(id) }
     }
   }
 
@@ -83,7 +95,7 @@ spec fn once_sent(
       and checkers.get(id)?.who() is some(to)
       and (only is none or only == to)
       and (before.stage(id) == :not_sent or (before.stage(id) == :changed and only == to)) {
-    return Sending { to, date: today, item, stage: :sent }
+    return Sending { to, date: today, item, stage: :sent, number: meeting.numbers().get(id) }
   }
 
   before.sent.get(id)

@@ -54,6 +54,9 @@ view Standing(entry: Entry) {
         if @stage != :sent { "sent " }
         {wording.short_date(sending.date)}
       </small>
+      if sending.former_number(entry.number) is some(number) {
+        <small class="sent-as">"Sent as {number}"</small>
+      }
     }
     if @stage.takes_a_reply() {
       <button
