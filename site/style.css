@@ -31,6 +31,13 @@
 /* What's scrolled to stays clear of the ribbons' names above, and of the floating button below. */
 html { scroll-padding-block: 7rem 4.5rem }
 
+/* Notices lie over the foot of the screen, so while there's one, a refusal's reason stays above. */
+:root:has(.toast) .refusal { scroll-margin-bottom: 30dvh }
+
+@media (max-width: 44rem) {
+  :root:has(.toast) dialog:has(.problem) { max-height: 55dvh; margin-top: 1rem }
+}
+
 body {
   min-height: 100dvh;
   color: var(--text);

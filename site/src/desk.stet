@@ -47,7 +47,8 @@ pub live is_unreadable = @saved.is_unreadable
 pub live can_undo = @history.can_undo()
 pub live can_redo = @history.can_redo()
 
-pub data Refusal { item: ItemId, name: Text, obstacle: Obstacle }
+// `attempt` tells a refusal from an earlier one that says the same.
+pub data Refusal { item: ItemId, name: Text, obstacle: Obstacle, attempt: Int }
 
 // The pin that was just refused, until it's dismissed or the book changes.
 pub var refusal: Refusal? = none
@@ -143,9 +144,10 @@ pub fn step_forward() {
 
 pub fn pin(item: ItemId, seat: Seat) {
   if not is_press_in_time() { return }
+  attempt = (@refusal?.attempt else 0) + 1
   var obstacle: Obstacle? = none
   change(it => obstacle = it.pin(item, seat.id))
-  @refusal = obstacle.map(found => Refusal { item, name: seat.councillor.name, obstacle: found })
+  @refusal = obstacle.map(found => Refusal { item, name: seat.councillor.name, obstacle: found, attempt })
 }
 
 // A ribbon is easily touched by mistake, so this asks before it takes an item that has gone out.

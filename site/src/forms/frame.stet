@@ -60,17 +60,23 @@ pub fn tie_to_this_meeting() { @opened_under = desk.meeting.heading }
 // Makes a correction, or returns the problem that stopped it.
 pub fn attempt(correct: fn(edit Meeting) fails Problem) -> Text? {
   if desk.finds_unreadable() {
-    return "The meeting that was saved here can’t be read. Cancel, and see the warning."
+    return refuse("The meeting that was saved here can’t be read. Cancel, and see the warning.")
   }
 
   desk.revise(it => {
     corrections.check_heading(it, @opened_under)
     correct(edit it)
   }) catch problem {
-    return problem.text
+    return refuse(problem.text)
   }
 
   none
+}
+
+// Returns the problem for the form to show, and scrolls to it, even if it's the same as the last.
+pub fn refuse(problem: Str) -> Text {
+  Window.scroll_into_view("problem")
+  problem
 }
 
 pub fn as_options(labels: [Text]) -> List<combobox.Option> {

@@ -2,7 +2,7 @@ import ../desk
 import ../rules/enquiry { Enquiry }
 import ../rules/post { Reply, ReplyError }
 import ../rules/wording
-import ./frame { Frame }
+import ./frame { Frame, refuse }
 
 type Answer = agreed | queried
 data Draft { answer: Answer? = none, comment: Text = "" }
@@ -18,7 +18,7 @@ pub view ReplyForm(seen: Enquiry, on.close) {
       some(:agreed) => Reply.agreed
       some(:queried) => Reply.queried(@draft.comment)
       none => {
-        @problem = "Choose Agreed or Queried."
+        @problem = refuse("Choose Agreed or Queried.")
         return
       }
     }
@@ -28,7 +28,7 @@ pub view ReplyForm(seen: Enquiry, on.close) {
 
   fn finish(change: fn() fails ReplyError) {
     change() catch error {
-      @problem = explain(error)
+      @problem = refuse(explain(error))
       return
     }
 

@@ -15,9 +15,7 @@ pub view SplitForm(entry: Entry, on.close) {
 
   fn save() {
     @problem = attempt(it => corrections.split_item(edit it, entry, @draft))
-
-    // The form is taller than a phone, and Enter saves it from the top.
-    if @problem is none { on.close() } else { Window.scroll_into_view("problem") }
+    if @problem is none { on.close() }
   }
 
   <Frame

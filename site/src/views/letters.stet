@@ -1,6 +1,7 @@
 // The letter that's open.
 import widgets/toasts
 import ../desk
+import ../forms/frame { refuse }
 import ../rules/letter { letter_to }
 import ../rules/meeting { CouncillorId }
 import ./message { Message }
@@ -33,7 +34,7 @@ view LetterTo(who: CouncillorId, on.close) {
   }
 
   fn mark() {
-    @problem = desk.mark_letter_sent(copy @seen)
+    @problem = desk.mark_letter_sent(copy @seen).map(why => refuse(why))
     @seen = @latest
     if @problem is not none { return }
     toasts.show("The letter is marked as sent.", kind: :success)

@@ -86,7 +86,11 @@ view Choice(entry: Entry, seat: Seat, is_pinned: Bool) {
 
 // It lies over the item, so that the ribbons don't shift under the pointer.
 pub view RefusalSlip(refusal: desk.Refusal) {
-  task bring_into_sight { Window.scroll_into_view("refusal") }
+  task bring_into_sight {
+    restart on refusal
+
+    Window.scroll_into_view("refusal")
+  }
 
   <div class="refusal" id="refusal">
     <p role="alert">

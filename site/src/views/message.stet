@@ -14,7 +14,7 @@ pub view Message(
   <dialog.Dialog class="message" aria-label={title} on.close={on.close()}>
     <h2>{title}</h2>
     <pre tabindex="0">{text}</pre>
-    if problem is some(why) { <p class="problem" role="alert">{why}</p> }
+    if problem is some(why) { <p class="problem" id="problem" role="alert">{why}</p> }
     <footer>
       <button on.click={on.close()}>"Close"</button>
       children()

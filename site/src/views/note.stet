@@ -1,5 +1,6 @@
 import widgets/toasts
 import ../desk
+import ../forms/frame { refuse }
 import ../rules/covering_note { circular }
 import ../rules/progress { progress_of }
 import ../rules/wording
@@ -26,7 +27,7 @@ pub view Note(on.close) {
   }
 
   fn mark() {
-    @problem = desk.mark_all_sent(@seen)
+    @problem = desk.mark_all_sent(@seen).map(why => refuse(why))
     if @problem is not none { return look_again() }
     due = progress_of(desk.book).letters_due
     toasts.show(wording.note_marked(due), kind: if due.is_empty() { :success } else { :warning })

@@ -12,7 +12,9 @@ with test_tabs
 fn expect_in_view(tab: BrowserTab, reason: Str, screen_height: F64) {
   box = tab.bounding_box(css(reason))
   expect box.y >= 0.0 and box.y + box.height <= screen_height
-  for y in [2.0, box.height - 2.0] { tab.point_at(css(reason), box.width / 2.0, y) }
+
+  // A pin's slip is tilted, so its box is a few pixels taller than its text.
+  for y in [4.0, box.height - 4.0] { tab.point_at(css(reason), box.width / 2.0, y) }
   expect tab.bounding_box(css(reason)) == box
 }
 
