@@ -147,7 +147,8 @@ pub fn pin(item: ItemId, seat: Seat) {
   attempt = (@refusal?.attempt else 0) + 1
   var obstacle: Obstacle? = none
   change(it => obstacle = it.pin(item, seat.id))
-  @refusal = obstacle.map(found => Refusal { item, name: seat.councillor.name, obstacle: found, attempt })
+  @refusal =
+    obstacle.map(found => Refusal { item, name: seat.councillor.name, obstacle: found, attempt })
 }
 
 // A ribbon is easily touched by mistake, so this asks before it takes an item that has gone out.

@@ -5,7 +5,7 @@ import unicode
 import ./balance
 import ./eligibility { Obstacle, eligible, is_true_reason, may_check, obstacle }
 import ./meeting { CouncillorId, ItemId, Meeting }
-import ./post { Post, Reply, Sending, Stage }
+import ./post { Post, Reply, Sending, Stage, has_its_number_if_new }
 import ./sharing { Checker, Checkers, Held, count_choices, is_most_even, is_proper, keeps_pins }
 
 // Other files can't write these fields, and a book that's read from JSON is tested against these
@@ -198,12 +198,14 @@ pub fn Book.mark_sent(edit self, only: CouncillorId?, today: time.Date) {
         and (only is none or only == to)
         and ((old @post).stage(id) == :not_sent
           or ((old @post).stage(id) == :changed and only == to)) {
-      @post.sent.get(id)
-        == Sending { to, date: today, item, stage: :sent, number: @meeting.numbers().get(id) }
+      @post.sent.get(id) is some(now)
+        and now == Sending { to, date: today, item, stage: :sent, number: now.number }
     } else {
       @post.sent.get(id) == (old @post).sent.get(id)
     }
   }
+
+  claim every entry in @meeting.entries() { has_its_number_if_new(old @post, @post, entry) }
 
   // The harm would be to count a change as sent to someone who wasn't shown it.
   claim every id, was in (old @post).sent { only == was.to or @post.sent.get(id) == was }

@@ -2,6 +2,7 @@
 import time
 import ./book { Book }
 import ./meeting { Entry }
+import ./post { has_its_number_if_new }
 import ./tally { Share, share_of }
 import ./wording
 
@@ -26,8 +27,10 @@ pub fn mark_all_sent(edit book: Book, seen: Circular, today: time.Date) -> Bool 
   claim every id, was in (old book).post.sent { book.post.sent.get(id) == was }
   claim every id, sending in book.post.sent {
     (old book).post.sent.get(id) == sending
-      or seen.due.any(it => it.id == id and it.item == sending.item and it.number == sending.number)
+      or seen.due.any(it => it.id == id and it.item == sending.item)
   }
+
+  claim every entry in seen.due { has_its_number_if_new((old book).post, book.post, entry) }
 
   if circular(book) != seen { return false }
   book.mark_sent(none, today)

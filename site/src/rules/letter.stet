@@ -2,7 +2,7 @@
 import time
 import ./book { Book }
 import ./meeting { CouncillorId, Entry, Heading }
-import ./post { Stage }
+import ./post { Stage, has_its_number_if_new }
 import ./wording
 
 // An item that the letter asks them to check.
@@ -62,16 +62,14 @@ pub fn mark_sent(edit book: Book, seen: Letter, today: time.Date) -> Bool {
   claim result == (not seen.is_empty() and letter_to(old book, seen.to) == seen)
   claim if not result { identical(book, old book) }
 
-  // Nothing is recorded as sent unless it was in that letter, as it's now worded and numbered.
+  // Nothing is recorded as sent unless it was in that letter, as it's now worded.
   claim every id, sending in book.post.sent {
     (old book).post.sent.get(id) == sending
       or (sending.to == seen.to
-        and seen.requests.any(
-          it => it.entry.id == id
-            and it.entry.item == sending.item
-            and it.entry.number == sending.number
-        ))
+        and seen.requests.any(it => it.entry.id == id and it.entry.item == sending.item))
   }
+
+  claim every it in seen.requests { has_its_number_if_new((old book).post, book.post, it.entry) }
 
   if seen.is_empty() or letter_to(book, seen.to) != seen { return false }
   book.mark_sent(seen.to, today)

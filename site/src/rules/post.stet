@@ -2,7 +2,7 @@
 import json { Json }
 import time
 import unicode
-import ./meeting { CouncillorId, Item, ItemId, Meeting }
+import ./meeting { CouncillorId, Entry, Item, ItemId, Meeting }
 import ./sharing { Checkers }
 
 pub table Stage | label: Str {
@@ -99,6 +99,12 @@ spec fn once_sent(
   }
 
   before.sent.get(id)
+}
+
+// If the item has just been sent, it's recorded under the entry's number.
+pub spec fn has_its_number_if_new(before: Post, after: Post, entry: Entry) -> Bool {
+  now = after.sent.get(entry.id) else return true
+  before.sent.get(entry.id) == now or now.number == entry.number
 }
 
 pub fn Post.record_reply(edit self, meeting: Meeting, id: ItemId, reply: Reply) {
