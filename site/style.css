@@ -32,10 +32,10 @@
 html { scroll-padding-block: 7rem 4.5rem }
 
 /* Notices lie over the foot of the screen, so while there's one, a refusal's reason stays above. */
-:root:has(.toast) .refusal { scroll-margin-bottom: 30dvh }
+.has-notices .refusal { scroll-margin-bottom: 40dvh }
 
 @media (max-width: 44rem) {
-  :root:has(.toast) dialog:has(.problem) { max-height: 55dvh; margin-top: 1rem }
+  .has-notices dialog:has(.problem) { max-height: 45dvh; margin-top: 1rem }
 }
 
 body {

@@ -155,7 +155,11 @@ fn obey(shortcut: Shortcut?) {
 view Page() {
   var listener = shortcuts.Listener()
 
-  <div class="desk light" on.keydown={obey(@listener.press(event, commands))}>
+  <div
+    class="desk light"
+    class.has-notices={not desk.losses.is_empty()}
+    on.keydown={obey(@listener.press(event, commands))}
+  >
     <header>
       <hgroup>
         <h1>"Who Was in the Room"</h1>

@@ -4,7 +4,7 @@ import test_tabs { BrowserTab, css, wait }
 import ../rules/book { Book }
 import ../rules/helpers { correct, correct_item, eze, numbered, sent_sample }
 import ../rules/sample { sample_meeting }
-import ./steps { open_book, pin, retype, ribbon }
+import ./steps { open_book, pin, ribbon }
 
 with test_tabs
 
@@ -123,17 +123,19 @@ test "every refused pin brings its reason into view, on any screen" {
   }
 }
 
-test "a notice that's still up doesn't cover the reason" {
+test "notices that are still up don't cover the reason" {
   set_time_limit(120s)
   tab = open_book(with_long_item(sent_sample()))
   (width, height) = each((360, 640), (390, 844), (1366, 768))
   tab.resize(width, height)
-  retype(tab, "Tom Dunphy", "Left early at", "21:00")
+  tab.click("Edit Tom Dunphy")
+  tab.click("Absent from the whole meeting")
+  tab.click("Save")
   tap_near_the_top(tab, "Dev Batra")
   expect_in_view(tab, ".refusal p", F64(height))
   tab.press_in("Edit Wilf Garrick", "enter")
   tab.type("Arrived late at", "7.30")
   tab.press("enter")
   expect_in_view(tab, ".problem", F64(height))
-  expect tab.count(css(".toast")) == 1
+  expect tab.count(css(".toast")) == 2
 }
