@@ -33,6 +33,14 @@ pub fn mark_all_sent(edit book: Book, seen: Circular, today: time.Date) -> Bool 
   claim every entry in seen.due { has_its_number_if_new((old book).post, book.post, entry) }
 
   if circular(book) != seen { return false }
+
+  // Without this step, the claim that only what was due is sent needs a long search.
+  prove every id, item in book.meeting.items {
+    if book.checkers[id] != :nobody and not book.post.sent.has(id) {
+      seen.due.any(it => it.id == id and it.item == item)
+    }
+  }
+
   book.mark_sent(none, today)
   true
 }
