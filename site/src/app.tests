@@ -4,7 +4,7 @@ import ./rules/book { Book }
 import ./rules/clock { Span }
 import ./rules/meeting { Councillor, Item }
 import ./rules/sample { sample_meeting }
-import ./views/steps { checker, elsewhere, is_pinned, pin, retype }
+import ./views/steps { checker, elsewhere, is_pinned, open_file, pin, retype }
 
 with test_tabs
 
@@ -76,8 +76,7 @@ fn open_large_meeting() -> BrowserTab {
   }
 
   tab = open_tab("/")
-  tab.add_file("large.json", "application/json", json.encode(Book(meeting)).bytes)
-  tab.type(css("#book-file"), "large.json")
+  open_file(tab, json.encode(Book(meeting)))
   tab
 }
 

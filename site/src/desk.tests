@@ -40,10 +40,7 @@ test "no press on a margin or a ribbon changes a book that the tab hadn't shown"
     :ribbon_unpin => tab.click(css(`[aria-label="Unpin 105 from Dev Batra"]`))
     :ribbon_pin => tab.click(css(`[aria-label="Pin 105 to Tom Dunphy"]`))
     :margin_pin => steps.pin(tab, 105, "Tom Dunphy")
-    :margin_unpin => {
-      tab.click(css("#minute-105 .chooser"))
-      tab.click("Take the pin out")
-    }
+    :margin_unpin => steps.unpin(tab, 105)
   }
 
   expect saved_text(tab) == before

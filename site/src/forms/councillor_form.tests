@@ -2,7 +2,7 @@ import test_tabs { css, open_tab, role }
 import ../rules/book { Book }
 import ../rules/clock { Span, at }
 import ../rules/meeting { Councillor, Item, Meeting }
-import ../views/steps { agree, checker, is_pinned, mark_all, open_book, pin, retype, stage }
+import ../views/steps { agree, checker, is_pinned, mark_all, open_book, pin, remove, retype, stage }
 
 with test_tabs
 
@@ -183,8 +183,7 @@ test "someone who's absent or removed has nothing to read" {
   tab.click("Absent from the whole meeting")
   tab.click("Save")
   expect tab.texts(css(".ink-4 .words")) == ["0"] and is_pinned(tab, 104)
-  tab.click("Edit Dev Batra")
-  tab.click("Remove")
+  remove(tab, "Dev Batra")
   expect tab.is_visible("The pin on minute 104 has come out, because its checker has been removed.")
   expect not tab.texts(css(".checker")).any(name => name == "Dev Batra" or name == "Ife Eze")
   expect tab.count(css(".signature")) == 10

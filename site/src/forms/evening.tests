@@ -3,7 +3,9 @@ import test_tabs { BrowserTab, css, open_tab }
 import ../rules/book { Book }
 import ../rules/helpers { item }
 import ../rules/meeting { Councillor, Meeting }
-import ../views/steps { checker, choose, elsewhere, open_book, pin, retype, saved_text }
+import ../views/steps {
+  add_item, begin_item, checker, choose, elsewhere, open_book, pin, retype, saved_text,
+}
 
 with test_tabs
 
@@ -80,29 +82,15 @@ test "an evening meeting is one that begins at 17:00 or later" {
 test "a blank book takes a morning meeting's times as they're typed" {
   tab = open_tab("/")
   choose(tab, "Start a blank book")
-  for (from, to) in [("10:00", "10:30"), ("10:30", "12:15")] {
-    start_item(tab, from, to)
-    tab.click("Save")
-  }
+  for (from, to) in [("10:00", "10:30"), ("10:30", "12:15")] { add_item(tab, "Bins", from, to, 50) }
 
   expect tab.texts(css(".particulars")) == ["10:00–10:30 · 50 words", "10:30–12:15 · 50 words"]
 }
 
-fn start_item(tab: BrowserTab, from: Str, to: Str) {
-  tab.click("Add an item")
-  for (field, text) in [("Title", "Bins"), ("Began", from), ("Ended", to), ("Words", "50")] {
-    tab.type(field, text)
-  }
-}
-
 test "it goes by the book as it's saved, which another tab may have made an evening meeting" {
   tab = open_book(Book(Meeting()))
-  start_item(tab, "10:05", "10:15")
-  elsewhere(tab, each(true, false), other => {
-    start_item(other, "19:00", "19:30")
-    other.click("Save")
-  })
-
+  begin_item(tab, "Bins", "10:05", "10:15", 50)
+  elsewhere(tab, each(true, false), other => add_item(other, "Bins", "19:00", "19:30", 50))
   tab.click(each("Save", "Save and add another"))
   expect_both_ways(tab, "22:05", "10:05am")
 }

@@ -3,7 +3,8 @@ import ../rules/book { Book }
 import ../rules/helpers { random_meeting }
 import ../rules/sample { sample_meeting }
 import ../views/steps {
-  checker, choose, elsewhere, is_pinned, open_book, pin, retype, saved_book, saved_text,
+  begin_item, checker, choose, elsewhere, is_pinned, open_book, pin, remove, retype, saved_book,
+  saved_text,
 }
 
 with test_tabs
@@ -64,11 +65,6 @@ test "every form asks before Escape or a reload loses a change, and only if it h
 }
 
 // In the rest of these tests, a form is left open while another tab changes the book.
-
-fn remove(tab: BrowserTab, what: Str) {
-  tab.click("Edit {what}")
-  tab.click("Remove")
-}
 
 fn expect_refusal(tab: BrowserTab, button: Str, problem: Str) {
   before = saved_text(tab)
@@ -181,13 +177,13 @@ test "no form changes a meeting other than the one that it was opened in" {
     ("Add an item", "Save and add another"),
   )
 
-  tab.click(opener)
-  if opener == "Add councillors" { tab.paste("Names", "Ada Pike,") }
   if opener == "Add an item" {
-    for field in ["Title", "Began", "Words"] { tab.type(field, "1900") }
-    tab.type("Ended", "1930")
+    begin_item(tab, "Bins", "1900", "1930", 50)
+  } else {
+    tab.click(opener)
   }
 
+  if opener == "Add councillors" { tab.paste("Names", "Ada Pike,") }
   elsewhere(tab, each(true, false), start_next_meeting)
   expect_refusal(tab, button, "Another tab has changed the heading. Cancel, and open it again.")
 }

@@ -1,5 +1,5 @@
 import test_tabs { css, open_tab }
-import ../views/steps { checker, is_pinned, pin }
+import ../views/steps { checker, is_pinned, pin, remove }
 
 with test_tabs
 
@@ -56,8 +56,7 @@ test "lengthening an item past its pinned checker's leaving takes the pin out, a
 test "removing an item renumbers the rest, and their pins and interests follow them" {
   tab = open_tab("/")
   pin(tab, 108, "Dev Batra")
-  tab.click("Edit minute 104")
-  tab.click("Remove")
+  remove(tab, "minute 104")
   expect tab.texts(css("#minute-107 h3")) == ["107 Geese on the mill pond"]
   expect checker(tab, 107) == "Dev Batra" and is_pinned(tab, 107)
   expect tab.texts(css(".ink-3 .attendance")) == ["Interest in 108"]

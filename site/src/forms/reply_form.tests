@@ -1,7 +1,7 @@
 import test_tabs { BrowserTab, css }
 import ../rules/helpers { sent_sample }
 import ../views/steps {
-  agree, comment, elsewhere, mark_letter, open_book, pin, query, retype, saved_text, stage,
+  agree, comment, elsewhere, mark_letter, open_book, pin, query, reword, saved_text, stage,
 }
 
 with test_tabs
@@ -47,7 +47,7 @@ type Change = reword | reword_and_send | pass_on | query
 fn make(change: Change, tab: BrowserTab) {
   match change {
     :reword | :reword_and_send => {
-      retype(tab, "minute 104", "Summary or full wording (optional)", "No objection.")
+      reword(tab, 104, "No objection.")
       if change == :reword_and_send { mark_letter(tab, "Dev Batra") }
     }
     :pass_on => {
@@ -60,7 +60,6 @@ fn make(change: Change, tab: BrowserTab) {
 
 const changed = "Another tab has changed this item or its reply. Cancel, and look at it again."
 
-// This has the ticket's case 8.
 test "an agreement is refused if another tab has changed the wording, the checker or the reply" {
   set_time_limit(120s)
   tab = open_book(sent_sample())

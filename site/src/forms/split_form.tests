@@ -1,4 +1,3 @@
-// The clerk's own cases come first, in her order.
 import test_tabs { BrowserTab, css, open_tab }
 import ../rules/book { Book }
 import ../rules/helpers { item, minute }
@@ -6,7 +5,7 @@ import ../rules/meeting { Councillor, Item, Meeting }
 import ../rules/sample { sample_meeting }
 import ../views/steps {
   agree, begin_split, checker, comment, elsewhere, is_pinned, letters_due, mark_all, open_book, pin,
-  query, retype, saved_book, saved_text, split, stage,
+  query, remove, retype, saved_book, saved_text, split, stage,
 }
 
 with test_tabs
@@ -156,11 +155,7 @@ test "a split is refused if another tab has removed the item, or changed the hea
   tab = open_tab("/")
   begin_split(tab, 105, "20:11", "The precept", "300")
   if each(true, false) {
-    elsewhere(tab, each(true, false), other => {
-      other.click("Edit minute 105")
-      other.click("Remove")
-    })
-
+    elsewhere(tab, each(true, false), other => remove(other, "minute 105"))
     expect_refusal(tab, "Another tab has removed this item.")
   } else {
     elsewhere(tab, each(true, false), other => retype(other, "the heading", "Meeting", "Annual"))

@@ -1,4 +1,4 @@
-import ./helpers { item, minute }
+import ./helpers { correct, item, minute }
 import ./meeting { Councillor }
 
 const ada = CouncillorId(1)
@@ -18,15 +18,9 @@ fn small_book() -> Book {
   Book(meeting)
 }
 
-fn revise(edit book: Book, change: fn(edit Meeting)) {
-  var meeting = copy book.meeting
-  change(edit meeting)
-  book.revise(meeting)
-}
-
 test "a pin moves one item, and resharing counts its words" {
   var book = small_book()
-  revise(edit book, it => it.amend_councillor(bo, Councillor { name: "Bo" }))
+  correct(edit book, it => it.amend_councillor(bo, Councillor { name: "Bo" }))
   expect book.checkers.values() == [:shared(ada), :shared(bo), :shared(bo)]
   expect book.pin(grants, ada) is none
   expect book.checkers.values() == [:shared(ada), :pinned(ada), :shared(bo)]
@@ -43,7 +37,7 @@ test "a pin on someone who missed part of the item is refused" {
 test "a correction takes out a pin that it rules out, and only that one" {
   var book = small_book()
   expect book.pin(grants, ada) is none and book.pin(rents, ada) is none
-  revise(edit book, it => it.amend_councillor(ada, Councillor {
+  correct(edit book, it => it.amend_councillor(ada, Councillor {
     name: "Ada",
     left: minute("19:29"),
   }))
@@ -55,13 +49,13 @@ test "correcting a title moves nothing" {
   var book = small_book()
   expect book.pin(grants, ada) is none
   book.unpin(grants)
-  revise(edit book, it => it.amend_item(rents, item("Plot rents", "19:20", "19:30")))
+  correct(edit book, it => it.amend_item(rents, item("Plot rents", "19:20", "19:30")))
   expect book.checkers[grants] == :shared(ada) and book.awaits_sharing
 }
 
 test "an item that nobody heard is marked so" {
   var book = small_book()
-  revise(edit book, it => it.remove_councillor(ada))
+  correct(edit book, it => it.remove_councillor(ada))
   expect book.checkers.values() == [:nobody, :shared(bo), :shared(bo)]
 }
 
@@ -74,6 +68,6 @@ test "a saved book reads back, unless it has been altered to break the rules" {
 
 test "correcting a word count evens the reading out again" {
   var book = small_book()
-  revise(edit book, it => it.amend_item(rents, item("Rents", "19:20", "19:30", words: 500)))
+  correct(edit book, it => it.amend_item(rents, item("Rents", "19:20", "19:30", words: 500)))
   expect book.checkers.values() == [:shared(ada), :shared(ada), :shared(bo)]
 }

@@ -1,5 +1,5 @@
-// A plain model of letters and replies, written from the clerk's words. It takes the checkers of
-// what hasn't gone out from the book, since sharing.tests has its own model of those.
+// A plain model of letters and replies, which follows the rules in README.md. It takes the checkers
+// of what hasn't gone out from the book, since sharing.tests has its own model of those.
 import json
 import time
 import ../book_file

@@ -1,21 +1,14 @@
-// The clerk's own cases, from sending the letters to the last reply. Her eighth, on two tabs, is in
-// forms/reply_form.tests.
-import test_tabs { BrowserTab, css, open_tab, wait }
+// From sending the letters to the last reply, as the clerk sees it.
+import test_tabs { BrowserTab, css, open_tab }
 import ./steps {
-  agree, awaited, checker, choose, comment, is_pinned, letter, letters_due, mark_all, mark_letter,
-  pin, query, retype, stage, toasts,
+  add_item, agree, awaited, checker, choose, comment, is_pinned, letter, letters_due, mark_all,
+  mark_letter, open_older, open_sent, pin, query, remove, reopen_from_a_file, retype, stage, toasts,
+  unpin,
 }
 
 with test_tabs
 
 fn checkers(tab: BrowserTab) -> List<Text> { tab.texts(css(".checker")) }
-
-fn open_sent() -> BrowserTab {
-  tab = open_tab("/")
-  mark_all(tab)
-  wait(1m)
-  tab
-}
 
 const clock_item = "107 Repairs to the market clock (20:46–20:58)\nResolved: to seek three quotations. The clock remains right twice a day."
 
@@ -101,8 +94,7 @@ test "an agreed item is pinned to its checker, and then to someone else" {
   expect tab.count(css(".refusal")) == 1 and stage(tab, 104) == "Agreed"
   pin(tab, 104, "Dev Batra")
   expect is_pinned(tab, 104) and stage(tab, 104) == "Agreed"
-  tab.click(css("#minute-104 .chooser"))
-  tab.click("Take the pin out")
+  unpin(tab, 104)
   expect stage(tab, 104) == "Agreed"
   pin(tab, 104, "Ife Eze")
   expect stage(tab, 104) == "Not sent"
@@ -123,19 +115,11 @@ test "items are retimed, renumbered, removed and added" {
   expect stage(tab, 211) == "Agreed"
   var expected = checkers(tab)
   _ = expected.remove(1)
-  tab.click("Edit minute 202")
-  tab.click("Remove")
+  remove(tab, "minute 202")
   expect checkers(tab) == expected
   expect letter(tab, "Margaret Ashby").last()
     == "You no longer need to check “Minutes of the December meeting”."
-  tab.click("Add an item")
-  for (field, text) in [
-    ("Title", "Bins"), ("Began", "21:31"), ("Ended", "21:35"), ("Words", "200"),
-  ] {
-    tab.type(field, text)
-  }
-
-  tab.click("Save")
+  add_item(tab, "Bins", "21:31", "21:35", 200)
   expect checker(tab, 211) == "Margaret Ashby" and stage(tab, 211) == "Not sent"
   expect tab.texts(css(".ink-0 .words")) == ["740"]
 }
@@ -161,12 +145,7 @@ test "stages, dates and comments outlast a reload and a file, but not the meetin
   query(tab, 110, "The total was £9,461.27")
   tab.reload()
   expect_the_query(tab)
-  choose(tab, "Save to a file")
-  choose(tab, "Start a blank book")
-  tab.click("Replace")
-  saved = tab.downloads()[0]
-  tab.add_file(saved.name, "application/json", saved.body)
-  tab.type(css("#book-file"), saved.name)
+  reopen_from_a_file(tab)
   expect_the_query(tab)
   tab.resize(360, 800)
   expect not tab.overflows_horizontally(css("html"))
@@ -176,18 +155,10 @@ test "stages, dates and comments outlast a reload and a file, but not the meetin
 }
 
 // The page wrote this before it had letters.
-const older_book = `{"meeting":{"heading":{"council":"","title":"","first_number":1},"items":[[3,{"title":"Budget","span":{"from":1140,"to":1150},"words":300,"summary":""}],[4,{"title":"Grants","span":{"from":1150,"to":1160},"words":200,"summary":""}],[5,{"title":"Rents","span":{"from":1160,"to":1170},"words":100,"summary":""}]],"councillors":[[1,{"name":"Ada","is_absent":false,"stepped_out":[],"withdrew_from":[],"stayed_for":[]}],[2,{"name":"Bo","is_absent":false,"arrived":1145,"stepped_out":[],"withdrew_from":[],"stayed_for":[]}]],"next_id":6},"checkers":[[3,{"shared":1}],[4,{"pinned":1}],[5,{"shared":2}]],"awaits_sharing":true}`
+const book_without_letters = `{"meeting":{"heading":{"council":"","title":"","first_number":1},"items":[[3,{"title":"Budget","span":{"from":1140,"to":1150},"words":300,"summary":""}],[4,{"title":"Grants","span":{"from":1150,"to":1160},"words":200,"summary":""}],[5,{"title":"Rents","span":{"from":1160,"to":1170},"words":100,"summary":""}]],"councillors":[[1,{"name":"Ada","is_absent":false,"stepped_out":[],"withdrew_from":[],"stayed_for":[]}],[2,{"name":"Bo","is_absent":false,"arrived":1145,"stepped_out":[],"withdrew_from":[],"stayed_for":[]}]],"next_id":6},"checkers":[[3,{"shared":1}],[4,{"pinned":1}],[5,{"shared":2}]],"awaits_sharing":true}`
 
 test "an older book opens with its checkers and pins, and everything Not sent" {
-  tab = open_tab("/")
-  if each(true, false) {
-    tab.add_file("older.json", "application/json", older_book.bytes)
-    tab.type(css("#book-file"), "older.json")
-  } else {
-    tab.store(:unsent, "minute-book", older_book)
-    tab.reload()
-  }
-
+  tab = open_older(book_without_letters, each(true, false))
   expect checkers(tab) == ["Ada", "Ada", "Bo"] and is_pinned(tab, 2) and not is_pinned(tab, 1)
   expect tab.texts(css(".stage")) == ["Not sent", "Not sent", "Not sent"]
 }

@@ -1,5 +1,5 @@
 import test_tabs { BrowserTab, css, open_blank_tab, open_tab, wait }
-import ./steps { elsewhere, mark_all, mark_letter, pin, retype, saved_text, stage }
+import ./steps { elsewhere, mark_all, mark_letter, pin, remove, retype, reword, saved_text, stage }
 
 with test_tabs
 
@@ -26,7 +26,7 @@ type Change = reword | renumber | give | take_away | mark | rename
 
 fn make(change: Change, tab: BrowserTab) {
   match change {
-    :reword => retype(tab, "minute 104", "Summary or full wording (optional)", "No objection.")
+    :reword => reword(tab, 104, "No objection.")
     :renumber => retype(tab, "the heading", "First minute number", "102")
     :give => pin(tab, 105, "Dev Batra")
     :take_away => pin(tab, 104, "Ife Eze")
@@ -67,11 +67,7 @@ test "it's marked if the change was to someone else's, or she has copied it sinc
 test "a letter to someone whom another tab has removed says so" {
   tab = open_tab("/")
   tab.click("Letter to Dev Batra")
-  elsewhere(tab, false, other => {
-    other.click("Edit Dev Batra")
-    other.click("Remove")
-  })
-
+  elsewhere(tab, false, other => remove(other, "Dev Batra"))
   before = saved_text(tab)
   tab.click("Mark as sent")
   expect tab.is_visible("Another tab has removed this councillor.") and saved_text(tab) == before

@@ -1,6 +1,6 @@
 import random
 import test_tabs { css, open_tab }
-import ./steps { checker, is_pinned, pin, retype }
+import ./steps { checker, is_pinned, pin, press_ribbon, retype, unpin }
 
 with test_tabs
 
@@ -11,8 +11,7 @@ test "a pin moves just that item, outlasts a reload, and can be taken out" {
   pin(tab, 105, "Ife Eze")
   tab.reload()
   expect tab.texts(css(".checker")) == expected and is_pinned(tab, 105)
-  tab.click(css("#minute-105 .chooser"))
-  tab.click("Take the pin out")
+  unpin(tab, 105)
   expect tab.texts(css(".checker")) == expected and not is_pinned(tab, 105)
 }
 
@@ -38,13 +37,11 @@ test "a pin that would break the rules is refused, with the reason" {
 
 test "pressing a ribbon pins and unpins, and a refusal leaves the old pin in" {
   tab = open_tab("/")
-  (batra, garrick) =
-    (css("#minute-105 .lane:nth-child(2) .target"), css("#minute-105 .lane:nth-child(6) .target"))
-  tab.click(batra)
-  tab.click(garrick)
+  press_ribbon(tab, 105, "Dev Batra")
+  press_ribbon(tab, 105, "Wilf Garrick")
   expect tab.count(css(".refusal")) == 1
   expect checker(tab, 105) == "Dev Batra" and is_pinned(tab, 105)
-  tab.click(batra)
+  press_ribbon(tab, 105, "Dev Batra")
   expect not is_pinned(tab, 105) and tab.count(css(".refusal")) == 0
 }
 
@@ -53,10 +50,10 @@ table Pinnable | number: Int | barred: Str {
   houses       | 104         | "Tom Dunphy"
 }
 
-table Member | lane: Int | full_name: Str {
-  batra      | 2         | "Dev Batra"
-  dunphy     | 4         | "Tom Dunphy"
-  eze        | 5         | "Ife Eze"
+table Member | full_name: Str {
+  batra      | "Dev Batra"
+  dunphy     | "Tom Dunphy"
+  eze        | "Ife Eze"
 }
 
 type Press = menu | ribbon | reshare | correct | reload
@@ -73,7 +70,7 @@ test "after any presses, the pins are just those that the clerk has left in" {
         if member.full_name != item.barred { pins[item] = member }
       }
       :ribbon => {
-        tab.click(css("#minute-{item.number} .lane:nth-child({member.lane}) .target"))
+        press_ribbon(tab, item.number, member.full_name)
         if pins.get(item) == member {
           _ = pins.swap_remove(item)
           expect checker(tab, item.number) == member.full_name

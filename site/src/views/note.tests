@@ -1,7 +1,7 @@
-import test_tabs { css, open_tab, wait }
+import test_tabs { css, open_tab }
 import ./steps {
-  checker, choose, elsewhere, letter, letters_due, mark_all, mark_letter, pin, retype, reword,
-  saved_text, split, stage, toasts,
+  checker, choose, elsewhere, let_toasts_fade, letter, letters_due, mark_all, mark_letter, pin,
+  reword, saved_text, split, stage, toasts,
 }
 
 with test_tabs
@@ -76,7 +76,7 @@ test "after a split it sends just the second part, and says whose letter still h
   mark_all(tab)
   expect toasts(tab) == ["Every item with a checker has gone out."]
   split(tab, 105, "20:11", "The precept", "100")
-  wait(1m)
+  let_toasts_fade()
   mark_all(tab)
   expect checker(tab, 106) == "Wilf Garrick" and stage(tab, 106) == "Sent"
   expect stage(tab, 105) == "Changed" and letters_due(tab) == "Joan Corrigan"
@@ -88,7 +88,7 @@ test "a letter that only takes an item back still has to go too" {
   mark_all(tab)
   reword(tab, 105, "The precept rises by 3.2%.")
   pin(tab, 104, "Ife Eze")
-  wait(1m)
+  let_toasts_fade()
   mark_all(tab)
   expect toasts(tab)
     == ["Marked as sent. Dev Batra’s and Joan Corrigan’s letters still have to go."]
@@ -110,7 +110,7 @@ test "it's refused if another tab has changed who has what, or wording that it w
   elsewhere(tab, each(true, false), other => if is_moved {
     pin(other, 104, "Ife Eze")
   } else {
-    retype(other, "minute 104", "Summary or full wording (optional)", "No objection.")
+    reword(other, 104, "No objection.")
   })
 
   before = saved_text(tab)

@@ -1,6 +1,9 @@
 import random
 import test_tabs { BrowserTab, css, open_tab, wait }
-import ./steps { checker, choose, elsewhere, is_pinned, mark_all, mark_letter, pin, toasts, retype }
+import ./steps {
+  checker, choose, elsewhere, is_pinned, let_toasts_fade, mark_letter, open_sent, pin, press_ribbon,
+  remove, retype, toasts,
+}
 
 with test_tabs
 
@@ -71,8 +74,7 @@ test "it isn't left with a number that has passed to a pinned item" {
   pin(tab, 110, "Dev Batra")
   retype(tab, "the heading", "First minute number", "99")
   expect is_pinned(tab, 108) and notices(tab) == [lost_108.replace("108", "106")]
-  tab.click("Edit minute 106")
-  tab.click("Remove")
+  remove(tab, "minute 106")
   expect notices(tab) == [lost_108.replace("minute 108", "“Geese on the mill pond”")]
 }
 
@@ -91,7 +93,7 @@ test "after any steps, the notices are those of the pins that came out and haven
     were_pinned = [108, 110].filter(it => is_pinned(tab, it))
     match step {
       :pin_eze => pin(tab, number, "Ife Eze")
-      :pin_batra => tab.click(css("#minute-{number} .lane:nth-child(2) .target"))
+      :pin_batra => press_ribbon(tab, number, "Dev Batra")
       :leave => for time in ["21:00", ""] { retype(tab, "Ife Eze", "Left early at", time) }
       :undo => if tab.is_enabled("Undo") { tab.click("Undo") }
       :redo => if tab.is_enabled("Redo") { tab.click("Redo") }
@@ -109,13 +111,6 @@ test "after any steps, the notices are those of the pins that came out and haven
 
 const taken_108 =
   "The checker who was sent minute 108 no longer has it, because Tom Dunphy left at 21:00."
-
-fn open_sent() -> BrowserTab {
-  tab = open_tab("/")
-  mark_all(tab)
-  wait(1m)
-  tab
-}
 
 test "the notice of a sent item that has moved stays until it's theirs again" {
   tab = open_sent()
@@ -140,14 +135,13 @@ test "an item that was both pinned and sent has both notices" {
 
 test "there's one if its checker is removed, or nobody is left who's eligible" {
   tab = open_sent()
-  tab.click("Edit Dev Batra")
-  tab.click("Remove")
+  remove(tab, "Dev Batra")
   expect toasts(tab)
     == ["The checker who was sent minute 104 no longer has it, because Dev Batra has been removed."]
   tab.click("OK")
   retype(tab, "Joan Corrigan", "Left early at", "")
   mark_letter(tab, "Joan Corrigan")
-  wait(1m)
+  let_toasts_fade()
   retype(tab, "Joan Corrigan", "Left early at", "21:00")
   expect checker(tab, 109) == "Nobody eligible"
   expect toasts(tab) == [

@@ -1,6 +1,6 @@
 import test_tabs { css, open_tab }
 import ../rules/helpers { sent_sample }
-import ./steps { checker, is_pinned, open_book, pin }
+import ./steps { checker, is_pinned, open_book, pin, ribbon }
 
 with test_tabs
 
@@ -45,7 +45,7 @@ test "sharing out again moves only what needs to move" {
   before = tab.texts(css(".checker"))
   tab.click("Share out again")
   expect tab.is_visible("Nothing needed to move.") and tab.texts(css(".checker")) == before
-  tab.double_click(css("#minute-105 .lane:nth-child(1) .target"))
+  tab.double_click(ribbon(105, "Margaret Ashby"))
   tab.click("Share out again")
   expect tab.is_visible("1 item changed hands.") and tab.texts(css(".checker")) == before
 }

@@ -1,7 +1,8 @@
 // An item that has gone out keeps the number that it was sent under.
 import test_tabs { BrowserTab, css, open_tab }
 import ./steps {
-  agree, choose, letter, letters_due, mark_all, mark_letter, retype, reword, split, stage,
+  agree, letter, letters_due, mark_all, mark_letter, open_older, remove, reopen_from_a_file, retype,
+  reword, split, stage,
 }
 
 with test_tabs
@@ -11,11 +12,6 @@ fn renumbered(tab: BrowserTab) -> List<Text> {
   tab.texts(css(".minute-number")).flat_map(number => {
     tab.texts(css("#minute-{number} .margin .sent-as")).map(line => "{number}: {line}")
   })
-}
-
-fn remove(tab: BrowserTab, number: Int) {
-  tab.click("Edit minute {number}")
-  tab.click("Remove")
 }
 
 fn reply_form_line(tab: BrowserTab, number: Int) -> List<Text> {
@@ -47,12 +43,7 @@ test "after a split, the margin, the reply form and the letter give the number t
   expect renumbered(tab) == after_split
   tab.reload()
   expect renumbered(tab) == after_split
-  choose(tab, "Save to a file")
-  choose(tab, "Start a blank book")
-  tab.click("Replace")
-  saved = tab.downloads()[0]
-  tab.add_file(saved.name, "application/json", saved.body)
-  tab.type(css("#book-file"), saved.name)
+  reopen_from_a_file(tab)
   expect renumbered(tab) == after_split and stage(tab, 109) == "Agreed"
 }
 
@@ -60,12 +51,12 @@ test "the number goes with Undo, or once a changed item is sent again" {
   set_time_limit(120s)
   tab = open_tab("/")
   mark_all(tab)
-  remove(tab, 102)
+  remove(tab, "minute 102")
   expect tab.texts(css("#minute-104 h3")) == ["104 Budget and precept"]
   expect renumbered(tab).has("104: Sent as 105")
   tab.click("Undo")
   expect renumbered(tab).is_empty()
-  remove(tab, 102)
+  remove(tab, "minute 102")
   reword(tab, 104, "The precept rises by 3.2%.")
   expect letter(tab, "Joan Corrigan") == [
     "104 Budget and precept (19:52–20:25)\n[Sent to you as 105]\n[Changed since it was sent to you]\nThe precept rises by 3.2%.",
@@ -76,19 +67,11 @@ test "the number goes with Undo, or once a changed item is sent again" {
     == ["102", "103", "105", "106", "107", "109", "110"]
 }
 
-// The page wrote this before it kept the numbers.
-const older_book = `{"meeting":{"heading":{"council":"","title":"","first_number":1},"items":[[2,{"title":"Budget","span":{"from":1140,"to":1150},"words":300,"summary":""}],[3,{"title":"Grants","span":{"from":1150,"to":1160},"words":200,"summary":""}]],"councillors":[[1,{"name":"Ada","is_absent":false,"stepped_out":[],"withdrew_from":[],"stayed_for":[]}]],"next_id":4},"checkers":[[2,{"shared":1}],[3,{"shared":1}]],"awaits_sharing":false,"post":{"sent":[[2,{"to":1,"date":"2027-01-11","item":{"title":"Budget","span":{"from":1140,"to":1150},"words":300,"summary":""},"stage":"sent"}],[3,{"to":1,"date":"2027-01-11","item":{"title":"Grants","span":{"from":1150,"to":1160},"words":200,"summary":""},"stage":"sent"}]],"comments":[],"untold":[]},"could_be_evener":false}`
+// The page wrote this once it had letters, but before it kept the numbers that were sent.
+const book_without_sent_numbers = `{"meeting":{"heading":{"council":"","title":"","first_number":1},"items":[[2,{"title":"Budget","span":{"from":1140,"to":1150},"words":300,"summary":""}],[3,{"title":"Grants","span":{"from":1150,"to":1160},"words":200,"summary":""}]],"councillors":[[1,{"name":"Ada","is_absent":false,"stepped_out":[],"withdrew_from":[],"stayed_for":[]}]],"next_id":4},"checkers":[[2,{"shared":1}],[3,{"shared":1}]],"awaits_sharing":false,"post":{"sent":[[2,{"to":1,"date":"2027-01-11","item":{"title":"Budget","span":{"from":1140,"to":1150},"words":300,"summary":""},"stage":"sent"}],[3,{"to":1,"date":"2027-01-11","item":{"title":"Grants","span":{"from":1150,"to":1160},"words":200,"summary":""},"stage":"sent"}]],"comments":[],"untold":[]},"could_be_evener":false}`
 
 test "what an older book had already sent shows no number, until it's sent again" {
-  tab = open_tab("/")
-  if each(true, false) {
-    tab.add_file("older.json", "application/json", older_book.bytes)
-    tab.type(css("#book-file"), "older.json")
-  } else {
-    tab.store(:unsent, "minute-book", older_book)
-    tab.reload()
-  }
-
+  tab = open_older(book_without_sent_numbers, each(true, false))
   tab.click("Edit the heading")
   tab.type("Council", "Much Haddling Town Council")
   tab.type("First minute number", "11")

@@ -1,6 +1,6 @@
 // Steps and questions that the page tests share.
 import json
-import test_tabs { BrowserTab, css, open_tab }
+import test_tabs { BrowserTab, css, open_tab, wait }
 import ../rules/book { Book }
 import ../rules/sample { sample_meeting }
 
@@ -16,6 +16,17 @@ pub fn mark_all(tab: BrowserTab) {
   tab.click("Covering note")
   tab.click("Mark all as sent")
 }
+
+// Opens the sample with everything sent, and with no toast left over from the marking.
+pub fn open_sent() -> BrowserTab {
+  tab = open_tab("/")
+  mark_all(tab)
+  let_toasts_fade()
+  tab
+}
+
+// After this, `toasts` has only what comes up later, and the notices that stay until dismissed.
+pub fn let_toasts_fade() { wait(1m) }
 
 pub fn mark_letter(tab: BrowserTab, name: Str) {
   tab.click("Letter to {name}")
@@ -64,6 +75,11 @@ pub fn pin(tab: BrowserTab, number: Int, name: Str) {
   tab.click(css(".choice b", text: name))
 }
 
+pub fn unpin(tab: BrowserTab, number: Int) {
+  tab.click(css("#minute-{number} .chooser"))
+  tab.click("Take the pin out")
+}
+
 // Presses the ribbon of one of the sample's councillors, beside an item.
 pub fn press_ribbon(tab: BrowserTab, number: Int, name: Str) { tab.click(ribbon(number, name)) }
 
@@ -89,6 +105,25 @@ pub fn reword(tab: BrowserTab, number: Int, wording: Str) {
   retype(tab, "minute {number}", "Summary or full wording (optional)", wording)
 }
 
+pub fn remove(tab: BrowserTab, what: Str) {
+  tab.click("Edit {what}")
+  tab.click("Remove")
+}
+
+// Opens the form for a new item and fills it in, without saving it.
+pub fn begin_item(tab: BrowserTab, title: Str, from: Str, to: Str, words: Int) {
+  tab.click("Add an item")
+  tab.type("Title", title)
+  tab.type("Began", from)
+  tab.type("Ended", to)
+  tab.type("Words", "{words}")
+}
+
+pub fn add_item(tab: BrowserTab, title: Str, from: Str, to: Str, words: Int) {
+  begin_item(tab, title, from, to, words)
+  tab.click("Save")
+}
+
 // Opens an item's form for a split and fills it in, without saving it.
 pub fn begin_split(tab: BrowserTab, number: Int, at: Str, title: Str, words: Str) {
   tab.click("Split in two, minute {number}")
@@ -103,10 +138,34 @@ pub fn split(tab: BrowserTab, number: Int, at: Str, title: Str, words: Str) {
   expect not tab.is_visible("Save")
 }
 
-pub fn open_book(book: Book) -> BrowserTab {
+pub fn open_file(tab: BrowserTab, text: Str) {
+  tab.add_file("minutes.json", "application/json", text.bytes)
+  tab.type(css("#book-file"), "minutes.json")
+}
+
+// Saves the clerk's book to a file, replaces it with a blank one, and opens the file.
+pub fn reopen_from_a_file(tab: BrowserTab) {
+  choose(tab, "Save to a file")
+  choose(tab, "Start a blank book")
+  tab.click("Replace")
+  open_file(tab, tab.downloads()[0].text())
+}
+
+// Opens the page in a browser that has this text as its copy of the book.
+pub fn open_stored(text: Str) -> BrowserTab {
   tab = open_tab("/")
-  tab.store(:unsent, "minute-book", json.encode(book))
+  tab.store(:unsent, "minute-book", text)
   tab.reload()
+  tab
+}
+
+pub fn open_book(book: Book) -> BrowserTab { open_stored(json.encode(book)) }
+
+// Opens what an earlier version of the page wrote, as a file or as the browser's own copy.
+pub fn open_older(text: Str, is_a_file: Bool) -> BrowserTab {
+  if not is_a_file { return open_stored(text) }
+  tab = open_tab("/")
+  open_file(tab, text)
   tab
 }
 

@@ -5,18 +5,11 @@ import ../rules/book { Book }
 import ../rules/helpers { random_meeting }
 import ../rules/meeting { Heading, Meeting }
 import ../rules/sample { sample_meeting }
-import ./steps { checker, choose, is_pinned, open_book, pin, retype, saved_book }
+import ./steps {
+  add_item, checker, choose, is_pinned, open_book, open_file, pin, retype, saved_book,
+}
 
 with test_tabs
-
-fn add_item(tab: BrowserTab, title: Str, from: Str, to: Str, words: Int) {
-  tab.click("Add an item")
-  tab.type("Title", title)
-  tab.type("Began", from)
-  tab.type("Ended", to)
-  tab.type("Words", "{words}")
-  tab.click("Save")
-}
 
 test "a clerk enters a meeting of her own, from a blank book" {
   tab = open_tab("/")
@@ -105,15 +98,13 @@ test "a book that's saved to a file opens in another browser, with its pins" {
   expect saved.name == "minutes-2027-01-05.json"
 
   other = open_tab("/", browser: "other")
-  other.add_file(saved.name, "application/json", saved.body)
-  other.type(css("#book-file"), saved.name)
+  open_file(other, saved.text())
   expect checker(other, 105) == "Ife Eze" and is_pinned(other, 105)
 }
 
 test "any other file is refused, and the book stays" {
   tab = open_tab("/")
-  tab.add_file("other.json", "application/json", "[]".bytes)
-  tab.type(css("#book-file"), "other.json")
+  open_file(tab, "[]")
   expect tab.is_visible("That file isn’t a minute book, or it has been damaged.")
   expect tab.count(css(".minute")) == 11
 }
@@ -122,8 +113,7 @@ fn open_edited_sample(from: Str, to: Str) -> BrowserTab {
   text = json.encode(Book(sample_meeting()))
   expect text.contains(from)
   tab = open_tab("/")
-  tab.add_file("edited.json", "application/json", text.replace(from, to).bytes)
-  tab.type(css("#book-file"), "edited.json")
+  open_file(tab, text.replace(from, to))
   tab
 }
 

@@ -1,22 +1,15 @@
 import json
-import test_tabs { BrowserTab, open_tab }
+import test_tabs { open_tab }
 import ../rules/book { Book }
 import ../rules/sample { sample_meeting }
-import ./steps { choose, elsewhere, is_pinned, pin, retype, saved_text }
+import ./steps { choose, elsewhere, is_pinned, open_stored, pin, retype, saved_text }
 
 with test_tabs
 
 const warning = "The meeting that was saved here can’t be read, so this is the sample. The next change will replace it."
 
-fn open_damaged(text: Str) -> BrowserTab {
-  tab = open_tab("/")
-  tab.store(:unsent, "minute-book", text)
-  tab.reload()
-  tab
-}
-
 test "an unreadable meeting can be saved to a file, before a change replaces it" {
-  tab = open_damaged("damaged")
+  tab = open_stored("damaged")
   expect tab.is_visible(warning)
   tab.click("Save it to a file")
   expect tab.downloads().map(file => file.text()) == ["damaged"]
@@ -33,14 +26,14 @@ test "the file has exactly the stored text, whatever the damage" {
     sound.replace(`[4,{"shared":13}]`, `[4,{"shared":15}]`),  // Tom Dunphy withdrew from this item.
   )
 
-  tab = open_damaged(text)
+  tab = open_stored(text)
   tab.click("Save it to a file")
   [file] = tab.downloads() else panic("there should be one download")
   expect file.body == text.bytes and saved_text(tab) == text
 }
 
 test "a refusal, or a step that changes nothing, doesn't replace it" {
-  tab = open_damaged("damaged")
+  tab = open_stored("damaged")
   pin(tab, 103, "Dev Batra")
   tab.click("Share out again")
   retype(tab, "Ife Eze", "Name", "Ife Eze")
@@ -71,7 +64,7 @@ test "no change replaces it until the warning has been shown, even in a tab that
 }
 
 test "once another tab has replaced it, that tab's book isn't passed off as the unreadable one" {
-  tab = open_damaged("damaged")
+  tab = open_stored("damaged")
   elsewhere(tab, false, other => pin(other, 105, "Ife Eze"))
   tab.click("Save it to a file")
   expect tab.downloads().is_empty() and is_pinned(tab, 105) and not tab.is_visible(warning)
