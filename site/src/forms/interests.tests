@@ -1,8 +1,142 @@
-// Whatever keys are pressed in a field for interests, just what was typed or picked is recorded.
+// Declaring an interest, in the two fields of a councillor's form.
 import random
-import test_tabs { BrowserTab, css, open_tab }
+import test_tabs { BrowserTab, css, open_tab, role }
+import ../rules/book { Book }
+import ../rules/clock { Span, at }
+import ../rules/meeting { Councillor, Item, Meeting }
+import ../views/steps { agree, checker, is_pinned, mark_all, open_book, pin, retype, stage }
 
 with test_tabs
+
+test "an interest that's declared late takes the item away, even if it's pinned" {
+  tab = open_tab("/")
+  pin(tab, 105, "Joan Corrigan")
+  tab.click("Edit Joan Corrigan")
+  tab.type(each("Declared an interest, and withdrew", "Declared an interest, but stayed"), "budg")
+  tab.click(role(:option, "105 Budget and precept"))
+  tab.click("Name")
+  tab.click("Save")
+  expect checker(tab, 105) != "Joan Corrigan" and not is_pinned(tab, 105)
+  expect tab.is_visible(
+    "The pin on minute 105 has come out, because Joan Corrigan declared an interest in it."
+  )
+}
+
+test "an interest that's typed but never picked isn't silently dropped" {
+  tab = open_tab("/")
+  tab.click("Edit Joan Corrigan")
+  tab.type("Declared an interest, and withdrew", each("105", "precept"))
+  tab.click("Save")
+  expect checker(tab, 105) != "Joan Corrigan"
+  expect tab.texts(css(".ink-2 .attendance")) == ["Left 20:52 · Interest in 105"]
+}
+
+test "an interest in minute 5 isn't put on an earlier item with a 5 in its title" {
+  tab = open_tab("/")
+  retype(tab, "the heading", "First minute number", "1")
+  retype(tab, "minute 2", "Title", "Minutes of 5 December")
+  expect checker(tab, 5) == "Joan Corrigan"
+  tab.click("Edit Joan Corrigan")
+  tab.type("Declared an interest, and withdrew", "5")
+  tab.press("enter")
+  tab.click("Name")
+  tab.click("Save")
+  expect tab.texts(css(".ink-2 .attendance")) == ["Left 20:52 · Interest in 5"]
+  expect checker(tab, 5) != "Joan Corrigan"
+}
+
+// Minutes 1 to 11. The first has every other's number and label in its title.
+fn book_of_cross_references() -> Book {
+  var record = Meeting(), contents = "Contents:"
+  for number in 2..=11 { contents.add(" {number} Grants") }
+  for number in 1..=11 {
+    span = Span { from: at(19, number), to: at(19, number + 1) }
+    record.add_item(Item { title: if number == 1 { contents } else { "Grants" }, span, words: 9 })
+  }
+
+  record.add_councillor(Councillor { name: "Ada" })
+  Book(record)
+}
+
+test "a number or a label means that minute and no other, however it's entered" {
+  set_time_limit(480s)
+  book = book_of_cross_references()
+  key = each("enter", "tab", ",")
+  for entry in book.meeting.entries() {
+    tab = open_book(book)
+
+    // By the second time it's chosen already, and so it's left out of the list.
+    for typed in ["{entry.number}", "{entry.number}", "{entry.number} {entry.item.title}"] {
+      tab.click("Edit Ada")
+      tab.type("Declared an interest, but stayed", typed)
+      tab.press(key)
+      tab.focus("Name")
+      tab.click("Save")
+      expect tab.texts(css(".attendance")) == ["Interest in {entry.number}"]
+    }
+
+    tab.close()
+  }
+}
+
+test "a comma in a typed interest separates two entries" {
+  tab = open_tab("/")
+  retype(tab, "Joan Corrigan", "Declared an interest, but stayed", "103, 105")
+  expect tab.texts(css(".ink-2 .attendance")) == ["Left 20:52 · Interest in 103 and 105"]
+}
+
+test "Enter after a comma adds no other interest" {
+  tab = open_tab("/")
+  mark_all(tab)
+  agree(tab, 101)
+  tab.click("Edit Tom Dunphy")
+  tab.type("Declared an interest, and withdrew", each("105,", "105"))
+  for _ in 0..2 { tab.press("enter") }
+  if tab.is_visible("Save") { tab.click("Save") }
+  expect tab.texts(css(".ink-3 .attendance")) == ["Interest in 104, 105 and 109"]
+  expect tab.texts(css("#minute-105 .notes"))[0]
+    .contains("Tom Dunphy declared an interest and withdrew")
+  expect checker(tab, 101) == "Tom Dunphy" and stage(tab, 101) == "Agreed"
+}
+
+test "Enter in an empty field for interests adds nothing, even if there's only one item" {
+  var record = Meeting()
+  record.add_item(Item { title: "Grants", span: Span { from: at(19, 0), to: at(19, 5) }, words: 9 })
+  record.add_councillor(Councillor { name: "Tom Dunphy" })
+  tab = if each(true, false) { open_tab("/") } else { open_book(Book(record)) }
+  before = tab.texts(css(".attendance"))
+  tab.click("Edit Tom Dunphy")
+  tab.click(each("Declared an interest, and withdrew", "Declared an interest, but stayed"))
+  tab.press("enter")
+  if tab.is_visible("Save") { tab.click("Save") }
+  expect tab.texts(css(".attendance")) == before and not tab.is_visible("Save")
+}
+
+test "an interest that names no item, or several, is refused" {
+  tab = open_tab("/")
+  typed = each("5", "meeting")
+  tab.click("Edit Joan Corrigan")
+  tab.type("Declared an interest, and withdrew", typed)
+  tab.click("Name")
+  tab.click("Save")
+  expect tab.is_visible("Which item is “{typed}”? Choose it from the list.")
+}
+
+test "withdrawing breaks the ribbon and staying doesn't, and nobody can do both" {
+  tab = open_tab("/")
+  tab.click("Edit Joan Corrigan")
+  tab.paste("Declared an interest, and withdrew", "101,")
+  tab.paste("Declared an interest, but stayed", "102,")
+  tab.click("Save")
+  expect tab.count(css("#minute-101 .lane:nth-child(3) .silk")) == 0
+  expect tab.count(css("#minute-102 .lane:nth-child(3) .silk")) == 1
+  tab.click("Edit Joan Corrigan")
+  tab.paste("Declared an interest, but stayed", "101,")
+  tab.click("Save")
+  expect tab.is_visible("They can’t have both withdrawn from an item and stayed for it.")
+}
+
+// The rest of this file presses keys at random in those fields.
 
 table Field | id: Str    | councillor: Str | lane: Int {
   withdrew  | "withdrew" | "Tom Dunphy"    | 3

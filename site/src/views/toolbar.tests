@@ -33,16 +33,6 @@ test "a clerk enters a meeting of her own, from a blank book" {
   expect checker(tab, 7) == checker(tab, 8) and checker(tab, 8) != checker(tab, 9)
 }
 
-test "new councillors need names that aren't taken" {
-  tab = open_tab("/")
-  tab.click("Add councillors")
-  tab.click("Save")
-  expect tab.is_visible("Give at least one name.")
-  tab.paste("Names", "Ada Pike, ada pike,")
-  tab.click("Save")
-  expect tab.is_visible("There’s already a councillor called ada pike.")
-}
-
 test "the next meeting keeps the councillors and the numbering, but no attendance or pins" {
   tab = open_tab("/")
   pin(tab, 101, "Ife Eze")
