@@ -74,6 +74,7 @@ fn expect_refusal(tab: BrowserTab, button: Str, problem: Str) {
 }
 
 const item_changed = "Another tab has changed this item. Cancel, and open it again."
+const heading_changed = "Another tab has changed the heading. Cancel, and open it again."
 const councillor_changed = "Another tab has changed this councillor. Cancel, and open them again."
 
 test "an item's form doesn't put back a start that another tab has moved" {
@@ -93,6 +94,23 @@ test "an item's form doesn't put back a start that another tab has moved" {
   expect tab.texts(css(".refusal p")) == ["Not pinned. Dev Batra didn’t arrive until 19:18."]
 }
 
+test "of several reasons, the heading comes first, then the item, a time and the title" {
+  tab = open_tab("/")
+  tab.click("Edit minute 105")
+  tab.type("Title", "")
+  tab.type("Began", "10:15")
+  expect_refusal(
+    tab,
+    "Save",
+    "This is an evening meeting. Type 22:15 for the night, or 10:15am for the day.",
+  )
+  is_heard = each(true, false)
+  elsewhere(tab, is_heard, other => retype(other, "minute 105", "Words", "800"))
+  expect_refusal(tab, "Save", item_changed)
+  elsewhere(tab, is_heard, other => retype(other, "the heading", "Meeting", "Annual meeting"))
+  expect_refusal(tab, "Save", heading_changed)
+}
+
 test "a councillor's form doesn't erase a departure that another tab has recorded" {
   tab = open_tab("/")
   tab.click("Edit Ife Eze")
@@ -105,7 +123,7 @@ test "the heading's form doesn't put back a number that another tab has changed"
   tab.click("Edit the heading")
   elsewhere(tab, each(true, false), it => retype(it, "the heading", "First minute number", "7"))
   tab.type("Meeting", "Annual meeting")
-  expect_refusal(tab, "Save", "Another tab has changed the heading. Cancel, and open it again.")
+  expect_refusal(tab, "Save", heading_changed)
 }
 
 // An item would come back without the interests in it, which went when it did.
@@ -185,7 +203,7 @@ test "no form changes a meeting other than the one that it was opened in" {
 
   if opener == "Add councillors" { tab.paste("Names", "Ada Pike,") }
   elsewhere(tab, each(true, false), start_next_meeting)
-  expect_refusal(tab, button, "Another tab has changed the heading. Cancel, and open it again.")
+  expect_refusal(tab, button, heading_changed)
 }
 
 test "a name that another tab has just used is taken" {

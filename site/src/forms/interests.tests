@@ -122,6 +122,26 @@ test "an interest that names no item, or several, is refused" {
   expect tab.is_visible("Which item is “{typed}”? Choose it from the list.")
 }
 
+test "text that fits several items heads their list, and one of them can be picked" {
+  tab = open_tab("/")
+  tab.click("Edit Joan Corrigan")
+  tab.type("Declared an interest, but stayed", "meeting")
+  expect tab.texts(role(:option))
+    == ["meeting", "102 Minutes of the December meeting", "111 Correspondence and next meeting"]
+  for key in ["down", "down", "enter"] { tab.press(key) }
+  tab.press_in("Name", "enter")
+  expect tab.texts(css(".ink-2 .attendance")) == ["Left 20:52 · Interest in 111"]
+}
+
+test "typing None of these isn't the same as picking it" {
+  tab = open_tab("/")
+  tab.click("Edit Joan Corrigan")
+  tab.type("Declared an interest, but stayed", "None of these")
+  tab.press("enter")
+  tab.press_in("Name", "enter")
+  expect tab.texts(css(".problem")) == ["Which item is “None of these”? Choose it from the list."]
+}
+
 test "withdrawing breaks the ribbon and staying doesn't, and nobody can do both" {
   tab = open_tab("/")
   tab.click("Edit Joan Corrigan")

@@ -64,6 +64,34 @@ test "it's marked if the change was to someone else's, or she has copied it sinc
   expect stage(tab, 104) == "Sent" and steps.is_pinned(tab, 105)
 }
 
+test "it opens with a change that this tab hadn't heard of, and is marked at the first press" {
+  tab = open_tab("/")
+  elsewhere(tab, false, other => make(:reword, other))
+  tab.click("Letter to Dev Batra")
+  expect tab.has_text(css("pre"), "No objection.")
+  tab.click("Mark as sent")
+  expect stage(tab, 104) == "Sent" and tab.copied() is none
+}
+
+test "copying a letter or the note takes away the reason why it wasn't marked" {
+  tab = open_tab("/")
+  (opener, button, what) = each(
+    ("Letter to Dev Batra", "Mark as sent", "this letter"),
+    ("Covering note", "Mark all as sent", "the note or its items"),
+  )
+
+  tab.click(opener)
+  elsewhere(tab, each(true, false), other => make(:reword, other))
+  tab.click(button)
+  expect tab.texts(css(".problem")) == [
+    "Another tab has changed {what}, so nothing is marked. Look at it again before you send it.",
+  ]
+  tab.click("Copy for an email")
+  expect tab.count(css(".problem")) == 0 and stage(tab, 104) == "Not sent"
+  tab.click(button)
+  expect stage(tab, 104) == "Sent"
+}
+
 test "a letter to someone whom another tab has removed says so" {
   tab = open_tab("/")
   tab.click("Letter to Dev Batra")

@@ -94,6 +94,29 @@ test "a letter that only takes an item back still has to go too" {
     == ["Marked as sent. Dev Batra’s and Joan Corrigan’s letters still have to go."]
 }
 
+test "a Changed item that leaves its checker and comes back is Not sent, and the note sends it" {
+  tab = open_tab("/")
+  mark_all(tab)
+  reword(tab, 105, "The precept rises by 3.2%.")
+  for name in ["Ife Eze", "Joan Corrigan"] { pin(tab, 105, name) }
+  expect stage(tab, 105) == "Not sent" and letters_due(tab) == "Joan Corrigan"
+  expect letter(tab, "Joan Corrigan")
+    == ["105 Budget and precept (19:52–20:25)\nThe precept rises by 3.2%."]
+  let_toasts_fade()
+  mark_all(tab)
+  expect stage(tab, 105) == "Sent" and letters_due(tab) == "None"
+  expect toasts(tab) == ["Every item with a checker has gone out."]
+}
+
+test "it opens with a change that this tab hadn't heard of, and is marked at the first press" {
+  tab = open_tab("/")
+  elsewhere(tab, false, other => pin(other, 104, "Ife Eze"))
+  tab.click("Covering note")
+  expect tab.has_text(css("pre"), "Ife Eze (1,350 words)")
+  tab.click("Mark all as sent")
+  expect stage(tab, 104) == "Sent" and tab.copied() is none
+}
+
 test "it's unavailable once another tab has sent everything" {
   tab = open_tab("/")
   tab.click("Covering note")
@@ -126,4 +149,12 @@ test "a sample that has gone out isn't replaced without asking" {
   mark_all(tab)
   choose(tab, "Start a blank book")
   expect tab.is_visible("Replace this meeting?")
+}
+
+test "the note isn't printed with the book, even while it's open" {
+  tab = open_tab("/")
+  tab.click("Covering note")
+  expect tab.is_visible(css(".message"))
+  tab.set_printing(true)
+  expect not tab.is_visible(css(".message"))
 }

@@ -1,8 +1,8 @@
 // An item that has gone out keeps the number that it was sent under.
 import test_tabs { BrowserTab, css, open_tab }
 import ./steps {
-  agree, letter, letters_due, mark_all, mark_letter, open_older, remove, reopen_from_a_file, retype,
-  reword, split, stage,
+  agree, letter, letters_due, mark_all, mark_letter, open_older, open_sent, press_ribbon, remove,
+  reopen_from_a_file, retype, reword, split, stage,
 }
 
 with test_tabs
@@ -65,6 +65,23 @@ test "the number goes with Undo, or once a changed item is sent again" {
   expect stage(tab, 104) == "Sent"
   expect renumbered(tab).map(line => Text(line.cut(':').0))
     == ["102", "103", "105", "106", "107", "109", "110"]
+}
+
+test "an item that changes hands loses its number, and the rest lose theirs if it's put back" {
+  tab = open_sent()
+  retype(tab, "the heading", "First minute number", "201")
+  expect renumbered(tab).has("204: Sent as 104")
+  press_ribbon(tab, 204, "Ife Eze")
+  expect tab.is_visible("Take minute 204 from Dev Batra?")
+  expect tab.is_visible("It’s Sent. Pinning it to Ife Eze makes it Not sent.")
+  tab.click("Pin it")
+  expect renumbered(tab).size == 9 and not renumbered(tab).any(it => it.starts_with("204"))
+  expect letter(tab, "Dev Batra")
+    == ["You no longer need to check 204 Eleven houses at Tanner’s Field."]
+  retype(tab, "the heading", "First minute number", "101")
+  expect renumbered(tab).is_empty()
+  expect letter(tab, "Dev Batra")
+    == ["You no longer need to check 104 Eleven houses at Tanner’s Field."]
 }
 
 // The page wrote this once it had letters, but before it kept the numbers that were sent.

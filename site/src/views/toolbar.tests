@@ -6,7 +6,8 @@ import ../rules/helpers { random_meeting }
 import ../rules/meeting { Heading, Meeting }
 import ../rules/sample { sample_meeting }
 import ./steps {
-  add_item, checker, choose, is_pinned, open_book, open_file, pin, retype, saved_book,
+  add_item, checker, choose, comment, is_pinned, letters_due, open_book, open_file, pin, retype,
+  saved_book, stage,
 }
 
 with test_tabs
@@ -90,6 +91,22 @@ test "a book that's saved to a file opens in another browser, with its pins" {
   other = open_tab("/", browser: "other")
   open_file(other, saved.text())
   expect checker(other, 105) == "Ife Eze" and is_pinned(other, 105)
+}
+
+// The page saved this in January 2027. It's the sample after sending, two replies, a rewording, a
+// pin and a removal.
+const answered_sample: [u8] = embed "answered_sample.json"
+
+test "a file with letters and replies opens as it was, and is saved again byte for byte" {
+  tab = open_tab("/")
+  open_file(tab, answered_sample.utf8_lossy())
+  expect tab.is_visible("1 of 9 items agreed")
+  expect checker(tab, 103) == "Ife Eze" and is_pinned(tab, 103) and stage(tab, 103) == "Not sent"
+  expect stage(tab, 104) == "Changed" and tab.texts(css("#minute-104 .sent-as")) == ["Sent as 105"]
+  expect stage(tab, 109) == "Queried" and comment(tab, 109) == "Ife Eze: Too much."
+  expect letters_due(tab) == "Margaret Ashby, Dev Batra, Joan Corrigan, Ife Eze"
+  choose(tab, "Save to a file")
+  expect tab.downloads()[0].body == answered_sample
 }
 
 test "any other file is refused, and the book stays" {
