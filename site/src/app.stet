@@ -130,7 +130,7 @@ claim never uses Meeting.amend_councillor except [corrections.save_councillor]
 claim never uses Meeting.remove_councillor except [corrections.remove_councillor]
 
 // Nor does anything mark or reply without asking that.
-claim never uses Book.mark_sent except [letter.mark_sent, covering_note.mark_all_sent]
+claim never uses Book.mark_sent except [letter.mark_sent, covering_note.mark_sent]
 claim never uses Book.record_reply except [enquiry.record_reply]
 claim never uses Book.take_back_reply except [enquiry.take_back_reply]
 

@@ -71,7 +71,7 @@ test "a file with damaged replies is refused, or has letters and can be sent and
   damaged[start + at % (damaged.size - start)] = byte
   var opened = open(damaged.utf8_lossy())?.book else return
   _ = progress_of(opened)
-  opened.mark_sent(none, tuesday)
+  opened.mark_sent(:covering_note, tuesday)
   correct(edit opened, it => it.remove_councillor(eze))
   expect open(json.encode(opened))?.book == opened
 }

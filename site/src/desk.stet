@@ -7,7 +7,7 @@ import extra/undo
 import widgets/dialog
 import widgets/toasts
 import ./rules/book { Book }
-import ./rules/covering_note { Circular }
+import ./rules/covering_note { CoveringNote }
 import ./rules/eligibility { Obstacle, may_check }
 import ./rules/enquiry { Enquiry }
 import ./rules/letter { Letter }
@@ -209,11 +209,8 @@ pub fn mark_letter_sent(seen: Letter?) -> Text? {
   )
 }
 
-pub fn mark_all_sent(seen: Circular) -> Text? {
-  mark(
-    "the note or its items",
-    (edit it, today) => covering_note.mark_all_sent(edit it, seen, today),
-  )
+pub fn mark_all_sent(seen: CoveringNote) -> Text? {
+  mark("the note or its items", (edit it, today) => covering_note.mark_sent(edit it, seen, today))
 }
 
 fn mark(what: Str, send: fn(edit Book, time.Date) -> Bool) -> Text? {

@@ -5,7 +5,7 @@ import unicode
 import ./balance
 import ./eligibility { Obstacle, eligible, is_true_reason, may_check, obstacle }
 import ./meeting { CouncillorId, ItemId, Meeting }
-import ./post { Post, Reply, Sending, Stage, has_its_number_if_new }
+import ./post { Mailing, Post, Reply, Sending, Stage, has_its_number_if_new }
 import ./sharing { Checker, Checkers, Held, count_choices, is_most_even, is_proper, keeps_pins }
 
 // Other files can't write these fields, and a book that's read from JSON is tested against these
@@ -189,15 +189,17 @@ pub fn Book.revise(edit self, take meeting: Meeting) {
   proof sharing.leaves_the_same_choices(@meeting, (old self).held(), held(@checkers, @post))
 }
 
-// Marks one councillor's letter as sent, or with none for `only`, the covering note. That doesn't
-// say what has changed, so it sends only what's Not sent.
-pub fn Book.mark_sent(edit self, only: CouncillorId?, today: time.Date) {
+// Records that a letter or the covering note has gone out.
+pub fn Book.mark_sent(edit self, mailing: Mailing, today: time.Date) {
   claim identical(@meeting, old @meeting) and identical(@checkers, old @checkers)
+
+  // An item's number comes from its entry, which this claim doesn't have. So `now.number` leaves it
+  // open here, and the next claim says what it is.
   claim every id, item in @meeting.items {
-    if @checkers[id].who() is some(to)
-        and (only is none or only == to)
-        and ((old @post).stage(id) == :not_sent
-          or ((old @post).stage(id) == :changed and only == to)) {
+    if @checkers[id].who() is some(to) and match mailing {
+      :letter(who) => who == to and (old @post).stage(id) is :not_sent | :changed
+      :covering_note => (old @post).stage(id) == :not_sent
+    } {
       @post.sent.get(id) is some(now)
         and now == Sending { to, date: today, item, stage: :sent, number: now.number }
     } else {
@@ -208,9 +210,11 @@ pub fn Book.mark_sent(edit self, only: CouncillorId?, today: time.Date) {
   claim every entry in @meeting.entries() { has_its_number_if_new(old @post, @post, entry) }
 
   // The harm would be to count a change as sent to someone who wasn't shown it.
-  claim every id, was in (old @post).sent { only == was.to or @post.sent.get(id) == was }
+  claim every id, was in (old @post).sent {
+    mailing == :letter(was.to) or @post.sent.get(id) == was
+  }
 
-  @post.send(@meeting, @checkers, only, today)
+  @post.send(@meeting, @checkers, mailing, today)
 
   // A sharing that was only the best found doesn't become the best because fewer items can move.
   @could_be_evener = not @awaits_sharing

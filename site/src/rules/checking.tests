@@ -8,7 +8,7 @@ import ./eligibility { may_check }
 import ./helpers { correct, correct_councillor, correct_item, monday, random_meeting, span }
 import ./letter { letter_to }
 import ./meeting { CouncillorId, Cut, Entry, ItemId }
-import ./post { Stage }
+import ./post { Mailing, Stage }
 import ./progress { progress_of }
 
 data Row {
@@ -25,12 +25,12 @@ data Model {
   numbers: Map<ItemId, Int> = Map(),
 }
 
-fn Model.send(edit self, entries: [Entry], only: CouncillorId?, today: time.Date) {
+fn Model.send(edit self, entries: [Entry], mailing: Mailing, today: time.Date) {
   for entry in entries {
     edit row = @rows[entry.id]
-    is_marked = match only {
-      none => row.checker is not none and row.stage == :not_sent
-      some(who) => row.checker == who and row.stage is :not_sent | :changed
+    is_marked = match mailing {
+      :covering_note => row.checker is not none and row.stage == :not_sent
+      :letter(who) => row.checker == who and row.stage is :not_sent | :changed
     }
 
     if is_marked {
@@ -103,12 +103,12 @@ fn take_step(
     :mark => {
       seen = letter_to(book, who) else panic("every councillor has a letter")
       expect letter.mark_sent(edit book, seen, today) == not seen.is_empty()
-      model.send(book.meeting.entries(), who, today)
+      model.send(book.meeting.entries(), :letter(who), today)
       model.released = Set.of(model.released.keys().filter(it => it.0 != who))
     }
     :mark_all => {
-      book.mark_sent(none, today)
-      model.send(book.meeting.entries(), none, today)
+      book.mark_sent(:covering_note, today)
+      model.send(book.meeting.entries(), :covering_note, today)
     }
     :agree => {
       book.record_reply(id, :agreed) catch _ { expect not is_asked }
@@ -212,8 +212,8 @@ test "after any steps, the stages, letters and progress are the model's, and a f
   }
 
   if begins_sent {
-    book.mark_sent(none, monday)
-    model.send(book.meeting.entries(), none, monday)
+    book.mark_sent(:covering_note, monday)
+    model.send(book.meeting.entries(), :covering_note, monday)
   }
 
   for day, (step, item, councillor) in steps {

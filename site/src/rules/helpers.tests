@@ -27,7 +27,7 @@ pub const tuesday = time.Date { year: 2027, month: 1, day: 12 }
 
 pub fn sent_sample() -> Book {
   var book = Book(sample_meeting())
-  book.mark_sent(none, monday)
+  book.mark_sent(:covering_note, monday)
   book
 }
 

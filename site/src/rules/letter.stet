@@ -57,7 +57,7 @@ pub fn letter_to(book: Book, who: CouncillorId) -> Letter? {
   }
 }
 
-// Returns false if the letter that she saw is empty or out of date.
+// Returns false if the letter that the clerk saw is empty or out of date.
 pub fn mark_sent(edit book: Book, seen: Letter, today: time.Date) -> Bool {
   claim result == (not seen.is_empty() and letter_to(old book, seen.to) == seen)
   claim if not result { identical(book, old book) }
@@ -72,14 +72,15 @@ pub fn mark_sent(edit book: Book, seen: Letter, today: time.Date) -> Bool {
   claim every it in seen.requests { has_its_number_if_new((old book).post, book.post, it.entry) }
 
   if seen.is_empty() or letter_to(book, seen.to) != seen { return false }
-  book.mark_sent(seen.to, today)
+  book.mark_sent(:letter(seen.to), today)
   true
 }
 
 pub fn Letter.is_empty(self) -> Bool { @requests.is_empty() and @releases.is_empty() }
 
+// Whether it has anything that its councillor hasn't yet been told.
 pub fn Letter.is_due(self) -> Bool {
-  @requests.any(request => request.stage.is_due()) or not @releases.is_empty()
+  @requests.any(request => request.stage != :sent) or not @releases.is_empty()
 }
 
 pub fn Letter.text(self) -> Text {

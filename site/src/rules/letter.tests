@@ -2,6 +2,7 @@ import ./helpers {
   ashby, batra, correct, correct_councillor, correct_item, dunphy, eze, minute, numbered,
   sent_sample, tuesday,
 }
+import ./post { Mailing }
 import ./sample { sample_meeting }
 
 fn letter(book: Book, who: CouncillorId) -> Letter { letter_to(book, who) else panic("no letter") }
@@ -14,7 +15,7 @@ test "a letter has what's to be checked, what has changed, and what's no longer 
   var book = sent_sample()
   expect book.pin(numbered(104), eze) is none and book.pin(numbered(108), eze) is none
   expect book.pin(numbered(111), eze) is none
-  book.mark_sent(eze, tuesday)
+  book.mark_sent(:letter(eze), tuesday)
   book.record_reply(numbered(104), :queried("Twelve."))
   expect book.pin(numbered(108), batra) is none
   correct_item(edit book, numbered(110), it => it.summary = "Paid.\n\nIn full.")
@@ -45,9 +46,9 @@ test "a letter has what's to be checked, what has changed, and what's no longer 
 test "a release stays until that councillor's own letter is marked" {
   var book = sent_sample()
   expect book.pin(numbered(104), eze) is none
-  book.mark_sent(each(none, some(eze)), tuesday)
+  book.mark_sent(each(Mailing.covering_note, :letter(eze)), tuesday)
   expect letter(book, batra).is_due()
-  book.mark_sent(batra, tuesday)
+  book.mark_sent(:letter(batra), tuesday)
   expect letter(book, batra).is_empty() and not letter(book, batra).is_due()
 }
 

@@ -15,10 +15,19 @@ pub table Stage | label: Str {
 
 pub Stage is Json
 
-// Whether an item at this stage is due to go out.
-pub fn Stage.is_due(self) -> Bool { self is :not_sent | :changed }
+pub fn Stage.takes_a_reply(self) -> Bool { self is :sent | :queried | :agreed }
 
-pub fn Stage.takes_a_reply(self) -> Bool { not @is_due() }
+// The two things that the clerk can mark as sent.
+pub type Mailing = letter(CouncillorId) | covering_note
+
+// Whether marking it makes an item Sent, given the item's checker and stage. The covering note
+// doesn't give the wording, so only a letter can send a change.
+pub fn Mailing.sends(self, checker: CouncillorId?, stage: Stage) -> Bool {
+  match self {
+    :letter(to) => checker == to and stage is :not_sent | :changed
+    :covering_note => checker is not none and stage == :not_sent
+  }
+}
 
 // An item that has gone out. `item` and `number` are as they stood when it was last sent, though
 // older books didn't keep the number.
@@ -55,11 +64,11 @@ pub fn Post.send(
   edit self,
   meeting: Meeting,
   checkers: Checkers,
-  only: CouncillorId?,
+  mailing: Mailing,
   today: time.Date,
 ) {
   claim every id: ItemId {
-    @sent.get(id) == once_sent(old self, meeting, checkers, only, today, id)
+    @sent.get(id) == once_sent(old self, meeting, checkers, mailing, today, id)
   }
 
   numbers = meeting.numbers()
@@ -69,32 +78,35 @@ pub fn Post.send(
         == if _rest.has(other) {
           (old @sent).get(other)
         } else {
-          once_sent(old self, meeting, checkers, only, today, other)
+          once_sent(old self, meeting, checkers, mailing, today, other)
         }
     }
 
     to = checkers[id].who() else continue
-    if (only == to and @stage(id).is_due()) or (only is none and not @sent.has(id)) {
+    if mailing.sends(to, @stage(id)) {
       @sent[id] = Sending { to, date: today, item, stage: :sent, number: numbers.get(id) }
     }
   }
 
-  // Only their own letter tells them. The covering note doesn't.
-  @untold.retain((told, _) => only != told.0)
+  // Only a letter tells a councillor what they no longer need to check.
+  if mailing is :letter(to) { @untold.retain((untold, _) => untold.0 != to) }
 }
 
 spec fn once_sent(
   before: Post,
   meeting: Meeting,
   checkers: Checkers,
-  only: CouncillorId?,
+  mailing: Mailing,
   today: time.Date,
   id: ItemId,
 ) -> Sending? {
   if meeting.items.get(id) is some(item)
       and checkers.get(id)?.who() is some(to)
-      and (only is none or only == to)
-      and (before.stage(id) == :not_sent or (before.stage(id) == :changed and only == to)) {
+      and match before.stage(id) {
+        :not_sent => mailing == :letter(to) or mailing == :covering_note
+        :changed => mailing == :letter(to)
+        else => false
+      } {
     return Sending { to, date: today, item, stage: :sent, number: meeting.numbers().get(id) }
   }
 

@@ -8,9 +8,9 @@ import ./tally { share_of }
 
 test "marking one councillor's items sends just those, and moves nothing" {
   var book = Book(sample_meeting())
-  book.mark_sent(eze, monday)
+  book.mark_sent(:letter(eze), monday)
   expect book.post.sent.keys() == [numbered(107), numbered(110)]
-  book.mark_sent(none, tuesday)
+  book.mark_sent(:covering_note, tuesday)
   expect book.post.sent.size == 10 and book.post.stage(numbered(109)) == :not_sent
   expect book.post.sent.filter((_, it) => it.date == monday).keys()
     == [numbered(107), numbered(110)]
@@ -31,7 +31,7 @@ test "a new title, wording or word count makes an item Changed, even once it's p
   expect book.post.stage(id) == :changed and book.checkers == sent_sample().checkers
   correct_item(edit book, id, it => it = was)
   expect book.post.stage(id) == :changed
-  book.mark_sent(eze, tuesday)
+  book.mark_sent(:letter(eze), tuesday)
   expect book.post.stage(id) == :sent and book.post.sent[id].date == tuesday
 }
 
@@ -52,7 +52,7 @@ test "an item whose checker is ruled out moves alone, and is Not sent even if it
 
 test "the rest are shared as evenly as what has gone out permits" {
   var book = Book(sample_meeting())
-  book.mark_sent(ashby, monday)
+  book.mark_sent(:letter(ashby), monday)
   correct_councillor(edit book, dunphy, it => it.left = minute("21:00"))
   expect share_of(book, ashby).numbers() == ["102", "103"]
   totals = book.meeting.councillors.keys().map(who => share_of(book, who).words)
@@ -102,7 +102,7 @@ test "a comment keeps its author's name through edits and changes of hands, unti
   correct_item(edit book, id, it => it.words = 500)
   correct_councillor(edit book, eze, it => it.name = "Ife Pike")
   correct(edit book, it => it.remove_councillor(eze))
-  book.mark_sent(none, tuesday)
+  book.mark_sent(:covering_note, tuesday)
   expect book.post.stage(id) == :sent
   expect book.post.comments.values()
     == [Comment { author: eze, name: "Ife Pike", text: "Too much." }]

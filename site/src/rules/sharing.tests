@@ -175,7 +175,7 @@ test "once sending leaves few enough to try every way, the book knows whether on
   expect book.is_settled() and not book.is_shared_exactly()
   var was_ever_uneven = false
   for who in record.councillors.keys() {
-    book.mark_sent(who, monday)
+    book.mark_sent(:letter(who), monday)
     expect book.checkers == missed
     expect book.could_be_evener == (book.is_shared_exactly() and can_be_bettered(book))
     expect book_file.open(json.encode(book))?.book == book
@@ -220,7 +220,7 @@ fn take_step(edit book: Book, step: Step, pick: u16) {
     :pin => _ = book.pin(id, who)
     :unpin => book.unpin(id)
     :reshare => book.reshare()
-    :send => book.mark_sent(who, monday)
+    :send => book.mark_sent(:letter(who), monday)
     :recount => record.amend_item(id, Item { ..item, words: 1 + Int(pick) % 900 })
     :retime => record.amend_item(id, Item {
       ..item,

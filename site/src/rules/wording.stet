@@ -60,7 +60,7 @@ pub fn moved(count: Int) -> Text {
   }
 }
 
-pub fn note_marked(letters_due: [Seat]) -> Text {
+pub fn covering_note_marked(letters_due: [Seat]) -> Text {
   owners = listed(letters_due.map(seat => "{seat.councillor.name}’s"))
   match letters_due.size {
     0 => "Every item with a checker has gone out."

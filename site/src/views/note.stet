@@ -1,16 +1,16 @@
 import widgets/toasts
 import ../desk
 import ../forms/frame { refuse }
-import ../rules/covering_note { circular }
+import ../rules/covering_note { covering_note_for }
 import ../rules/progress { progress_of }
 import ../rules/wording
 import ./message { Message }
 
 pub view Note(on.close) {
-  live latest = circular(desk.book)
+  live latest = covering_note_for(desk.book)
 
   // What she opened or last copied, which is what she has sent.
-  var seen = circular(desk.book)
+  var seen = covering_note_for(desk.book)
   var problem: Text? = none
 
   fn look_again() {
@@ -30,7 +30,10 @@ pub view Note(on.close) {
     @problem = desk.mark_all_sent(@seen).map(why => refuse(why))
     if @problem is not none { return look_again() }
     due = progress_of(desk.book).letters_due
-    toasts.show(wording.note_marked(due), kind: if due.is_empty() { :success } else { :warning })
+    toasts.show(
+      wording.covering_note_marked(due),
+      kind: if due.is_empty() { :success } else { :warning },
+    )
     on.close()
   }
 
@@ -41,6 +44,6 @@ pub view Note(on.close) {
     on.copy_out={copy_out()}
     on.close={on.close()}
   >
-    <button disabled={@latest.due.is_empty()} on.click={mark()}>"Mark all as sent"</button>
+    <button disabled={@latest.not_sent.is_empty()} on.click={mark()}>"Mark all as sent"</button>
   </Message>
 }

@@ -30,7 +30,7 @@ test "the left page has what's agreed, due, awaited and queried" {
 test "a letter can still be due once every item has been removed" {
   var book = sent_sample()
   correct(edit book, it => for id in it.items.keys() { it.remove_item(id) })
-  for who in book.meeting.councillors.keys()[1..] { book.mark_sent(who, tuesday) }
+  for who in book.meeting.councillors.keys()[1..] { book.mark_sent(:letter(who), tuesday) }
   tab = open_book(book)
   expect tab.is_visible("0 of 0 items agreed") and letters_due(tab) == "Margaret Ashby"
 }
