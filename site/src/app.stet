@@ -3,9 +3,12 @@ import widgets/dialog
 import widgets/shortcuts
 import widgets/toasts
 import widgets/tooltips
+import ./actions/pinning
+import ./actions/replacing
 import ./desk
 import ./forms/corrections
 import ./forms/forms { OpenForm }
+import ./notices
 import ./rules/book { Book }
 import ./rules/covering_note
 import ./rules/eligibility { may_check }
@@ -14,9 +17,9 @@ import ./rules/letter { Letter }
 import ./rules/meeting { CouncillorId, ItemId, Meeting }
 import ./rules/sample
 import ./views/letters { OpenLetter }
+import ./views/losses { Losses }
 import ./views/margin
 import ./views/minutes { Minutes }
-import ./views/notices { Losses }
 import ./views/register { Register }
 import ./views/ribbons
 import ./views/toolbar { Toolbar }
@@ -85,9 +88,9 @@ claim never uses Book.pin except [margin.Margin, ribbons.BesideItem]
 claim never uses Book.unpin except [margin.Margin, ribbons.BesideItem]
 
 // Only the margins pin an item away from the checker that it has gone out to without asking first.
-claim never uses Book.pin except [margin.Margin, desk.pin_if_unchanged]
+claim never uses Book.pin except [margin.Margin, pinning.finish_ribbon_pin]
 
-claim before desk.pin_if_unchanged(seen, id, seat) {
+claim before pinning.finish_ribbon_pin(seen, id, seat) {
   if seen.post.sent.get(id) is some(sending)
       and sending.to != seat.id
       and may_check(seen.meeting, seat.id, id) {
@@ -111,7 +114,7 @@ claim never uses desk.replace_book except [Toolbar]
 
 // The clerk's own work is replaced only if she agrees.
 claim before desk.replace_book(_) {
-  desk.is_her_work returned false or dialog.confirm returned true
+  replacing.is_the_clerks_work returned false or dialog.confirm returned true
 }
 
 // Nothing is saved, sent out or carried on to the next meeting without first taking in what other
@@ -157,7 +160,7 @@ view Page() {
 
   <div
     class="desk light"
-    class.has-notices={not desk.losses.is_empty()}
+    class.has-notices={not notices.losses.is_empty()}
     on.keydown={obey(@listener.press(event, commands))}
   >
     <header>

@@ -2,6 +2,7 @@
 import router
 import widgets/combobox
 import widgets/dialog
+import ../actions/revising
 import ../desk
 import ../rules/meeting { Heading, Meeting }
 import ./corrections
@@ -59,11 +60,11 @@ pub fn tie_to_this_meeting() { @opened_under = desk.meeting.heading }
 
 // Makes a correction, or returns the problem that stopped it.
 pub fn attempt(correct: fn(edit Meeting) fails Problem) -> Text? {
-  if desk.finds_unreadable() {
+  if desk.catch_up() == :unreadable {
     return refuse("The meeting that was saved here can’t be read. Cancel, and see the warning.")
   }
 
-  desk.revise(it => {
+  revising.revise(it => {
     corrections.check_heading(it, @opened_under)
     correct(edit it)
   }) catch problem {

@@ -1,4 +1,5 @@
 import ../desk
+import ../rules/book { Book }
 import ../rules/enquiry { Enquiry }
 import ../rules/post { Reply, ReplyError }
 import ../rules/wording
@@ -23,11 +24,11 @@ pub view ReplyForm(seen: Enquiry, on.close) {
       }
     }
 
-    finish(() => desk.record_reply(seen, reply))
+    finish(it => enquiry.record_reply(edit it, seen, reply))
   }
 
-  fn finish(change: fn() fails ReplyError) {
-    change() catch error {
+  fn finish(make_change: fn(edit Book) fails ReplyError) {
+    _ = desk.change(make_change) catch error {
       @problem = refuse(explain(error))
       return
     }
@@ -79,7 +80,7 @@ pub view ReplyForm(seen: Enquiry, on.close) {
         <button
           type="button"
           class="ghost danger"
-          on.click={finish(() => desk.take_back_reply(seen))}
+          on.click={finish(it => enquiry.take_back_reply(edit it, seen))}
         >
           "Take the reply back"
         </button>

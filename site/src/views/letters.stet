@@ -1,5 +1,6 @@
 // The letter that's open.
 import widgets/toasts
+import ../actions/marking
 import ../desk
 import ../forms/frame { refuse }
 import ../rules/letter { letter_to }
@@ -34,7 +35,7 @@ view LetterTo(who: CouncillorId, on.close) {
   }
 
   fn mark() {
-    @problem = desk.mark_letter_sent(copy @seen).map(why => refuse(why))
+    @problem = marking.mark_letter_sent(copy @seen).map(why => refuse(why))
     @seen = @latest
     if @problem is not none { return }
     toasts.show("The letter is marked as sent.", kind: :success)

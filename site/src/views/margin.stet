@@ -2,8 +2,10 @@
 // pinning the item.
 import icons { Icon }
 import widgets/menus
+import ../actions/pinning
 import ../desk
 import ../forms/forms
+import ../notices
 import ../rules/eligibility { obstacle }
 import ../rules/enquiry { enquiry_about }
 import ../rules/meeting { Entry, Seat }
@@ -32,7 +34,7 @@ pub view Margin(entry: Entry) {
     }
     if desk.seats.is_empty() { <p>"There are no councillors yet."</p> }
     if @checker is :pinned(_) {
-      <menus.MenuItem on.click={desk.unpin(entry.id)}>
+      <menus.MenuItem on.click={pinning.unpin(entry.id)}>
         <Icon name={icons.pin_off}/>"Take the pin out"
       </menus.MenuItem>
     }
@@ -74,7 +76,7 @@ view Standing(entry: Entry) {
 view Choice(entry: Entry, seat: Seat, is_pinned: Bool) {
   live barred_by = obstacle(desk.meeting, seat.id, entry.id)
 
-  <menus.RadioItem checked={is_pinned} on.click={desk.pin(entry.id, seat)}>
+  <menus.RadioItem checked={is_pinned} on.click={pinning.pin_from_margin(entry.id, seat)}>
     <span class="choice ink-{ink(seat)}" class.barred={@barred_by is not none}>
       <b>{seat.councillor.name}</b>
       <small>
@@ -85,7 +87,7 @@ view Choice(entry: Entry, seat: Seat, is_pinned: Bool) {
 }
 
 // It lies over the item, so that the ribbons don't shift under the pointer.
-pub view RefusalSlip(refusal: desk.Refusal) {
+pub view RefusalSlip(refusal: notices.Refusal) {
   task bring_into_sight {
     restart on refusal
 
@@ -99,7 +101,7 @@ pub view RefusalSlip(refusal: desk.Refusal) {
     <button
       class="ghost icon small"
       aria-label="Dismiss the refusal"
-      on.click={desk.dismiss_refusal()}
+      on.click={notices.dismiss_refusal()}
     >
       <Icon name={icons.x}/>
     </button>

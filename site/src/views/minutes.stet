@@ -2,6 +2,7 @@
 import icons { Icon }
 import ../desk
 import ../forms/forms
+import ../notices
 import ../rules/clock
 import ../rules/meeting { Entry }
 import ../rules/timeline { Row }
@@ -89,7 +90,7 @@ view Minute(entry: Entry, notes: [Text]) {
       if not @overlapping.is_empty() {
         <p class="query">"Its times overlap {wording.minute_numbers(@overlapping)}."</p>
       }
-      if desk.refusal is some(refusal) and refusal.item == entry.id {
+      if notices.refusal is some(refusal) and refusal.item == entry.id {
         <RefusalSlip refusal={refusal}/>
       }
     </div>

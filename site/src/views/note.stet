@@ -1,4 +1,5 @@
 import widgets/toasts
+import ../actions/marking
 import ../desk
 import ../forms/frame { refuse }
 import ../rules/covering_note { covering_note_for }
@@ -27,7 +28,7 @@ pub view Note(on.close) {
   }
 
   fn mark() {
-    @problem = desk.mark_all_sent(@seen).map(why => refuse(why))
+    @problem = marking.mark_all_sent(@seen).map(why => refuse(why))
     if @problem is not none { return look_again() }
     due = progress_of(desk.book).letters_due
     toasts.show(

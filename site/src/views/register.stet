@@ -2,6 +2,7 @@
 import fields
 import icons { Icon }
 import extra/data_table
+import ../actions/pinning
 import ../desk
 import ../forms/forms
 import ../rules/meeting { Seat }
@@ -124,7 +125,7 @@ view Balance() {
 
   <div class="balance" class.awaiting={not desk.book.is_settled()}>
     <p class="verdict" role="status">{tally.verdict(desk.book)}</p>
-    <button class="reshare" class.primary={not desk.book.is_settled()} on.click={desk.reshare()}>
+    <button class="reshare" class.primary={not desk.book.is_settled()} on.click={pinning.reshare()}>
       <Icon name={icons.scale}/>
       if @has_pins { "Share out the rest" } else { "Share out again" }
     </button>

@@ -1,5 +1,6 @@
 // The ribbons that run down the page. Each row draws its own stretch of them.
 import icons { Icon }
+import ../actions/pinning
 import ../desk
 import ../rules/clock { Span }
 import ../rules/eligibility { obstacle, was_in_room }
@@ -83,7 +84,7 @@ view Crossing(seat: Seat, entry: Entry) {
     tabindex="-1"
     aria-label={@tip}
     data-tip={@tip}
-    on.click={if @is_pinned { desk.unpin(entry.id) } else { desk.pin_by_ribbon(entry, seat) }}
+    on.click={if @is_pinned { pinning.unpin(entry.id) } else { pinning.pin_by_ribbon(entry, seat) }}
   ></button>
   if @is_pinned {
     <span class="mark seal pinned"><Icon name={icons.pin}/></span>

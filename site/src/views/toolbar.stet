@@ -5,6 +5,7 @@ import json
 import widgets/menus
 import widgets/toasts
 import ../book_file
+import ../actions/replacing
 import ../desk
 import ../rules/book { Book }
 import ../rules/meeting { Meeting }
@@ -41,7 +42,10 @@ pub view Toolbar() {
       <Icon name={icons.mail}/>"Covering note"
     </button>
     if desk.is_sample {
-      <button class="invitation wide-only" on.click={desk.open_instead(:other(Book(Meeting())))}>
+      <button
+        class="invitation wide-only"
+        on.click={replacing.open_instead(:other(Book(Meeting())))}
+      >
         "Start your own"
       </button>
     }
@@ -55,13 +59,13 @@ view MeetingsMenu() {
 
   <menus.Menu class="ghost tool">
     view label() { <Icon name={icons.book_open}/>"Meetings" }
-    <menus.MenuItem on.click={desk.open_instead(:next_meeting)}>
+    <menus.MenuItem on.click={replacing.open_instead(:next_meeting)}>
       "Start the next meeting"
     </menus.MenuItem>
-    <menus.MenuItem on.click={desk.open_instead(:other(Book(Meeting())))}>
+    <menus.MenuItem on.click={replacing.open_instead(:other(Book(Meeting())))}>
       "Start a blank book"
     </menus.MenuItem>
-    <menus.MenuItem on.click={desk.open_instead(:other(Book(sample_meeting())))}>
+    <menus.MenuItem on.click={replacing.open_instead(:other(Book(sample_meeting())))}>
       "Show the sample meeting"
     </menus.MenuItem>
     <menus.MenuItem on.click={download()}>"Save to a file"</menus.MenuItem>
@@ -111,7 +115,7 @@ action open_file(file: File) {
       )
     }
 
-    desk.open_instead(:other(opened.book))
+    replacing.open_instead(:other(opened.book))
   } else {
     toasts.show("That file isn’t a minute book, or it has been damaged.", kind: :error)
   }

@@ -12,6 +12,8 @@ pub view Unreadable() {
 }
 
 fn download() {
-  text = desk.unreadable_text() else return
+  // If another tab has replaced it meanwhile, what's stored is no longer the unreadable meeting.
+  if not desk.catch_up_for_press(desk.book) { return }
+  text = desk.stored_text() else return
   Files.download(File([text], "minutes-unreadable.json"))
 }

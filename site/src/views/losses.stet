@@ -1,10 +1,11 @@
 // The notices of pins that have come out, and of sent items that have left their checkers.
 import widgets/toasts
 import ../desk
+import ../notices
 
 pub view Losses() {
-  for loss in desk.losses key (loss.item, loss.what) {
-    <Notice text={loss.notice(desk.entries)} on.dismiss={desk.dismiss_loss(loss)}/>
+  for loss in notices.losses key (loss.item, loss.what) {
+    <Notice text={loss.notice(desk.entries)} on.dismiss={notices.dismiss_loss(loss)}/>
   }
 }
 

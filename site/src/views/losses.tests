@@ -46,7 +46,7 @@ test "it goes however the book is replaced, in either tab" {
   replacer = if each(true, false) { tab } else { open_tab("/") }
   choose(replacer, each("Start the next meeting", "Show the sample meeting"))
   replacer.click("Replace")
-  expect notices(tab).is_empty()
+  expect pin_notices(tab).is_empty()
 }
 
 test "it outlasts another tab's changes, until that tab pins the item" {
@@ -54,31 +54,31 @@ test "it outlasts another tab's changes, until that tab pins the item" {
   is_heard = each(true, false)
   elsewhere(tab, is_heard, other => retype(other, "the heading", "Council", "Little Snoring"))
   choose(tab, "Save to a file")
-  expect notices(tab) == [lost_108]
+  expect pin_notices(tab) == [lost_108]
   elsewhere(tab, is_heard, other => pin(other, 108, "Dev Batra"))
   choose(tab, "Save to a file")
-  expect is_pinned(tab, 108) and notices(tab).is_empty()
+  expect is_pinned(tab, 108) and pin_notices(tab).is_empty()
 }
 
 test "it stays until it's dismissed, and then doesn't come back" {
   tab = lose_the_pin_on_108()
   wait(1h)
-  expect notices(tab) == [lost_108]
+  expect pin_notices(tab) == [lost_108]
   tab.click(each("Dismiss", "OK"))
   retype(tab, "the heading", "First minute number", "1")
-  expect notices(tab).is_empty()
+  expect pin_notices(tab).is_empty()
 }
 
 test "it isn't left with a number that has passed to a pinned item" {
   tab = lose_the_pin_on_108()
   pin(tab, 110, "Dev Batra")
   retype(tab, "the heading", "First minute number", "99")
-  expect is_pinned(tab, 108) and notices(tab) == [lost_108.replace("108", "106")]
+  expect is_pinned(tab, 108) and pin_notices(tab) == [lost_108.replace("108", "106")]
   remove(tab, "minute 106")
-  expect notices(tab) == [lost_108.replace("minute 108", "“Geese on the mill pond”")]
+  expect pin_notices(tab) == [lost_108.replace("minute 108", "“Geese on the mill pond”")]
 }
 
-fn notices(tab: BrowserTab) -> List<Text> {
+fn pin_notices(tab: BrowserTab) -> List<Text> {
   toasts(tab).filter(text => text.contains("has come out"))
 }
 
@@ -102,7 +102,7 @@ test "after any steps, the notices are those of the pins that came out and haven
 
     if step == :leave { lost.extend(were_pinned) }
     lost.retain(it => not is_pinned(tab, it))
-    expect notices(tab).sorted() == lost.sorted().map(it => lost_108.replace("108", "{it}"))
+    expect pin_notices(tab).sorted() == lost.sorted().map(it => lost_108.replace("108", "{it}"))
     losses += lost.size
   }
 
