@@ -16,9 +16,9 @@ import ./rules/enquiry
 import ./rules/letter { Letter }
 import ./rules/meeting { CouncillorId, ItemId, Meeting }
 import ./rules/sample
-import ./views/letters { OpenLetter }
 import ./views/losses { Losses }
 import ./views/margin
+import ./views/messages { OpenMessage }
 import ./views/minutes { Minutes }
 import ./views/register { Register }
 import ./views/ribbons
@@ -176,7 +176,7 @@ view Page() {
       <section class="leaf right" aria-label="Minutes"><Minutes/></section>
     </main>
     <OpenForm/>
-    <OpenLetter/>
+    <OpenMessage/>
     <dialog.ConfirmDialog/>
     <Losses/>
     <toasts.ToastList/>

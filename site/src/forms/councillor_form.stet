@@ -5,27 +5,28 @@ import ../desk
 import ../rules/meeting { Entry, Seat }
 import ./corrections
 import ./drafts { SpanDraft }
-import ./frame { Frame, as_options, attempt }
+import ./frame { Frame, as_options, try_to_correct }
+import ./outcome { outcome }
 
 pub view CouncillorForm(seat: Seat, on.close) {
   var entries = copy desk.entries
   var opened = drafts.draft_of_councillor(seat.councillor, @entries)
   var draft = copy @opened
-  var problem: Text? = none
+  live saving = outcome(on.close: on.close())
 
   fn save() {
-    @problem = attempt(it => corrections.save_councillor(edit it, seat, @entries, @draft))
-    if @problem is none { on.close() }
+    @saving.close_unless(
+      try_to_correct(it => corrections.save_councillor(edit it, seat, @entries, @draft))
+    )
   }
 
   fn remove() {
-    @problem = attempt(it => corrections.remove_councillor(edit it, seat))
-    if @problem is none { on.close() }
+    @saving.close_unless(try_to_correct(it => corrections.remove_councillor(edit it, seat)))
   }
 
   <Frame
     title={seat.councillor.name}
-    problem={@problem}
+    problem={@saving.problem}
     is_changed={@draft != @opened}
     on.save={save()}
     on.close={on.close()}
@@ -35,7 +36,7 @@ pub view CouncillorForm(seat: Seat, on.close) {
       <input type="checkbox" checked={edit @draft.is_absent}/>"Absent from the whole meeting"
     </label>
     // These are saved for an absentee too, so a problem may be in one of them.
-    if not @draft.is_absent or @problem is not none {
+    if not @draft.is_absent or @saving.problem is not none {
       <div class="side-by-side">
         <label>
           "Arrived late at" <input placeholder="hh:mm" value={edit @draft.arrived.text}/>

@@ -8,5 +8,4 @@ h2 {
   font-weight: 400;
 }
 
-.problem { margin: 0; color: var(--red-ink); font-weight: 700 }
 .other { margin-right: auto }

@@ -7,6 +7,7 @@ import ../desk
 import ../rules/meeting { Heading, Meeting }
 import ./corrections
 import ./drafts { Problem }
+import ./outcome { Reason }
 
 // So as not to lose what has been typed, a click outside does nothing, and Escape asks first.
 pub view Frame(
@@ -43,7 +44,7 @@ pub view Frame(
     <form autocomplete="off" on.submit={on.save()}>
       <h2>{title}</h2>
       children()
-      if problem is some(text) { <p class="problem" id="problem" role="alert">{text}</p> }
+      <Reason problem={problem}/>
       <footer>
         <div class="other">buttons()</div>
         <button type="button" on.click={on.close()}>"Cancel"</button>
@@ -59,25 +60,19 @@ var opened_under = Heading {}
 pub fn tie_to_this_meeting() { @opened_under = desk.meeting.heading }
 
 // Makes a correction, or returns the problem that stopped it.
-pub fn attempt(correct: fn(edit Meeting) fails Problem) -> Text? {
+pub fn try_to_correct(correct: fn(edit Meeting) fails Problem) -> Text? {
   if desk.catch_up() == :unreadable {
-    return refuse("The meeting that was saved here can’t be read. Cancel, and see the warning.")
+    return "The meeting that was saved here can’t be read. Cancel, and see the warning."
   }
 
   revising.revise(it => {
     corrections.check_heading(it, @opened_under)
     correct(edit it)
   }) catch problem {
-    return refuse(problem.text)
+    return problem.text
   }
 
   none
-}
-
-// Returns the problem for the form to show, and scrolls to it, even if it's the same as the last.
-pub fn refuse(problem: Str) -> Text {
-  Window.scroll_into_view("problem")
-  problem
 }
 
 pub fn as_options(labels: [Text]) -> List<combobox.Option> {

@@ -2,13 +2,14 @@ import ../desk
 import ../rules/meeting { FirstNumber, Heading }
 import ./corrections
 import ./drafts { tidy }
-import ./frame { Frame, attempt }
+import ./frame { Frame, try_to_correct }
+import ./outcome { outcome }
 
 pub view HeadingForm(on.close) {
   var opened = copy desk.meeting.heading
   var draft = copy @opened
   var first_number: FirstNumber? = @opened.first_number
-  var problem: Text? = none
+  live saving = outcome(on.close: on.close())
 
   fn save() {
     heading = Heading {
@@ -18,13 +19,12 @@ pub view HeadingForm(on.close) {
       first_number: @first_number else 1,
     }
 
-    @problem = attempt(it => corrections.save_heading(edit it, @opened, heading))
-    if @problem is none { on.close() }
+    @saving.close_unless(try_to_correct(it => corrections.save_heading(edit it, @opened, heading)))
   }
 
   <Frame
     title="The heading"
-    problem={@problem}
+    problem={@saving.problem}
     is_changed={@draft != @opened or @first_number != @opened.first_number}
     on.save={save()}
     on.close={on.close()}

@@ -3,43 +3,42 @@ import ../rules/meeting { Entry }
 import ../rules/wording
 import ./corrections
 import ./drafts { ItemDraft }
-import ./frame { Frame, attempt }
+import ./frame { Frame, try_to_correct }
+import ./outcome { outcome }
 
 // With no entry, this adds an item.
 pub view ItemForm(entry: Entry?, on.close) {
   var opened = if entry is some(found) { drafts.draft_of_item(found.item) } else { next_draft() }
   var draft = copy @opened
-  var problem: Text? = none
+  live saving = outcome(on.close: on.close())
   live title = if entry is some(found) { "Minute {found.number}" } else { "A new item" }
   live counted = @draft.summary.words().list().size
 
-  fn save() -> Bool {
-    @problem = attempt(it => if entry is some(found) {
+  fn try_to_save() -> Text? {
+    try_to_correct(it => if entry is some(found) {
       corrections.save_item(edit it, found, @draft)
     } else {
       corrections.add_item(edit it, @draft)
     })
-
-    @problem is none
   }
 
   fn save_and_go_on() {
-    if not save() { return }
+    @saving.show(try_to_save())
+    if @saving.problem is not none { return }
     @opened = next_draft()
     @draft = @opened
     Window.focus("item-title")
   }
 
   fn remove(found: Entry) {
-    @problem = attempt(it => corrections.remove_item(edit it, found))
-    if @problem is none { on.close() }
+    @saving.close_unless(try_to_correct(it => corrections.remove_item(edit it, found)))
   }
 
   <Frame
     title={@title}
-    problem={@problem}
+    problem={@saving.problem}
     is_changed={@draft != @opened}
-    on.save={if save() { on.close() }}
+    on.save={@saving.close_unless(try_to_save())}
     on.close={on.close()}
   >
     <label>"Title" <input id="item-title" autofocus value={edit @draft.title}/></label>

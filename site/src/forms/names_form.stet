@@ -1,19 +1,19 @@
 import widgets/combobox
 import ./corrections
-import ./frame { Frame, as_options, attempt }
+import ./frame { Frame, as_options, try_to_correct }
+import ./outcome { outcome }
 
 pub view NamesForm(on.close) {
   var typed: List<Text> = []
-  var problem: Text? = none
+  live saving = outcome(on.close: on.close())
 
   fn save() {
-    @problem = attempt(it => corrections.add_councillors(edit it, @typed))
-    if @problem is none { on.close() }
+    @saving.close_unless(try_to_correct(it => corrections.add_councillors(edit it, @typed)))
   }
 
   <Frame
     title="New councillors"
-    problem={@problem}
+    problem={@saving.problem}
     is_changed={not @typed.is_empty()}
     on.save={save()}
     on.close={on.close()}

@@ -3,7 +3,8 @@ import ../rules/book { Book }
 import ../rules/enquiry { Enquiry }
 import ../rules/post { Reply, ReplyError }
 import ../rules/wording
-import ./frame { Frame, refuse }
+import ./frame { Frame }
+import ./outcome { outcome }
 
 type Answer = agreed | queried
 data Draft { answer: Answer? = none, comment: Text = "" }
@@ -11,34 +12,26 @@ data Draft { answer: Answer? = none, comment: Text = "" }
 pub view ReplyForm(seen: Enquiry, on.close) {
   var opened = draft_of(seen)
   var draft = copy @opened
-  var problem: Text? = none
   var can_take_back = desk.book.post.can_take_back(seen.entry.id)
+  live saving = outcome(on.close: on.close())
 
   fn save() {
     reply = match @draft.answer {
       some(:agreed) => Reply.agreed
       some(:queried) => Reply.queried(@draft.comment)
-      none => {
-        @problem = refuse("Choose Agreed or Queried.")
-        return
-      }
+      none => return @saving.show("Choose Agreed or Queried.")
     }
 
-    finish(it => enquiry.record_reply(edit it, seen, reply))
+    @saving.close_unless(try_to_change(it => enquiry.record_reply(edit it, seen, reply)))
   }
 
-  fn finish(make_change: fn(edit Book) fails ReplyError) {
-    _ = desk.change(make_change) catch error {
-      @problem = refuse(explain(error))
-      return
-    }
-
-    on.close()
+  fn take_back() {
+    @saving.close_unless(try_to_change(it => enquiry.take_back_reply(edit it, seen)))
   }
 
   <Frame
     title="{seen.name}’s reply"
-    problem={@problem}
+    problem={@saving.problem}
     is_changed={@draft != @opened}
     on.save={save()}
     on.close={on.close()}
@@ -77,11 +70,7 @@ pub view ReplyForm(seen: Enquiry, on.close) {
     }
     view buttons() {
       if @can_take_back {
-        <button
-          type="button"
-          class="ghost danger"
-          on.click={finish(it => enquiry.take_back_reply(edit it, seen))}
-        >
+        <button type="button" class="ghost danger" on.click={take_back()}>
           "Take the reply back"
         </button>
       }
@@ -95,6 +84,12 @@ fn draft_of(seen: Enquiry) -> Draft {
     (:queried, some(comment)) => Draft { answer: :queried, comment: comment.text }
     else => Draft {}
   }
+}
+
+// Returns the problem that stopped it, if any.
+fn try_to_change(make_change: fn(edit Book) fails ReplyError) -> Text? {
+  _ = desk.change(make_change) catch error { return explain(error) }
+  none
 }
 
 table explain(error: ReplyError) -> Text {

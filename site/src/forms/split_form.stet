@@ -3,24 +3,24 @@ import ../rules/meeting { Entry }
 import ../rules/wording
 import ./corrections
 import ./drafts { SplitDraft }
-import ./frame { Frame, attempt }
+import ./frame { Frame, try_to_correct }
+import ./outcome { outcome }
 
 pub view SplitForm(entry: Entry, on.close) {
   var opened = SplitDraft { first_summary: entry.item.summary }
   var draft = copy @opened
-  var problem = drafts.why_too_short(entry.item)
+  live saving = outcome(problem_at_first: drafts.why_too_short(entry.item), on.close: on.close())
   live interested = desk.seats
     .filter(seat => seat.councillor.has_interest_in(entry.id))
     .map(seat => copy seat.councillor.name)
 
   fn save() {
-    @problem = attempt(it => corrections.split_item(edit it, entry, @draft))
-    if @problem is none { on.close() }
+    @saving.close_unless(try_to_correct(it => corrections.split_item(edit it, entry, @draft)))
   }
 
   <Frame
     title="Split minute {entry.number} in two"
-    problem={@problem}
+    problem={@saving.problem}
     is_changed={@draft != @opened}
     on.save={save()}
     on.close={on.close()}

@@ -11,7 +11,7 @@ import ../rules/tally { share_of }
 import ../rules/timeline
 import ../rules/wording
 import ./ink { ink }
-import ./letters
+import ./messages
 import ./replies { Replies }
 
 // A row of the table. `place` is the councillor's position among the seats.
@@ -111,7 +111,7 @@ view Load(seat: Seat, line: Line) {
       class="link errand letter"
       class.due={@is_due}
       aria-label="Letter to {line.name}"
-      on.click={letters.open(seat.id)}
+      on.click={messages.open(:letter(seat.id))}
     >
       <Icon name={icons.mail}/>
       if @is_due { "Letter due" } else { "Letter" }

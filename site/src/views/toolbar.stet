@@ -10,11 +10,9 @@ import ../desk
 import ../rules/book { Book }
 import ../rules/meeting { Meeting }
 import ../rules/sample { sample_meeting }
-import ./note { Note }
+import ./messages
 
 pub view Toolbar() {
-  var shows_note = false
-
   <div class="toolbar">
     <button
       class="ghost icon tool"
@@ -38,7 +36,7 @@ pub view Toolbar() {
     <button class="ghost tool wide-only" on.click={print_book()}>
       <Icon name={icons.printer}/>"Print"
     </button>
-    <button class="ghost tool" on.click={@shows_note = true}>
+    <button class="ghost tool" on.click={messages.open(:covering_note)}>
       <Icon name={icons.mail}/>"Covering note"
     </button>
     if desk.is_sample {
@@ -50,7 +48,6 @@ pub view Toolbar() {
       </button>
     }
   </div>
-  if @shows_note { <Note on.close={@shows_note = false}/> }
 }
 
 view MeetingsMenu() {

@@ -15,6 +15,10 @@ pre {
   overflow-wrap: anywhere;
 }
 
-.problem { margin: 0 0 0.8rem; color: var(--red-ink); font-weight: 700 }
+.message :global(.problem) { margin-bottom: 0.8rem }
 
 footer { display: flex; flex-wrap: wrap; gap: 0.5rem; justify-content: end }
+
+@media print {
+  .covering-note { display: none }
+}
