@@ -1,11 +1,10 @@
 import icons { Icon }
-import unicode
-import widgets/combobox
 import ../desk
-import ../rules/meeting { Entry, Seat }
+import ../rules/meeting { Seat }
 import ./corrections
 import ./drafts { SpanDraft }
-import ./frame { Frame, as_options, try_to_correct }
+import ./frame { Frame, try_to_correct }
+import ./interests { Interests }
 import ./outcome { outcome }
 
 pub view CouncillorForm(seat: Seat, on.close) {
@@ -92,37 +91,4 @@ view TimesOut(edit spans: List<SpanDraft>) {
   <div>
     <button type="button" class="link" on.click={add()}>"Add a time out of the room"</button>
   </div>
-}
-
-// Text that's typed and never picked becomes a chip too, which saving has to match to an item or
-// refuse. Otherwise an interest could be dropped without the clerk noticing.
-view Interests(id: HtmlName, label: Str, entries: [Entry], edit items: List<Text>) {
-  var search = ""
-
-  <div class="labelled">
-    <label for={id}>{label}</label>
-    <combobox.MultiSelect
-      id={id}
-      allows_custom={true}
-      chosen={as_options(@items)}
-      options={rows_for(unicode.trim(@search), entries)}
-      placeholder="A minute’s number or title"
-      on.search={@search = value}
-      on.change={@items = chips_of(value)}
-    />
-  </div>
-}
-
-const no_minute = combobox.Option { value: "", label: "None of these" }
-
-// Enter picks the list's first row, so that's a minute only if the text names it alone. Otherwise
-// it's just what was typed, under a value that no chip has, since a chip hides its own row.
-fn rows_for(typed: Str, entries: [Entry]) -> List<combobox.Option> {
-  meant = as_options(drafts.items_meant(typed, entries).map(drafts.label_of))
-  if typed.is_empty() { return [no_minute] + meant }
-  if meant.size > 1 { [combobox.Option { value: "", label: typed }] + meant } else { meant }
-}
-
-fn chips_of(chosen: [combobox.Option]) -> List<Text> {
-  Set.of(chosen.filter(it => it != no_minute).map(it => copy it.label)).keys()
 }

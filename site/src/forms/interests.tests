@@ -133,8 +133,14 @@ test "text that fits several items heads their list, and one of them can be pick
   expect tab.texts(css(".ink-2 .attendance")) == ["Left 20:52 · Interest in 111"]
 }
 
-test "typing None of these isn't the same as picking it" {
+test "typing None of these isn't the same as picking it, even if it fits several items" {
   tab = open_tab("/")
+  if each(false, true) {
+    for number in [101, 102] {
+      retype(tab, "minute {number}", "Title", "None of these sites")
+    }
+  }
+
   tab.click("Edit Joan Corrigan")
   tab.type("Declared an interest, but stayed", "None of these")
   tab.press("enter")
