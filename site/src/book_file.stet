@@ -1,8 +1,8 @@
 // Reads a book from a file, which may have been edited by hand.
 import json
-import ./forms/drafts
 import ./rules/book { Book }
 import ./rules/meeting { Meeting }
+import ./rules/names
 import ./rules/sharing { keeps_pins }
 
 pub data Opened { book: Book, was_uneven: Bool }
@@ -28,8 +28,5 @@ fn even_out(take saved: Book) -> Book {
 }
 
 fn has_sound_names(record: Meeting) -> Bool {
-  names = record.councillors.map((_, councillor) => copy councillor.name)
-  if names.is_empty() { return true }
-  _ = drafts.read_new_names(names, []) catch _ { return false }
-  true
+  names.are_sound(record.councillors.map((_, councillor) => copy councillor.name))
 }

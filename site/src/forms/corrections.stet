@@ -4,14 +4,19 @@
 import ../rules/meeting {
   Councillor, CouncillorId, Entry, Heading, ItemId, Meeting, Seat, is_split,
 }
-import ./drafts { CouncillorDraft, ItemDraft, Problem, SplitDraft }
+import ./drafts/councillor_draft { CouncillorDraft }
+import ./drafts/item_draft { ItemDraft }
+import ./drafts/name_draft { read_new_names }
+import ./drafts/problem { Problem }
+import ./drafts/split_draft { SplitDraft }
+import ./drafts/time_draft { check_for_the_evening }
 
 pub fn add_item(edit meeting: Meeting, draft: ItemDraft) {
   spec is_in_doubt = (old meeting).is_in_the_evening() and draft.has_ambiguous_time()
   claim succeeds == (not is_in_doubt and draft.to_item() succeeds)
   claim before Meeting.add_item(_, added) { added == draft.to_item() }
 
-  if meeting.is_in_the_evening() { drafts.check_for_the_evening([draft.from, draft.to]) }
+  check_for_the_evening(meeting, [draft.from, draft.to])
   meeting.add_item(draft.to_item())
 }
 
@@ -24,7 +29,7 @@ pub fn save_item(edit meeting: Meeting, opened: Entry, draft: ItemDraft) {
   claim identical(meeting.councillors, (old meeting).councillors)
 
   check_item(meeting, opened)
-  if meeting.is_in_the_evening() { drafts.check_for_the_evening([draft.from, draft.to]) }
+  check_for_the_evening(meeting, [draft.from, draft.to])
   meeting.amend_item(opened.id, draft.to_item())
 }
 
@@ -56,7 +61,7 @@ pub fn split_item(edit meeting: Meeting, opened: Entry, draft: SplitDraft) {
   claim before Meeting.split_item(_, _, cut) { cut == draft.to_cut(opened.item) }
 
   check_item(meeting, opened)
-  if meeting.is_in_the_evening() { drafts.check_for_the_evening([draft.at]) }
+  check_for_the_evening(meeting, [draft.at])
   meeting.split_item(opened.id, draft.to_cut(opened.item))
 }
 
@@ -86,7 +91,7 @@ pub fn save_councillor(
   claim keeps_all_but_councillor(old meeting, meeting, opened.id)
 
   check_councillor(meeting, opened)
-  if meeting.is_in_the_evening() { drafts.check_for_the_evening(draft.times()) }
+  check_for_the_evening(meeting, draft.times())
   others = meeting.seats().filter(it => it.id != opened.id).map(it => copy it.councillor.name)
   councillor = draft.to_councillor(others, offered)
   for entry in offered {
@@ -121,7 +126,7 @@ pub fn add_councillors(edit meeting: Meeting, typed: [Text]) {
   claim identical(meeting.items, (old meeting).items) and meeting.heading == (old meeting).heading
 
   known = meeting.councillors.map((_, councillor) => copy councillor.name)
-  for name in drafts.read_new_names(typed, known) { meeting.add_councillor(Councillor { name }) }
+  for name in read_new_names(typed, known) { meeting.add_councillor(Councillor { name }) }
 }
 
 pub fn save_heading(edit meeting: Meeting, opened: Heading, heading: Heading) {

@@ -2,7 +2,8 @@ import ../rules/clock { Minute, show }
 import ../rules/helpers { item }
 import ../rules/meeting { Item }
 import ../rules/sample { sample_meeting }
-import ./drafts { TimeDraft }
+import ./drafts/councillor_draft { draft_of_councillor }
+import ./drafts/time_draft { TimeDraft }
 
 // Types an arrival into a meeting that began at `began`, and returns what's saved.
 fn arrive(typed: Str, began: Str) -> Minute? {
@@ -10,7 +11,7 @@ fn arrive(typed: Str, began: Str) -> Minute? {
   record.add_item(item("Last", "04:00", "04:30"))
   record.add_item(item("First", began, "04:00"))
   who = record.add_councillor(Councillor { name: "Ada" })
-  var draft = drafts.draft_of_councillor(record.councillors[who], [])
+  var draft = draft_of_councillor(record.councillors[who], [])
   draft.arrived.text = typed
   seat = copy record.seats()[0]
   save_councillor(edit record, seat, [], draft)

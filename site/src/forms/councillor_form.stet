@@ -2,14 +2,14 @@ import icons { Icon }
 import ../desk
 import ../rules/meeting { Seat }
 import ./corrections
-import ./drafts { SpanDraft }
+import ./drafts/councillor_draft { SpanDraft, draft_of_councillor }
 import ./frame { Frame, try_to_correct }
 import ./interests { Interests }
 import ./outcome { outcome }
 
 pub view CouncillorForm(seat: Seat, on.close) {
   var entries = copy desk.entries
-  var opened = drafts.draft_of_councillor(seat.councillor, @entries)
+  var opened = draft_of_councillor(seat.councillor, @entries)
   var draft = copy @opened
   live saving = outcome(on.close: on.close())
 

@@ -6,7 +6,7 @@ import ../actions/revising
 import ../desk
 import ../rules/meeting { Heading, Meeting }
 import ./corrections
-import ./drafts { Problem }
+import ./drafts/problem { Problem }
 import ./outcome { Reason }
 
 // So as not to lose what has been typed, a click outside does nothing, and Escape asks first.

@@ -1,7 +1,7 @@
 import ../desk
 import ../rules/meeting { FirstNumber, Heading }
+import ../rules/names { tidy }
 import ./corrections
-import ./drafts { tidy }
 import ./frame { Frame, try_to_correct }
 import ./outcome { outcome }
 

@@ -2,7 +2,7 @@
 import unicode
 import widgets/combobox
 import ../rules/meeting { Entry }
-import ./drafts
+import ./drafts/councillor_draft { items_meant, label_of }
 import ./frame { as_options }
 
 // Text that's typed and never picked becomes a chip too, which saving has to match to an item or
@@ -32,7 +32,7 @@ fn as_typed(text: Str) -> combobox.Option { combobox.Option { value: "\nas typed
 
 // Enter picks the list's first row, so that's a minute only if the text names it alone.
 fn rows_for(typed: Str, entries: [Entry]) -> List<combobox.Option> {
-  meant = as_options(drafts.items_meant(typed, entries).map(drafts.label_of))
+  meant = as_options(items_meant(typed, entries).map(label_of))
   if typed.is_empty() { return [no_minute] + meant }
   if meant.size > 1 { [as_typed(typed)] + meant } else { meant }
 }

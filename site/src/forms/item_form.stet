@@ -2,13 +2,14 @@ import ../desk
 import ../rules/meeting { Entry }
 import ../rules/wording
 import ./corrections
-import ./drafts { ItemDraft }
+import ./drafts/item_draft { ItemDraft, draft_of_item }
+import ./drafts/time_draft { draft_of_time }
 import ./frame { Frame, try_to_correct }
 import ./outcome { outcome }
 
 // With no entry, this adds an item.
 pub view ItemForm(entry: Entry?, on.close) {
-  var opened = if entry is some(found) { drafts.draft_of_item(found.item) } else { next_draft() }
+  var opened = if entry is some(found) { draft_of_item(found.item) } else { next_draft() }
   var draft = copy @opened
   live saving = outcome(on.close: on.close())
   live title = if entry is some(found) { "Minute {found.number}" } else { "A new item" }
@@ -69,6 +70,4 @@ pub view ItemForm(entry: Entry?, on.close) {
 }
 
 // A new item most likely began as the last one ended.
-fn next_draft() -> ItemDraft {
-  ItemDraft { from: drafts.draft_of_time(desk.meeting.hours()?.to) }
-}
+fn next_draft() -> ItemDraft { ItemDraft { from: draft_of_time(desk.meeting.hours()?.to) } }

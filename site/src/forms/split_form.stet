@@ -2,14 +2,14 @@ import ../desk
 import ../rules/meeting { Entry }
 import ../rules/wording
 import ./corrections
-import ./drafts { SplitDraft }
+import ./drafts/split_draft { SplitDraft, why_too_short }
 import ./frame { Frame, try_to_correct }
 import ./outcome { outcome }
 
 pub view SplitForm(entry: Entry, on.close) {
   var opened = SplitDraft { first_summary: entry.item.summary }
   var draft = copy @opened
-  live saving = outcome(problem_at_first: drafts.why_too_short(entry.item), on.close: on.close())
+  live saving = outcome(problem_at_first: why_too_short(entry.item), on.close: on.close())
   live interested = desk.seats
     .filter(seat => seat.councillor.has_interest_in(entry.id))
     .map(seat => copy seat.councillor.name)

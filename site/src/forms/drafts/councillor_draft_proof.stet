@@ -1,20 +1,7 @@
-part of drafts
+part of councillor_draft
 
-// Opening a form and saving it keeps the record. The rules' proofs begin at the record, so they
-// would miss a form that lost part of it.
-
-pub proof fn item_reads_back(item: Item) {
-  claim if draft_of_item(item).to_item() returns saved {
-    saved.span == item.span and saved.words == item.words
-  } else {
-    tidy(item.title).is_empty()
-  }
-
-  // Each of these fields is shown as text, and read again.
-  clock.reads_back(item.span.from)
-  clock.reads_back(item.span.to)
-  words_read_back(item.words)
-}
+// Opening a councillor's form and saving it keeps the record. The rules' proofs begin at the
+// record, so they would miss a form that lost part of it.
 
 // This holds whether or not the box for an absence is changed.
 pub proof fn councillor_reads_back(
@@ -52,8 +39,7 @@ pub proof fn councillor_reads_back(
 }
 
 // So the rule for evening meetings refuses no time that's left as the form showed it.
-pub proof fn what_is_shown_is_not_ambiguous(item: Item, councillor: Councillor, entries: [Entry]) {
-  claim not draft_of_item(item).has_ambiguous_time()
+pub proof fn shown_councillor_is_not_ambiguous(councillor: Councillor, entries: [Entry]) {
   claim not draft_of_councillor(councillor, entries).has_ambiguous_time()
 
   prove every minute: Minute { clock.parse(show(minute)) == minute } by { clock.reads_back(minute) }
@@ -61,14 +47,6 @@ pub proof fn what_is_shown_is_not_ambiguous(item: Item, councillor: Councillor, 
 
 spec fn name_the_same(ids: [ItemId], others: [ItemId], entries: [Entry]) -> Bool {
   every entry in entries { ids.has(entry.id) == others.has(entry.id) }
-}
-
-proof fn words_read_back(words: Words) {
-  claim "{words}".trim().replace(",", "").to_int() == words
-
-  prove "{words}".trim() == "{words}"
-  prove not "{words}".has(',')
-  prove "{words}".replace(",", "") == "{words}"
 }
 
 proof fn labels_read_back(ids: [ItemId], entries: [Entry], shown: [Text], saved: [ItemId]) {

@@ -1,8 +1,11 @@
-import ../rules/helpers { random_meeting }
+import ../../rules/helpers { random_meeting }
+import ../../rules/meeting { max_words }
+import ./councillor_draft { draft_of_councillor }
+import ./item_draft { draft_of_item }
 
 type Few = Int where 0 <= it <= 12
 
-// The proofs in read_back.stet leave out the wording, and would allow a councillor to be refused.
+// The proofs beside this file leave out the wording, and would allow a councillor to be refused.
 test "a form that's left as it opened is accepted, and gives back the whole record" (
   seed: u64,
   items: Few,
