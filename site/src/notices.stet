@@ -2,8 +2,8 @@
 // from an item. None of it is saved.
 import ./rules/book { Book }
 import ./rules/eligibility { Obstacle }
+import ./rules/loss { Loss }
 import ./rules/meeting { ItemId }
-import ./rules/tally { Loss }
 
 // `serial` tells a refusal from an earlier one that says the same.
 pub data Refusal { item: ItemId, name: Text, obstacle: Obstacle, serial: Int }

@@ -2,6 +2,7 @@
 import widgets/toasts
 import ../desk
 import ../notices
+import ../rules/loss
 import ../rules/meeting { Meeting }
 import ../rules/tally
 import ../rules/wording
@@ -14,7 +15,7 @@ pub fn revise<E>(correct: fn(edit Meeting) fails E) {
     it.revise(corrected)
   })
 
-  notices.show_losses(tally.losses(before, desk.book))
+  notices.show_losses(loss.losses(before, desk.book))
 
   // An item that had gone out has a notice of its own, which Undo takes away.
   moved = tally.moved(before, desk.book)

@@ -7,8 +7,8 @@ import ../book_file
 import ./book { Book }
 import ./clock { Span }
 import ./helpers { monday, random_meeting }
-import ./tally
 import ./meeting { Councillor, Item, Words, max_words }
+import ./wording
 
 // One or more items, and the councillors who could check all of them.
 data Pile { words: Int, readers: List<CouncillorId> }
@@ -180,11 +180,11 @@ test "once sending leaves few enough to try every way, the book knows whether on
     expect book.could_be_evener == (book.is_shared_exactly() and can_be_bettered(book))
     expect book_file.open(json.encode(book))?.book == book
     if not book.is_shared_exactly() {
-      expect tally.verdict(book).starts_with("This is the most even sharing found")
-      expect tally.verdict(book).contains("what has gone out") == (book.post.sent.size > 0)
+      expect wording.verdict(book).starts_with("This is the most even sharing found")
+      expect wording.verdict(book).contains("what has gone out") == (book.post.sent.size > 0)
     } else if book.could_be_evener {
       was_ever_uneven = true
-      expect tally.verdict(book) == "What hasn’t gone out could be shared more evenly."
+      expect wording.verdict(book) == "What hasn’t gone out could be shared more evenly."
       var reshared = copy book
       reshared.reshare()
       expect_most_even(reshared)

@@ -1,8 +1,12 @@
-// The sentences that the page makes from the record.
+// The sentences that the page makes from the record. A letter, the covering note and the timeline
+// each put their own text together.
 import time
+import ./book { Book }
 import ./clock { show }
 import ./eligibility { Obstacle }
+import ./loss { Loss }
 import ./meeting { Councillor, Entry, Heading, Seat }
+import ./tally
 
 const weekdays = ["Monday", "Tuesday", "Wednesday", "Thursday", "Friday", "Saturday", "Sunday"]
 
@@ -49,6 +53,42 @@ pub fn reason(obstacle: Obstacle) -> Text {
     :stepped_out(away) => "was out of the room from {show(away.from)} to {show(away.to)}"
     :withdrew_from_another(away) =>
       "was out for another item from {show(away.from)} to {show(away.to)}"
+  }
+}
+
+pub fn verdict(book: Book) -> Text {
+  if book.awaits_sharing { return "The pins have changed since this was shared out." }
+  if book.could_be_evener { return "What hasn’t gone out could be shared more evenly." }
+  any_sent = not book.post.sent.is_empty()
+  if not book.is_shared_exactly() {
+    around = if any_sent { " around what has gone out" } else { "" }
+    return "This is the most even sharing found{around}. There are too many to try them all."
+  }
+
+  match (tally.count_pins(book) > 0, any_sent) {
+    (false, false) => "This is as even as attendance permits."
+    (true, false) => "This is as even as attendance and the pins permit."
+    (false, true) => "This is as even as attendance and what has gone out permit."
+    (true, true) => "This is as even as attendance, the pins and what has gone out permit."
+  }
+}
+
+// The number is looked up afresh, since the old one may have passed to another item.
+pub fn notice_of(lost: Loss, entries: [Entry]) -> Text {
+  item = match entries.first_where(entry => entry.id == lost.item) {
+    some(entry) => "minute {entry.number}"
+    none => "“{lost.title}”"
+  }
+
+  why = match (lost.obstacle, lost.what) {
+    (:not_recorded, :pin) => "its checker has been removed"
+    (:not_recorded, _) => "{lost.name} has been removed"
+    else => "{lost.name} {reason(lost.obstacle)}"
+  }
+
+  match lost.what {
+    :pin => "The pin on {item} has come out, because {why}."
+    :checker(_) => "The checker who was sent {item} no longer has it, because {why}."
   }
 }
 

@@ -2,10 +2,11 @@
 import widgets/toasts
 import ../desk
 import ../notices
+import ../rules/wording
 
 pub view Losses() {
   for loss in notices.losses key (loss.item, loss.what) {
-    <Notice text={loss.notice(desk.entries)} on.dismiss={notices.dismiss_loss(loss)}/>
+    <Notice text={wording.notice_of(loss, desk.entries)} on.dismiss={notices.dismiss_loss(loss)}/>
   }
 }
 

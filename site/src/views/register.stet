@@ -124,7 +124,7 @@ view Balance() {
   live has_pins = tally.count_pins(desk.book) > 0
 
   <div class="balance" class.awaiting={not desk.book.is_settled()}>
-    <p class="verdict" role="status">{tally.verdict(desk.book)}</p>
+    <p class="verdict" role="status">{wording.verdict(desk.book)}</p>
     <button class="reshare" class.primary={not desk.book.is_settled()} on.click={pinning.reshare()}>
       <Icon name={icons.scale}/>
       if @has_pins { "Share out the rest" } else { "Share out again" }
