@@ -4,6 +4,11 @@ import ./exact { Task, is_deal, square, words_dealt, words_if }
 
 part balance_proof
 
+// README.md promises the most even sharing while at most this many items have a choice of checker.
+// The claims use this, and the code uses `exact.max_tasks`. If they were one constant, lowering it
+// to speed up the search would weaken the promise, and every proof would still pass.
+pub const promised_choices = 14
+
 const pool_rounds = 1_500
 const pool_size = 8
 
@@ -12,7 +17,7 @@ pub fn is_exact(tasks: [Task]) -> Bool { with_a_choice(tasks).size <= exact.max_
 
 // Returns the reader of each task. Every task has to have at least one who may take it.
 pub fn deal(tasks: [Task], reader_count: Size) -> List<Int> {
-  claim if choices(tasks).size <= 14 { is_most_even(tasks, reader_count, result) }
+  claim if choices(tasks).size <= promised_choices { is_most_even(tasks, reader_count, result) }
 
   var hands = quick_deal(tasks, reader_count)
   var everyone = positions(reader_count), movable = with_a_choice(tasks)

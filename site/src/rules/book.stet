@@ -2,11 +2,13 @@
 import json { Json }
 import time
 import unicode
-import ./balance
+import ./balance { promised_choices }
 import ./eligibility { Obstacle, eligible, is_true_reason, may_check, obstacle }
 import ./meeting { CouncillorId, ItemId, Meeting }
 import ./post { Mailing, Post, Reply, Sending, Stage, has_its_number_if_new }
 import ./sharing { Checker, Checkers, Held, count_choices, is_most_even, is_proper, keeps_pins }
+
+part book_proof
 
 // Other files can't write these fields, and a book that's read from JSON is tested against these
 // claims. So the page can't hold a book that breaks them.
@@ -66,7 +68,7 @@ pub Book is Json
 // book_file.stet does that search as a file is opened.
 pub spec fn Book.is_as_even_as_it_says(self) -> Bool {
   not @is_settled()
-    or count_choices(@meeting, @held()) > 14
+    or count_choices(@meeting, @held()) > promised_choices
     or is_most_even(@meeting, @held(), @checkers)
 }
 
@@ -220,7 +222,7 @@ pub fn Book.mark_sent(edit self, mailing: Mailing, today: time.Date) {
   @could_be_evener = not @awaits_sharing
     and @is_shared_exactly()
     and sharing.share_out(@meeting, @checkers, @held()) != @checkers
-  proof if @is_settled() and count_choices(@meeting, @held()) <= 14 {
+  proof if @is_settled() and count_choices(@meeting, @held()) <= promised_choices {
     sharing.ignores_order(
       @meeting,
       @held(),
@@ -278,71 +280,9 @@ fn shares_alike(before: Meeting, after: Meeting) -> Bool {
 
 // Whether sharing out is sure to find the most even way that attendance and the held items permit.
 pub fn Book.is_shared_exactly(self) -> Bool {
-  claim result == (count_choices(@meeting, @held()) <= 14)
+  claim result == (count_choices(@meeting, @held()) <= promised_choices)
 
   tasks = sharing.tasks_for(@meeting, @checkers, @held())
   proof sharing.counts_agree(@meeting, @held(), tasks.keys(), tasks.values())
   balance.is_exact(tasks.values())
-}
-
-// These harms are stated straight from the clerk's record, with none of the helpers that the rule
-// is written in.
-spec fn is_clear(record: Meeting, who: CouncillorId, id: ItemId) -> Bool {
-  span = record.items.get(id)?.span else return false
-  checker = record.councillors.get(who) else return false
-  not checker.is_absent
-    and not checker.withdrew_from.has(id)
-    and not checker.stayed_for.has(id)
-    and (if checker.arrived is some(minute) { minute <= span.from })
-    and (if checker.left is some(minute) { minute >= span.to })
-    and checker.stepped_out.all(away => away.to <= span.from or away.from >= span.to)
-    and every other in checker.withdrew_from {
-      if record.items.get(other)?.span is some(away) {
-        away.to <= span.from or away.from >= span.to
-      }
-    }
-}
-
-pub proof fn no_checker_missed_anything(book: Book, id: ItemId, who: CouncillorId) {
-  require book.checkers.get(id) == :shared(who) or book.checkers.get(id) == :pinned(who)
-  claim is_clear(book.meeting, who, id)
-
-  // If they had been out during the item, they'd have missed the first minute of the overlap.
-  (span, councillor) = (book.meeting.items[id].span, book.meeting.councillors[who])
-  prove every away in councillor.stepped_out { not away.overlaps(span) } by {
-    prove if away.overlaps(span) {
-      not eligibility.was_in_room(book.meeting, councillor, max(away.from, span.from))
-    }
-  }
-
-  prove every other in councillor.withdrew_from {
-    if book.meeting.items.get(other)?.span is some(away) { not away.overlaps(span) }
-  } by {
-    prove if book.meeting.items.get(other)?.span is some(away) and away.overlaps(span) {
-      not eligibility.was_in_room(book.meeting, councillor, max(away.from, span.from))
-    }
-  }
-}
-
-pub proof fn nothing_stays_out_with_someone_who_missed_it(book: Book, id: ItemId) {
-  claim if book.post.sent.get(id) is some(sending) { is_clear(book.meeting, sending.to, id) }
-
-  if book.post.sent.get(id) is some(sending) { no_checker_missed_anything(book, id, sending.to) }
-}
-
-pub proof fn nothing_is_agreed_unseen(book: Book, id: ItemId) {
-  require book.post.stage(id) == :agreed
-  claim book.post.sent.get(id) is some(sent)
-    and book.meeting.items.get(id) is some(now)
-    and (book.checkers.get(id) == :shared(sent.to) or book.checkers.get(id) == :pinned(sent.to))
-    and now.title == sent.item.title
-    and now.summary == sent.item.summary
-    and now.words == sent.item.words
-}
-
-// A rule that barred everyone would satisfy the claims above.
-pub proof fn no_item_goes_unchecked_needlessly(book: Book, id: ItemId, who: CouncillorId) {
-  claim if is_clear(book.meeting, who, id) {
-    book.checkers.get(id) is some(:shared(_) | :pinned(_)) and may_check(book.meeting, who, id)
-  }
 }

@@ -6,7 +6,8 @@
 
 part exact_proof
 
-// The work triples with each task, and this many take a fraction of a second.
+// The work triples with each task, and this many take a fraction of a second. It's kept apart from
+// `balance.promised_choices`, which says why.
 pub const max_tasks = 14
 
 // Readers are numbered from 0. `readers` has those who may take the task, and `holder` is whoever

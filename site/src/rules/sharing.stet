@@ -1,6 +1,6 @@
 // Chooses a checker for each item. The balancing only proposes, and a small proved step decides.
 import json { Json }
-import ./balance
+import ./balance { promised_choices }
 import ./eligibility { eligible, may_check, obstacle }
 import ./exact { Task, is_deal, square, words_dealt, words_if }
 import ./meeting { CouncillorId, ItemId, Meeting }
@@ -58,7 +58,7 @@ pub fn share_out(meeting: Meeting, before: Checkers, held: Held) -> Checkers {
     if checker.who() is some(who) and may_check(meeting, who, id) { result.get(id) == checker }
   }
 
-  claim if count_choices(meeting, held) <= 14 { is_most_even(meeting, held, result) }
+  claim if count_choices(meeting, held) <= promised_choices { is_most_even(meeting, held, result) }
 
   proposed = propose(meeting, before, held)
   var checkers = Map<ItemId, Checker>()
@@ -93,7 +93,9 @@ fn decide(meeting: Meeting, id: ItemId, held: Checker?, proposed: CouncillorId?)
 }
 
 fn propose(meeting: Meeting, before: Checkers, held: Held) -> Map<ItemId, CouncillorId> {
-  claim if count_choices(meeting, held) <= 14 { is_best_proposal(meeting, held, result) }
+  claim if count_choices(meeting, held) <= promised_choices {
+    is_best_proposal(meeting, held, result)
+  }
 
   everyone = meeting.councillors.keys()
   tasks = tasks_for(meeting, before, held)
@@ -106,7 +108,7 @@ fn propose(meeting: Meeting, before: Checkers, held: Held) -> Map<ItemId, Counci
   }
 
   proof counts_agree(meeting, held, tasks.keys(), tasks.values())
-  proof if count_choices(meeting, held) <= 14 {
+  proof if count_choices(meeting, held) <= promised_choices {
     best_deal_is_best_proposal(meeting, held, tasks.keys(), tasks.values(), readers, proposed)
   }
 
