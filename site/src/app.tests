@@ -4,7 +4,7 @@ import ./rules/book { Book }
 import ./rules/clock { Span }
 import ./rules/meeting { Councillor, Item }
 import ./rules/sample { sample_meeting }
-import ./views/steps { checker, elsewhere, is_pinned, open_file, pin, retype }
+import ./views/steps { agree, checker, elsewhere, is_pinned, open_file, pin, retype, stage }
 
 with test_tabs
 
@@ -16,6 +16,23 @@ test "the sample opens with a checker in the margin of each item" {
   expect tab.count(css(".minute")) == 11 and tab.count(css(".checker")) == 11
   expect tab.texts(css("#minute-109 .checker")) == ["Nobody eligible"]
   expect tab.count(css(".stamp")) == 1
+}
+
+test "the example in README.md works as it's shown" {
+  tab = open_tab("/")
+  pin(tab, 105, "Wilf Garrick")
+  expect tab.texts(css(".refusal p"))
+    == ["Not pinned. Wilf Garrick was out of the room from 20:04 to 20:11."]
+  pin(tab, 105, "Ife Eze")
+  expect tab.texts(css(".ink-4 .words")) == ["1,400"]
+  tab.click("Share out the rest")
+  expect tab.texts(css(".ink-4 :is(.numbers, .words)")) == ["105", "760"]
+  tab.click(css(".ink-4 .letter", text: "Letter due"))
+  tab.click("Copy for an email")
+  tab.click("Mark as sent")
+  expect stage(tab, 105) == "Sent"
+  agree(tab, 105)
+  expect tab.is_visible("1 of 10 items agreed")
 }
 
 test "Undo takes back one change at a time, and a refusal isn't a change" {
