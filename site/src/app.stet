@@ -170,13 +170,14 @@ view Page() {
       </hgroup>
       <Toolbar/>
     </header>
+    // This is above the book so that it closes before the book is redrawn, which is quicker.
+    <OpenMessage/>
     if desk.is_unreadable { <Unreadable/> }
     <main class="book">
       <section class="leaf left" aria-label="Councillors"><Register/></section>
       <section class="leaf right" aria-label="Minutes"><Minutes/></section>
     </main>
     <OpenForm/>
-    <OpenMessage/>
     <dialog.ConfirmDialog/>
     <Losses/>
     <toasts.ToastList/>

@@ -19,6 +19,7 @@ pre {
 
 footer { display: flex; flex-wrap: wrap; gap: 0.5rem; justify-content: end }
 
+/* Printing the book while the covering note is open leaves the note out. */
 @media print {
   .covering-note { display: none }
 }
